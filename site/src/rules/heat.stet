@@ -1,0 +1,85 @@
+// The temperature of the metal, kept as a grid of small square cells.
+import ./vector { Vector, point }
+
+pub const columns = 192
+pub const rows = 120
+pub const cell_size = 5.0
+pub const width = F64(columns) * cell_size
+pub const height = F64(rows) * cell_size
+
+// The burners keep even the coolest metal at the boil.
+pub const coolest = 100
+pub const hottest = 350
+pub type Celsius = Int where coolest <= it <= hottest
+
+// From this temperature up, a drop floats on its own steam.
+pub const glide_point = 200
+
+pub type Contact = gliding | sizzling
+
+pub fn contact_at(temperature: Celsius) -> Contact {
+  if temperature >= glide_point { :gliding } else { :sizzling }
+}
+
+// How many degrees one passage takes from the metal.
+pub type Chill = Int where 1 <= it <= 30
+
+// A drop draws heat from the cells that are up to this many steps from its own.
+const footprint_reach = 2
+
+pub data Cell { column: Int, row: Int } where 0 <= column < columns and 0 <= row < rows
+
+pub fn cell_under(position: Vector) -> Cell {
+  Cell {
+    column: (position.x / cell_size).floor().to_int_clamped(0, columns - 1),
+    row: (position.y / cell_size).floor().to_int_clamped(0, rows - 1),
+  }
+}
+
+pub fn Cell.index(self) -> Int { @row * columns + @column }
+
+fn cell_at(index: Int) -> Cell { Cell { column: index % columns, row: index / columns } }
+
+fn Cell.center(self) -> Vector { point(F64(@column) + 0.5, F64(@row) + 0.5) * cell_size }
+
+// Whether a drop over this cell draws heat from the other.
+pub fn Cell.covers(self, other: Cell) -> Bool {
+  (@column - other.column).abs() <= footprint_reach and (@row - other.row).abs() <= footprint_reach
+}
+
+pub type Heat { pub readonly cells: List<Celsius> }
+  claim @cells.size == columns * rows
+
+pub fn Heat.new(temperature_at: fn(Vector) -> Celsius) -> Heat {
+  Heat { cells: List.filled_by(columns * rows, index => temperature_at(cell_at(index).center())) }
+}
+
+pub fn Heat.of(self, cell: Cell) -> Celsius { @cells[cell.index()] }
+
+pub fn Heat.under(self, position: Vector) -> Celsius { @of(cell_under(position)) }
+
+// Cools the cells that a drop leaves as it goes from one cell to another, or to none if it's gone.
+// Metal cools only once it has been left, so a drop meets the temperatures that were on show when
+// it was flicked, until it crosses a trail.
+pub fn Heat.cool_behind(edit self, from: Cell, to: Cell?, chill: Chill) {
+  claim every cell: Cell {
+    @of(cell)
+      == if is_left(cell, from, to) { max(coolest, old @of(cell) - chill) } else { old @of(cell) }
+  }
+
+  for row in max(0, from.row - footprint_reach)..min(rows, from.row + footprint_reach + 1) {
+    for column in max(0, from.column - footprint_reach)..min(
+      columns,
+      from.column + footprint_reach + 1,
+    ) {
+      cell = Cell { column, row }
+      if is_left(cell, from, to) {
+        @cells[cell.index()] = max(coolest, @cells[cell.index()] - chill)
+      }
+    }
+  }
+}
+
+pub fn is_left(cell: Cell, from: Cell, to: Cell?) -> Bool {
+  from.covers(cell) and not (to is some(next) and next.covers(cell))
+}
