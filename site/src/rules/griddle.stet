@@ -1,0 +1,183 @@
+// A griddle in play: its heat, the drops on it, and what has reached the cup.
+import ./burner
+import ./drop { Drop, Volume, doses_left, doses_per_tick }
+import ./heat { Cell, Contact, Heat, cell_under, contact_at }
+import ./pan { Pan }
+import ./shot { Shot }
+import ./vector { Vector }
+
+pub type Griddle {
+  pub readonly pan: Pan,
+  pub readonly heat: Heat,
+  pub readonly drops: List<Drop> = [],
+  pub readonly flicks: Int = 0,
+  // The water that made dough, once some has.
+  pub readonly dough: Volume? = none,
+  next_id: Int = 0,
+  poured: Int = 0,
+  steamed: Int = 0,
+  served: Int = 0,
+}
+  // Every unit that was poured is in a drop, in the air or in the cup.
+  claim @poured == @drops.sum(drop => drop.volume) + @steamed + @served
+  claim every drop in @drops { drop.volume > 0 and drop.id < @next_id }
+  claim if @dough is some(volume) { @pan.order.judge(volume) == :dough }
+
+pub data Merge { first: Drop, second: Drop }
+
+// What happened in one tick, for the page to show and sound.
+pub data News {
+  impact: F64 = 0.0,
+  boiled_away: List<Drop> = [],
+  merge: Merge? = none,
+  served: Drop? = none,
+}
+
+pub fn Griddle.new(pan: Pan) -> Griddle {
+  var griddle = Griddle { pan, heat: burner.heat_from(pan.burners) }
+  for bead in pan.beads { griddle.pour(bead.volume, bead.position, Vector {}) }
+  griddle
+}
+
+fn Griddle.pour(edit self, volume: Volume, position: Vector, velocity: Vector) {
+  require volume > 0
+
+  @drops.push(Drop { id: @next_id, position, velocity, volume })
+  @next_id += 1
+  @poured += volume
+}
+
+pub fn Griddle.contact_of(self, drop: Drop) -> Contact { contact_at(@heat.under(drop.position)) }
+
+// Time stands still between shots, so a drop that comes to rest on its steam waits for the next.
+pub fn Griddle.is_busy(self) -> Bool {
+  @dough is none and @drops.any(drop => drop.speed() > 0.0 or @contact_of(drop) == :sizzling)
+}
+
+pub fn Griddle.can_flick(self) -> Bool { @dough is none and not @is_busy() }
+
+pub fn Griddle.flick(edit self, shot: Shot) {
+  // The shot meets the very temperatures that were there while it was aimed.
+  claim identical(@heat, old @heat)
+  claim if old @can_flick() {
+    @flicks == old @flicks + 1
+      and @drops.size == old @drops.size + 1
+      and identical(@drops[..old @drops.size], old @drops[..])
+      and @drops[old @drops.size].volume == shot.size
+  } else {
+    identical(self, old self)
+  }
+
+  if not @can_flick() { return }
+  @pour(shot.size, @pan.dropper, shot.velocity())
+  @flicks += 1
+}
+
+// Whether `drop` is one of `earlier`, with no more water than it had then.
+spec fn has_not_grown(drop: Drop, earlier: [Drop]) -> Bool {
+  any before in earlier { before.id == drop.id and drop.volume <= before.volume }
+}
+
+spec fn is_made_by(drop: Drop, merge: Merge, earlier: [Drop]) -> Bool {
+  has_not_grown(merge.first, earlier)
+    and has_not_grown(merge.second, earlier)
+    and merge.first.touches(merge.second)
+    and drop.volume == merge.first.volume + merge.second.volume
+}
+
+pub fn Griddle.tick(edit self) -> News {
+  // A drop never grows, except that two which touch become one with the water of both.
+  claim every drop in @drops {
+    has_not_grown(drop, old @drops)
+      or (result.merge is some(merge) and is_made_by(drop, merge, old @drops))
+  }
+
+  claim @drops.sum(drop => drop.volume) <= old @drops.sum(drop => drop.volume)
+
+  // Nothing changes while the player aims, and the metal never warms up again.
+  claim if not old @is_busy() { identical(self, old self) }
+  claim every cell: Cell { @heat.of(cell) <= old @heat.of(cell) }
+
+  // Dough is made just when a drop is in the cup with the right amount of water.
+  claim if result.served is some(drop) {
+    @pan.is_in_cup(drop.position)
+      and @dough == if @pan.order.judge(drop.volume) == :dough { some(drop.volume) } else { none }
+  } else {
+    @dough == old @dough
+  }
+
+  if not @is_busy() { return News {} }
+  var news = @advance_drops()
+  news.served = @serve()
+  news.merge = @merge_touching()
+  news
+}
+
+// Ticks until nothing moves.
+pub fn Griddle.play_out(edit self) {
+  while @is_busy() { _ = @tick() }
+}
+
+fn Griddle.advance_drops(edit self) -> News {
+  var news = News {}, left = List<Drop>(), steam = 0
+  for index, before in @drops {
+    invariant left.sum(drop => drop.volume) + steam == @drops[..index].sum(drop => drop.volume)
+    invariant steam >= 0
+    invariant every drop in left { drop.volume > 0 and has_not_grown(drop, @drops) }
+    invariant every cell: Cell { @heat.of(cell) <= old @heat.of(cell) }
+
+    var drop = before
+    news.impact += advance(edit drop, edit @heat, @pan)
+    steam += before.volume - drop.volume
+    if drop.volume > 0 { left.push(drop) } else { news.boiled_away.push(drop) }
+  }
+
+  @drops = left
+  @steamed += steam
+  news
+}
+
+// Moves one drop on by a tick, and returns how hard it hit any rim.
+fn advance(edit drop: Drop, edit heat: Heat, pan: Pan) -> F64 {
+  // It boils by the temperature directly beneath it, and by no other.
+  claim drop.volume == 0
+    or doses_left(drop)
+      == doses_left(old drop) - doses_per_tick(old heat.under(drop.position), old drop.speed())
+
+  from = cell_under(drop.position)
+  temperature = heat.of(from)
+  drop.boil(temperature)
+  drop.slide(contact_at(temperature), pan.push_at(drop.position))
+  impact = pan.turn_at_rims(edit drop)
+  to = if drop.volume > 0 { some(cell_under(drop.position)) } else { none }
+  heat.cool_behind(from, to, drop.chill())
+  impact
+}
+
+// Takes a drop that has reached the cup. After a wrong amount, the cup gets fresh flour.
+fn Griddle.serve(edit self) -> Drop? {
+  index = try @drops.find_where(drop => @pan.is_in_cup(drop.position))
+  drop = @drops.remove(index)
+  @served += drop.volume
+  if @pan.order.judge(drop.volume) == :dough { @dough = drop.volume }
+  drop
+}
+
+// Merges one pair of drops that touch. Any other pair has its turn a tick later.
+fn Griddle.merge_touching(edit self) -> Merge? {
+  (earlier, later) = try touching_pair(@drops)
+  merge = Merge { first: @drops[earlier], second: @drops[later] }
+  @drops[later] = merge.first.merged_with(merge.second)
+  _ = @drops.remove(earlier)
+  merge
+}
+
+fn touching_pair(drops: [Drop]) -> (Int, Int)? {
+  for later in 0..drops.size {
+    for earlier in 0..later {
+      if drops[earlier].touches(drops[later]) { return (earlier, later) }
+    }
+  }
+
+  none
+}

@@ -1,0 +1,100 @@
+import ./burner { Burner }
+import ./curve { arc, line, spot }
+import ./heat { height, width }
+import ./pan { Bead, Order, Ridges }
+import ./vector { point }
+
+// It's hot from the dropper to the cup, and cool along the top and the bottom.
+const lane = Pan {
+  dropper: point(100, 300),
+  cup: point(800, 300),
+  order: Order { ideal: 15, leeway: 2 },
+  burners: [Burner { curve: line(0, 300, 960, 300), reach: 120 }],
+}
+
+fn after(pan: Pan, shots: [Shot]) -> Griddle {
+  var griddle = Griddle(pan)
+  for shot in shots {
+    griddle.flick(shot)
+    griddle.play_out()
+  }
+
+  griddle
+}
+
+fn straight(size: Int, power: Int) -> Shot { Shot { size, angle: 0, power } }
+
+test "a drop that reaches the cup with the right water makes dough, and that ends the round" {
+  griddle = after(lane, [straight(21, 80), straight(30, 80)])
+  expect griddle.dough == 15 and griddle.flicks == 1 and griddle.drops.is_empty()
+}
+
+test "too much water or too little makes no dough, and doesn't add up in the cup" {
+  griddle = after(lane, [straight(40, 80), straight(13, 80), straight(14, 80)])
+  expect griddle.dough is none and griddle.can_flick() and griddle.served == 34 + 7 + 8
+}
+
+test "a drop that strays onto cool metal boils away" {
+  griddle = after(lane, [Shot { size: 20, angle: 80, power: 50 }])
+  expect griddle.drops.is_empty() and griddle.steamed == 20 and griddle.served == 0
+}
+
+test "a drop that stops on hot metal waits there, and the next one merges with it" {
+  parked = after(lane, [straight(30, 20)])
+  expect parked.can_flick() and parked.drops.map(drop => drop.volume) == [28]
+  merged = after(lane, [straight(30, 20), straight(30, 40)])
+  expect merged.drops.map(drop => drop.volume) == [55]
+}
+
+test "a second flick is ignored while the first is under way" {
+  var griddle = Griddle(lane)
+  griddle.flick(straight(20, 50))
+  griddle.flick(straight(20, 50))
+  expect griddle.flicks == 1 and griddle.drops.size == 1
+}
+
+test "a passage cools its own trail once, and leaves the rest alone" {
+  (fresh, used) = (Griddle(lane).heat, after(lane, [straight(40, 80)]).heat)
+  expect fresh.under(point(400, 300)) - used.under(point(400, 300)) == 6 + 37 / 5
+  expect fresh.under(point(400, 320)) == used.under(point(400, 320))
+  expect fresh.under(point(850, 300)) == used.under(point(850, 300))
+}
+
+test "a lane that's used often enough stops carrying drops" {
+  griddle = after(lane, List.filled(14, straight(40, 80)))
+  expect griddle.heat.under(point(200, 300)) < 200
+  expect after(lane, List.filled(15, straight(40, 80))).served - griddle.served < 10
+}
+
+test "until it bounces, a drop meets the temperatures that it was aimed over" (shot: Shot) {
+  var griddle = after(lane, [straight(40, 80)])
+  aimed_over = copy griddle.heat
+  griddle.flick(shot)
+  while griddle.is_busy() and griddle.tick().impact == 0.0 {
+    for drop in griddle.drops {
+      expect griddle.heat.under(drop.position) == aimed_over.under(drop.position)
+    }
+  }
+}
+
+// The wall shuts the drops into the left half, where ridges hurl them at it.
+const walled = Pan {
+  ..lane,
+  burners: [Burner { curve: spot(250, 300), reach: 500 }],
+  ridges: [Ridges { left: 200, top: 0, right: 420, bottom: 600, heading: 10 }],
+  rims: [line(480, 0, 480, 600), arc(300, 150, 60, sweep: 200), spot(440, 400)],
+  beads: [Bead { position: point(150, 200), volume: 30 }],
+}
+
+test "no drop gets through a rim or off the griddle" (first: Shot, second: Shot) {
+  var griddle = Griddle(walled)
+  for shot in [first, second] {
+    griddle.flick(shot)
+    while griddle.is_busy() {
+      _ = griddle.tick()
+      for drop in griddle.drops {
+        expect 0.0 < drop.position.x < width / 2.0 and 0.0 < drop.position.y < height
+      }
+    }
+  }
+}
