@@ -40,7 +40,7 @@ pub fn Cell.index(self) -> Int { @row * columns + @column }
 
 fn cell_at(index: Int) -> Cell { Cell { column: index % columns, row: index / columns } }
 
-fn Cell.center(self) -> Vector { point(F64(@column) + 0.5, F64(@row) + 0.5) * cell_size }
+pub fn Cell.center(self) -> Vector { point(F64(@column) + 0.5, F64(@row) + 0.5) * cell_size }
 
 // Whether a drop over this cell draws heat from the other.
 pub fn Cell.covers(self, other: Cell) -> Bool {

@@ -1,0 +1,29 @@
+// What the page tests share.
+import test_tabs { BrowserTab, css, open_tab, wait }
+import ./paint/heat_map { Color }
+
+pub fn open_game() -> BrowserTab {
+  tab = open_tab("/")
+  tab.set_frame_rate(10)
+  wait(200ms)
+  tab
+}
+
+// Where a point of the griddle is on the canvas, which is 1,000 units wide with a margin of 20.
+pub fn on_canvas(tab: BrowserTab, x: F64, y: F64) -> (F64, F64) {
+  scale = tab.bounding_box(css("canvas")).width / 1000.0
+  ((x + 20.0) * scale, (y + 20.0) * scale)
+}
+
+pub fn color_on_griddle(tab: BrowserTab, x: F64, y: F64) -> Color {
+  (left, top) = on_canvas(tab, x, y)
+  color = tab.color_at(css("canvas"), left, top)
+  Color { red: u8(color.r), green: u8(color.g), blue: u8(color.b) }
+}
+
+// The canvas blends a cell with its neighbors, which are a degree or two away.
+pub fn looks_like(seen: Color, wanted: Color) -> Bool {
+  [(seen.red, wanted.red), (seen.green, wanted.green), (seen.blue, wanted.blue)].all(
+    ((a, b)) => (Int(a) - Int(b)).abs() <= 2
+  )
+}

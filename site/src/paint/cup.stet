@@ -1,0 +1,31 @@
+// Draws the cup of flour, marked with the water that it needs.
+import browser
+import ../rules/pan { Order, Pan, cup_radius }
+import ../rules/vector { Vector, point, toward }
+import ./brush { Pen, at, disc, fill, fill_lit, stroke, write }
+
+const flour_radius = cup_radius - 8.0
+
+pub fn draw_cup(pen: Pen, pan: Pan) {
+  at(pen, pan.cup, () => {
+    draw_china(pen)
+    draw_flour(pen, pan.order)
+  })
+}
+
+fn draw_china(pen: Pen) {
+  disc(pen, point(3, 6), cup_radius + 2.0)
+  fill(pen, "rgb(0 0 0 / 0.35)")
+  disc(pen, toward(-35) * (cup_radius + 3.0), 10.0)
+  stroke(pen, "#3f9a96", 7.0)
+  disc(pen, Vector {}, cup_radius)
+  fill_lit(pen, cup_radius, "#bff0ea", "#6fc9c2", "#2c7f7d")
+  disc(pen, Vector {}, flour_radius + 2.0)
+  fill(pen, "#246a69")
+}
+
+fn draw_flour(pen: Pen, order: Order) {
+  disc(pen, Vector {}, flour_radius)
+  fill_lit(pen, flour_radius, "#ffffff", "#f8f2e4", "#d9ccb0")
+  write(pen, "{order.least()}–{order.most()}", 14.0, "#4a3420")
+}

@@ -1,0 +1,19 @@
+test "each dish's recipe makes dough with the ideal amount of water" {
+  dish = dishes[each(0..dishes.size)]
+  griddle = dish.after(dish.recipe)
+  expect (dish.name, griddle.dough) == (dish.name, some(dish.pan.order.ideal))
+  expect griddle.flicks == dish.par()
+}
+
+test "each dish begins at rest, with its dropper on metal that a drop can glide on" {
+  dish = dishes[each(0..dishes.size)]
+  griddle = dish.after([])
+  expect griddle.can_flick() and griddle.heat.under(dish.pan.dropper) >= 230
+}
+
+test "each dish forgives a hand that's a degree out" {
+  dish = dishes[each(0..dishes.size)]
+  var shots = copy dish.recipe
+  shots[shots.size - 1].angle += each(-1, 1)
+  expect (dish.name, dish.after(shots).dough is not none) == (dish.name, true)
+}
