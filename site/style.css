@@ -24,5 +24,15 @@ body { min-height: 100dvh; background: radial-gradient(120% 90% at 40% 45%, #2a1
 h1 { font-size: 1.6rem; white-space: nowrap }
 h1 em { color: var(--ember); font-weight: 400 }
 
-.stove { max-width: calc((100dvh - 6rem) * 1000 / 640) }
+/* The griddle is as large as it can be without making the page scroll. */
+main {
+  display: grid;
+  grid-template-columns: minmax(0, max(32rem, (100dvh - 8.5rem) * 1000 / 640)) 19rem;
+  gap: 1.25rem;
+  justify-content: center;
+  align-items: start;
+}
+
+aside { display: grid; gap: 1rem }
+
 canvas { display: block; width: 100%; aspect-ratio: 1000 / 640 }

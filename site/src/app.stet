@@ -1,4 +1,6 @@
+import ./controls { Controls }
 import ./stage { Stage }
+import ./ticket { Ticket }
 
 view Page() {
   <div class="kitchen dark">
@@ -7,6 +9,7 @@ view Page() {
     </header>
     <main>
       <div class="stove"><Stage/></div>
+      <aside><Ticket/><Controls/></aside>
     </main>
   </div>
 }

@@ -1,6 +1,7 @@
 // What the page tests share.
-import test_tabs { BrowserTab, css, open_tab, wait }
+import test_tabs { BrowserTab, becomes_true, css, open_tab, wait }
 import ./paint/heat_map { Color }
+import ./rules/shot { Shot }
 
 pub fn open_game() -> BrowserTab {
   tab = open_tab("/")
@@ -27,3 +28,23 @@ pub fn looks_like(seen: Color, wanted: Color) -> Bool {
     ((a, b)) => (Int(a) - Int(b)).abs() <= 2
   )
 }
+
+pub fn line_up(tab: BrowserTab, shot: Shot) {
+  tab.type("Size", "{shot.size}")
+  tab.type("Aim", "{shot.angle}")
+  tab.type("Power", "{shot.power}")
+}
+
+pub fn wait_for_rest(tab: BrowserTab) {
+  expect becomes_true(30s, () => not tab.is_visible("Hurry"))
+  wait(200ms)
+}
+
+pub fn play(tab: BrowserTab, shot: Shot) {
+  line_up(tab, shot)
+  tab.click("Flick")
+  tab.click("Hurry")
+  wait_for_rest(tab)
+}
+
+pub fn attempts(tab: BrowserTab) -> List<Text> { tab.texts(css(".attempts li")) }

@@ -13,7 +13,7 @@ fn animate(canvas: HTMLCanvasElement) {
   loop {
     now = await Window.next_frame()
     prepare(canvas, pen)
-    scene.draw(pen, game.griddle, now / 1000.0)
+    scene.draw(pen, game.round.griddle, game.shot, now / 1000.0)
   }
 }
 

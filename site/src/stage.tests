@@ -1,7 +1,8 @@
-import test_tabs
-import ./helpers { color_on_griddle, looks_like, open_game }
+import test_tabs { wait }
+import ./helpers { color_on_griddle, looks_like, open_game, play }
 import ./paint/heat_map { color_of }
 import ./rules/menu
+import ./rules/shot { Shot }
 import ./rules/vector { point }
 
 with test_tabs
@@ -12,4 +13,20 @@ test "the heat map shows the griddle's temperatures, each in its own place" {
   for at in [point(252.5, 447.5), point(472.5, 302.5), point(102.5, 102.5), point(602.5, 477.5)] {
     expect looks_like(color_on_griddle(tab, at.x, at.y), color_of(heat.under(at)))
   }
+}
+
+test "the heat map shows a trail's cooling until the griddle is reheated" {
+  tab = open_game()
+  shot = Shot { size: 40, angle: 0, power: 60 }
+  at = point(342.5, 402.5)
+  (fresh, used) =
+    (menu.dishes[0].after([]).heat.under(at), menu.dishes[0].after([shot]).heat.under(at))
+  expect fresh - used == 13
+  play(tab, shot)
+  expect looks_like(color_on_griddle(tab, at.x, at.y), color_of(used))
+  wait(3s)
+  expect looks_like(color_on_griddle(tab, at.x, at.y), color_of(used))
+  tab.click("Reheat")
+  wait(200ms)
+  expect looks_like(color_on_griddle(tab, at.x, at.y), color_of(fresh))
 }

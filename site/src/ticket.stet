@@ -1,0 +1,69 @@
+// The order ticket: what the dish needs, how much water is in play, and how each flick went.
+import ./game
+import ./rules/pan { Order }
+import ./rules/round { Attempt }
+import ./rules/shot { largest_size }
+
+const attempts_shown = 3
+
+pub view Ticket() {
+  dish = game.round.dish
+
+  <section class="ticket" aria-label="The order">
+    <h2>{dish.name}</h2>
+    <p class="tip">{dish.tip}</p>
+    <p class="order">
+      "The flour needs " <b>"{dish.pan.order.least()} to {dish.pan.order.most()}"</b> " units."
+    </p>
+    <Gauge order={dish.pan.order} water={water_in_play()}/>
+    <Attempts/>
+  </section>
+}
+
+fn water_in_play() -> Int {
+  if game.can_flick { return game.shot.size }
+  game.round.griddle.dough else game.round.flicked_drop()?.volume else 0
+}
+
+view Gauge(order: Order, water: Int) {
+  // Each unit has a slot on the scale, and the marker sits in the middle of its own.
+  slots = max(largest_size, order.most() + 8) + 1
+  slot_width = 100.0 / F64(slots)
+
+  <div class="gauge" role="img" aria-label="Water in the drop: {water}">
+    <div
+      class="wanted"
+      style.left="{F64(order.least()) * slot_width}%"
+      style.width="{F64(2 * order.leeway + 1) * slot_width}%"
+    ></div>
+    <div class="marker" style.left="{(F64(min(water, slots - 1)) + 0.5) * slot_width}%">
+      "{water}"
+    </div>
+  </div>
+}
+
+view Attempts() {
+  attempts = game.round.attempts
+
+  <ol class="attempts" aria-label="Flicks" aria-live="polite">
+    for index in max(0, attempts.size - attempts_shown)..attempts.size {
+      <li><b>"{index + 1}."</b> " {describe(attempts[index], game.round.dish.pan.order)}"</li>
+    }
+    if attempts.is_empty() { <li class="unplayed">"No flicks yet."</li> }
+  </ol>
+}
+
+fn describe(attempt: Attempt, order: Order) -> Text {
+  ending = match attempt.ending {
+    :under_way => "is under way…"
+    :boiled_away => "boiled away."
+    :at_rest(volume) => "came to rest as {volume}."
+    :in_cup(volume) => match order.judge(volume) {
+      :too_dry => "arrived as {volume}. Too dry!"
+      :too_wet => "arrived as {volume}. Too wet!"
+      :dough => "arrived as {volume}. Dough!"
+    }
+  }
+
+  "Size {attempt.shot.size} {ending}"
+}
