@@ -35,4 +35,4 @@ main {
 
 aside { display: grid; gap: 1rem }
 
-canvas { display: block; width: 100%; aspect-ratio: 1000 / 640 }
+canvas { display: block; width: 100%; aspect-ratio: 1000 / 640; cursor: crosshair; touch-action: none; user-select: none }

@@ -1,10 +1,11 @@
 // The sliders and buttons that line up a shot and take it.
 import icons { Icon }
+import ./aim
 import ./game
-import ./rules/shot { Shot, full_power, largest_size, least_power, smallest_size }
+import ./rules/shot { full_power, largest_size, least_power, smallest_size }
 
 pub view Controls() {
-  shot = game.shot
+  shot = aim.shot
 
   <section class="controls" aria-label="Your shot">
     <Dial
@@ -13,7 +14,7 @@ pub view Controls() {
       low={smallest_size}
       high={largest_size}
       setting={shot.size}
-      on.turn={game.set_shot(Shot { ..game.shot, size: value })}
+      on.turn={aim.set_size(value)}
     />
     <Dial
       label="Aim"
@@ -21,7 +22,7 @@ pub view Controls() {
       low={-180}
       high={180}
       setting={shot.angle}
-      on.turn={game.set_shot(Shot { ..game.shot, angle: value })}
+      on.turn={aim.set_angle(value)}
     />
     <Dial
       label="Power"
@@ -29,7 +30,7 @@ pub view Controls() {
       low={least_power}
       high={full_power}
       setting={shot.power}
-      on.turn={game.set_shot(Shot { ..game.shot, power: value })}
+      on.turn={aim.set_power(value)}
     />
     <div class="buttons">
       <button

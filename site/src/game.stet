@@ -1,31 +1,30 @@
-// The round that's being played, and the shot that's being lined up.
+// The round that's being played, and the clock that drives it.
+import ./aim
 import ./rules/drop { tick_seconds }
 import ./rules/menu
 import ./rules/round { Round }
-import ./rules/shot { Shot }
+import ./rules/track
 
-const opening_shot = Shot { size: 20, angle: 0, power: 70 }
+// The guide shows this much of a shot, and leaves the rest to the player's eye.
+const guide_ticks = 60
 
 // How many times faster a shot plays when the player hurries it.
 const hurry_factor = 6.0
 
 pub var round = Round(menu.dishes[0])
-pub var shot = opening_shot
 var is_hurried = false
 
 pub live is_busy = @round.griddle.is_busy()
 pub live can_flick = @round.griddle.can_flick()
-
-pub fn set_shot(take shot: Shot) { @shot = shot }
+pub live guide = track.foresee(@round.griddle, aim.shot, guide_ticks)
 
 pub fn flick() {
-  if @round.flick(@shot) { @is_hurried = false }
+  if @round.flick(aim.let_go()) { @is_hurried = false }
 }
 
 pub fn hurry() { @is_hurried = true }
 
-// Starts the dish again on a fresh griddle. The aim stays, so that a near miss is easy to mend.
-pub fn reheat() { @round = Round(@round.dish) }
+pub fn reheat() { @round = @round.reheated() }
 
 task play {
   run while @is_busy

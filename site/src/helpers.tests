@@ -48,3 +48,10 @@ pub fn play(tab: BrowserTab, shot: Shot) {
 }
 
 pub fn attempts(tab: BrowserTab) -> List<Text> { tab.texts(css(".attempts li")) }
+
+pub fn point_on_griddle(tab: BrowserTab, x: F64, y: F64) {
+  (left, top) = on_canvas(tab, x, y)
+  tab.point_at(css("canvas"), left, top)
+}
+
+pub fn dials(tab: BrowserTab) -> List<Text> { tab.texts(css(".dial b")) }

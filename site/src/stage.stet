@@ -1,11 +1,50 @@
-// The canvas that the griddle is drawn on.
+// The canvas that the griddle is drawn on, and the gestures that it takes.
 import browser
+import ./aim
 import ./game
 import ./paint/brush { Pen }
 import ./paint/scene
+import ./rules/vector { Vector, point }
+
+// How far a wheel has to turn to change the drop by one unit. A trackpad sends many small turns.
+const wheel_per_unit = 50.0
+
+var wheel_turned = 0.0
 
 pub view Stage() {
-  <canvas role="img" aria-label="The griddle" on.mount={await animate(element)}></canvas>
+  <canvas
+    role="img"
+    aria-label="The griddle"
+    on.mount={await animate(element)}
+    on.pointerdown={press(event)}
+    on.pointermove={aim.move_pull(event.id, on_griddle(event))}
+    on.pointerup={release(event)}
+    on.pointercancel={aim.abandon_pull()}
+    on.contextmenu={aim.abandon_pull()}
+    on.wheel.prevent={turn_wheel(event)}
+  ></canvas>
+}
+
+fn on_griddle(event: PointerEvent) -> Vector {
+  point(event.x, event.y) * (scene.width / event.width) - point(scene.margin, scene.margin)
+}
+
+fn press(event: PointerEvent) {
+  if event.button != 0 { return }
+  if game.can_flick { aim.start_pull(event.id, on_griddle(event)) } else { game.hurry() }
+}
+
+fn release(event: PointerEvent) {
+  pull = aim.pull else return
+  if pull.pointer_id != event.id { return }
+  if pull.is_taut() { game.flick() } else { aim.abandon_pull() }
+}
+
+fn turn_wheel(event: PointerEvent) {
+  @wheel_turned += event.dy
+  if @wheel_turned.abs() < wheel_per_unit { return }
+  aim.set_size(aim.shot.size + if @wheel_turned < 0.0 { 1 } else { -1 })
+  @wheel_turned = 0.0
 }
 
 fn animate(canvas: HTMLCanvasElement) {
@@ -13,7 +52,8 @@ fn animate(canvas: HTMLCanvasElement) {
   loop {
     now = await Window.next_frame()
     prepare(canvas, pen)
-    scene.draw(pen, game.round.griddle, game.shot, now / 1000.0)
+    aiming = scene.Aiming { shot: aim.shot, guide: game.guide, pull: aim.pull }
+    scene.draw(pen, game.round, aiming, now / 1000.0)
   }
 }
 

@@ -1,4 +1,5 @@
 // The order ticket: what the dish needs, how much water is in play, and how each flick went.
+import ./aim
 import ./game
 import ./rules/pan { Order }
 import ./rules/round { Attempt }
@@ -21,7 +22,7 @@ pub view Ticket() {
 }
 
 fn water_in_play() -> Int {
-  if game.can_flick { return game.shot.size }
+  if game.can_flick { return aim.shot.size }
   game.round.griddle.dough else game.round.flicked_drop()?.volume else 0
 }
 

@@ -1,11 +1,15 @@
 // Puts the whole picture together, from the metal up.
 import browser
 import ../rules/drop { Drop }
+import ../rules/pull { Pull }
+import ../rules/round { Round }
 import ../rules/shot { Shot }
+import ../rules/track { Track }
 import ../rules/griddle { Griddle }
 import ../rules/heat
 import ./brush { Pen }
 import ./cup
+import ./guides
 import ./metal
 import ./water
 
@@ -14,9 +18,14 @@ pub const margin = 20.0
 pub const width = heat.width + 2.0 * margin
 pub const height = heat.height + 2.0 * margin
 
-pub fn draw(pen: Pen, griddle: Griddle, shot: Shot, seconds: F64) {
+// The shot that's being lined up, and the start of its track.
+pub data Aiming { shot: Shot, guide: Track, pull: Pull? }
+
+pub fn draw(pen: Pen, round: Round, aiming: Aiming, seconds: F64) {
+  griddle = round.griddle
   metal.draw_heat(pen, griddle.heat)
   for ridges in griddle.pan.ridges { metal.draw_ridges(pen, ridges, seconds) }
+  guides.draw_last_track(pen, round.track)
   for rim in griddle.pan.rims { metal.draw_rim(pen, rim) }
   metal.draw_edge(pen)
   cup.draw_cup(pen, griddle.pan)
@@ -25,8 +34,12 @@ pub fn draw(pen: Pen, griddle: Griddle, shot: Shot, seconds: F64) {
     water.draw_drop(pen, drop, griddle.contact_of(drop), seconds)
   }
 
-  if griddle.can_flick() {
-    waiting = Drop { id: 0, position: griddle.pan.dropper, volume: shot.size }
-    water.draw_drop(pen, waiting, griddle.contact_of(waiting), seconds)
-  }
+  if griddle.can_flick() { draw_aiming(pen, griddle, aiming, seconds) }
+}
+
+fn draw_aiming(pen: Pen, griddle: Griddle, aiming: Aiming, seconds: F64) {
+  guides.draw_guide(pen, aiming.guide)
+  if aiming.pull is some(pull) { guides.draw_pull(pen, pull) }
+  waiting = Drop { id: 0, position: griddle.pan.dropper, volume: aiming.shot.size }
+  water.draw_drop(pen, waiting, griddle.contact_of(waiting), seconds)
 }

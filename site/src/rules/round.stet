@@ -3,6 +3,7 @@ import ./dish { Dish }
 import ./drop { Drop, Volume }
 import ./griddle { Griddle, News }
 import ./shot { Shot }
+import ./track { Track }
 
 pub type Ending = under_way | in_cup(volume: Volume) | at_rest(volume: Volume) | boiled_away
 
@@ -12,11 +13,16 @@ pub type Round {
   pub readonly dish: Dish,
   pub readonly griddle: Griddle,
   pub readonly attempts: List<Attempt> = [],
+  // Where the latest flick has gone.
+  pub readonly track: Track = Track {},
   // A drop that merges keeps the newer id, so this follows the flicked drop to its end.
   flicked_id: Int? = none,
 }
 
 pub fn Round.new(dish: Dish) -> Round { Round { dish, griddle: Griddle(dish.pan) } }
+
+// A fresh griddle for the same dish. The last track stays, so that a near miss is easy to mend.
+pub fn Round.reheated(self) -> Round { Round { ..Round(@dish), track: @track } }
 
 // The drop that was flicked last, while it's still on the griddle.
 pub fn Round.flicked_drop(self) -> Drop? {
@@ -29,10 +35,12 @@ pub fn Round.flick(edit self, shot: Shot) -> Bool {
   @griddle.flick(shot)
   @flicked_id = @griddle.drops.last()?.id
   @attempts.push(Attempt { shot })
+  @track = Track {}
   true
 }
 
 pub fn Round.tick(edit self) -> News {
+  @track.follow(@griddle, @flicked_id)
   news = @griddle.tick()
   if news.served is some(drop) {
     @end_attempt(:in_cup(drop.volume))

@@ -1,0 +1,43 @@
+// The shot that's being lined up.
+import ./rules/pull { Pull }
+import ./rules/shot { Shot, full_power, largest_size, least_power, smallest_size }
+import ./rules/vector { Vector }
+
+// A pull only changes this once it's let go, so one that's abandoned leaves no trace.
+var chosen = Shot { size: 20, angle: 0, power: 70 }
+pub var pull: Pull? = none
+
+pub live shot = @pull?.applied_to(@chosen) else @chosen
+
+pub fn set_size(size: Int) { @chosen.size = size.clamp(smallest_size, largest_size) }
+pub fn set_power(power: Int) { @chosen.power = power.clamp(least_power, full_power) }
+
+// An angle past either end comes round from the other.
+pub fn set_angle(angle: Int) {
+  @chosen.angle = if angle.abs() <= 180 { angle } else { (angle + 180).floor_mod(360) - 180 }
+}
+
+pub fn start_pull(pointer_id: Int, at: Vector) {
+  if @pull is none { @pull = Pull { pointer_id, anchor: at, hand: at } }
+}
+
+pub fn move_pull(pointer_id: Int, to: Vector) {
+  if edit @pull is some(pull) and pull.pointer_id == pointer_id { pull.hand = to }
+}
+
+pub fn abandon_pull() { @pull = none }
+
+// Ends any pull, and keeps the shot that it had lined up.
+pub fn let_go() -> Shot {
+  @chosen = @shot
+  @pull = none
+  @chosen
+}
+
+// A button that's let go in another window may never be reported.
+task abandon_pull_on_blur {
+  loop {
+    await Window.wait_for(["blur"])
+    abandon_pull()
+  }
+}

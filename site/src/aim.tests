@@ -1,0 +1,76 @@
+import test_tabs { BrowserTab, css, open_blank_tab, wait }
+import ./helpers {
+  attempts, color_on_griddle, dials, on_canvas, open_game, point_on_griddle, wait_for_rest,
+}
+
+with test_tabs
+
+// From (500, 300) to (386, 333) is 119 units, which is 70% power, at 16 degrees above the right.
+fn pull_back(tab: BrowserTab) {
+  point_on_griddle(tab, 500, 300)
+  tab.pointer_down()
+  point_on_griddle(tab, 386, 333)
+}
+
+test "pulling back aims the drop, and letting go flicks it" {
+  tab = open_game()
+  pull_back(tab)
+  expect dials(tab) == ["20", "-16°", "70%"] and attempts(tab) == ["No flicks yet."]
+  tab.pointer_up()
+  wait_for_rest(tab)
+  expect attempts(tab) == ["1. Size 20 arrived as 14. Dough!"]
+  expect dials(tab) == ["20", "-16°", "70%"]
+}
+
+test "a pull that goes back to where it began takes no shot, and leaves the aim as it was" {
+  tab = open_game()
+  pull_back(tab)
+  point_on_griddle(tab, 495, 302)
+  tab.pointer_up()
+  expect dials(tab) == ["20", "0°", "70%"] and attempts(tab) == ["No flicks yet."]
+}
+
+test "a pull that begins while a drop is under way takes no shot" {
+  tab = open_game()
+  tab.click("Flick")
+  pull_back(tab)
+  wait_for_rest(tab)
+  tab.pointer_up()
+  expect attempts(tab) == ["1. Size 20 boiled away."]
+}
+
+test "a second finger doesn't disturb a pull, and an interrupted pull takes no shot" {
+  tab = open_blank_tab()
+  tab.add_touch_screen()
+  tab.visit("/")
+  (x, y) = on_canvas(tab, 500, 300)
+  tab.finger_down(css("canvas"), x, y)
+  tab.finger_move(css("canvas"), x, y + 250.0)
+  tab.finger_down(css("canvas"), 100, 100, finger: 2)
+  tab.finger_move(css("canvas"), 50, 100, finger: 2)
+  tab.finger_up(finger: 2)
+  expect dials(tab) == ["20", "-90°", "100%"]
+  tab.cancel_touch()
+  expect dials(tab) == ["20", "0°", "70%"] and attempts(tab) == ["No flicks yet."]
+}
+
+test "the wheel sizes the drop, within the dropper's limits" {
+  tab = open_game()
+  tab.scroll_by(css("canvas"), 0, -100)
+  expect tab.value("Size") == "21"
+  tab.type("Size", "8")
+  tab.scroll_by(css("canvas"), 0, 100)
+  expect tab.value("Size") == "8"
+}
+
+fn has_dot_below_dropper(tab: BrowserTab) -> Bool {
+  any step in 0..16 { color_on_griddle(tab, 150, 450.0 + F64(step)).blue > 240 }
+}
+
+test "the guide's dots lie the way that the drop is aimed" {
+  tab = open_game()
+  expect not has_dot_below_dropper(tab)
+  tab.type("Aim", "90")
+  wait(200ms)
+  expect has_dot_below_dropper(tab)
+}

@@ -1,0 +1,32 @@
+// Draws the aids to aiming: tracks, and the band that the player pulls.
+import browser
+import ../rules/curve { Curve }
+import ../rules/pull { Pull }
+import ../rules/track { Track }
+import ./brush { Pen, disc, fill, stroke, trace }
+
+// The start of the coming shot, in dots that dwindle. They're blue where the drop would sizzle.
+pub fn draw_guide(pen: Pen, track: Track) {
+  for index, footprint in track.footprints {
+    remaining = 1.0 - F64(index) / F64(track.footprints.size)
+    disc(pen, footprint.position, 2.0 + 2.2 * remaining)
+    stroke(pen, "rgb(40 8 0 / 0.5)", 2.5)
+    fill(pen, if footprint.contact == :gliding { "#ffffff" } else { "#6fc3ff" })
+  }
+}
+
+pub fn draw_last_track(pen: Pen, track: Track) {
+  for footprint in track.footprints {
+    disc(pen, footprint.position, 1.6)
+    fill(pen, "rgb(255 255 255 / 0.5)")
+  }
+}
+
+pub fn draw_pull(pen: Pen, pull: Pull) {
+  trace(pen, Curve.line(pull.anchor, pull.hand))
+  stroke(pen, "rgb(255 243 220 / {if pull.is_taut() { 0.7 } else { 0.25 }})", 3.0)
+  disc(pen, pull.anchor, 4.0)
+  fill(pen, "#fff3dc")
+  disc(pen, pull.hand, 10.0)
+  stroke(pen, "#fff3dc", 2.5)
+}

@@ -1,0 +1,39 @@
+// Where a drop has been, or where it's about to go.
+import ./griddle { Griddle }
+import ./heat { Contact }
+import ./shot { Shot }
+import ./vector { Vector }
+
+const footprint_spacing = 14.0
+
+pub data Footprint { position: Vector, contact: Contact }
+
+pub data Track { footprints: List<Footprint> = [] }
+
+// Adds a footprint for the drop with this id, if it has moved far enough from the last one.
+pub fn Track.follow(edit self, griddle: Griddle, id: Int?) {
+  drop = griddle.drops.first_where(drop => drop.id == id) else return
+  if @footprints.last() is some(last)
+      and last.position.distance_to(drop.position) < footprint_spacing {
+    return
+  }
+
+  @footprints.push(Footprint { position: drop.position, contact: griddle.contact_of(drop) })
+}
+
+// The first ticks of a shot. They're played on a copy of the griddle, by the same rules as the real
+// one.
+pub fn foresee(griddle: Griddle, shot: Shot, ticks: Int) -> Track {
+  var track = Track {}
+  if not griddle.can_flick() { return track }
+
+  var rehearsal = copy griddle
+  rehearsal.flick(shot)
+  id = rehearsal.drops.last()?.id
+  for _ in 0..ticks {
+    track.follow(rehearsal, id)
+    _ = rehearsal.tick()
+  }
+
+  track
+}
