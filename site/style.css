@@ -21,7 +21,8 @@ body { min-height: 100dvh; background: radial-gradient(120% 90% at 40% 45%, #2a1
   background: none;
 }
 
-h1 { font-size: 1.6rem; white-space: nowrap }
+.kitchen > header { display: flex; gap: 0.25rem; align-items: center }
+h1 { margin: 0 auto 0 0; font-size: 1.6rem; white-space: nowrap }
 h1 em { color: var(--ember); font-weight: 400 }
 
 /* The griddle is as large as it can be without making the page scroll. */

@@ -36,7 +36,7 @@ pub view Controls() {
       <button
         class="primary"
         disabled={not game.can_flick and not game.is_busy}
-        on.click={if game.is_busy { game.hurry() } else { game.flick() }}
+        on.click={game.flick_or_hurry()}
       >
         if game.is_busy {
           <Icon name={icons.fast_forward}/>"Hurry"

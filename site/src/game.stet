@@ -24,6 +24,10 @@ pub fn flick() {
 
 pub fn hurry() { @is_hurried = true }
 
+pub fn flick_or_hurry() {
+  if @is_busy { hurry() } else { flick() }
+}
+
 pub fn reheat() { @round = @round.reheated() }
 
 task play {

@@ -4,25 +4,32 @@ import ./aim
 import ./game
 import ./paint/brush { Pen }
 import ./paint/scene
+import ./rules/heat
 import ./rules/vector { Vector, point }
+import ./thermometer { Thermometer }
 
 // How far a wheel has to turn to change the drop by one unit. A trackpad sends many small turns.
 const wheel_per_unit = 50.0
 
 var wheel_turned = 0.0
+var pointer: Vector? = none
 
 pub view Stage() {
-  <canvas
-    role="img"
-    aria-label="The griddle"
-    on.mount={await animate(element)}
-    on.pointerdown={press(event)}
-    on.pointermove={aim.move_pull(event.id, on_griddle(event))}
-    on.pointerup={release(event)}
-    on.pointercancel={aim.abandon_pull()}
-    on.contextmenu={aim.abandon_pull()}
-    on.wheel.prevent={turn_wheel(event)}
-  ></canvas>
+  <div class="stove">
+    <canvas
+      role="img"
+      aria-label="The griddle"
+      on.mount={await animate(element)}
+      on.pointerdown={press(event)}
+      on.pointermove={follow(event)}
+      on.pointerleave={@pointer = none}
+      on.pointerup={release(event)}
+      on.pointercancel={aim.abandon_pull()}
+      on.contextmenu={aim.abandon_pull()}
+      on.wheel.prevent={turn_wheel(event)}
+    ></canvas>
+    <Thermometer pointer={@pointer}/>
+  </div>
 }
 
 fn on_griddle(event: PointerEvent) -> Vector {
@@ -32,6 +39,13 @@ fn on_griddle(event: PointerEvent) -> Vector {
 fn press(event: PointerEvent) {
   if event.button != 0 { return }
   if game.can_flick { aim.start_pull(event.id, on_griddle(event)) } else { game.hurry() }
+}
+
+fn follow(event: PointerEvent) {
+  position = on_griddle(event)
+  is_over_metal = 0.0 <= position.x < heat.width and 0.0 <= position.y < heat.height
+  @pointer = if is_over_metal { position } else { none }
+  aim.move_pull(event.id, position)
 }
 
 fn release(event: PointerEvent) {

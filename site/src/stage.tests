@@ -1,5 +1,5 @@
-import test_tabs { wait }
-import ./helpers { color_on_griddle, looks_like, open_game, play }
+import test_tabs { css, wait }
+import ./helpers { color_on_griddle, looks_like, open_game, play, point_on_griddle }
 import ./paint/heat_map { color_of }
 import ./rules/menu
 import ./rules/shot { Shot }
@@ -29,4 +29,18 @@ test "the heat map shows a trail's cooling until the griddle is reheated" {
   tab.click("Reheat")
   wait(200ms)
   expect looks_like(color_on_griddle(tab, at.x, at.y), color_of(fresh))
+}
+
+test "the thermometer reads the metal under the pointer, or under a drop that's moving" {
+  tab = open_game()
+  heat = menu.dishes[0].after([]).heat
+  expect tab.texts(css(".reading"))
+    == ["{heat.under(point(150, 400))}°C under the drop: water glides"]
+  point_on_griddle(tab, 102.5, 82.5)
+  expect tab.texts(css(".reading"))
+    == ["{heat.under(point(102.5, 82.5))}°C under the pointer: water sizzles"]
+  tab.type("Aim", "-90")
+  tab.press("space")
+  wait(700ms)
+  expect tab.has_text(css(".reading"), "under the drop: water sizzles")
 }

@@ -1,0 +1,39 @@
+// How to play.
+import widgets/dialog
+import widgets/shortcuts
+import ./keys
+import ./rules/heat { glide_point }
+
+pub view Help(on.close) {
+  <dialog.Dialog class="help" aria-label="How to play" on.close={on.close()}>
+    <h2>"How to play"</h2>
+    <p>
+      "On a very hot pan, water floats on its own steam, and lasts far longer than on a merely hot one. "
+      "Get one drop into the cup of flour, with the right amount of water left."
+    </p>
+    <div class="halves">
+      <ul>
+        <li>
+          <b>"Pull back"</b>
+          " anywhere on the griddle, and let go. Set the size by the slider or the wheel."
+        </li>
+        <li>
+          <b>"Glowing metal"</b>
+          " is {glide_point}°C or more, and a drop glides on it. On blue metal it sizzles away."
+        </li>
+        <li><b>"Ridges"</b> " push a gliding drop along, and " <b>"rims"</b> " turn it."</li>
+        <li>
+          <b>"Drops merge"</b>
+          " when they touch. One that stops on hot metal waits for your next flick."
+        </li>
+        <li>
+          <b>"Every passage cools the metal,"</b> " until you reheat it and start the dish again."
+        </li>
+      </ul>
+      <shortcuts.Sheet commands={keys.commands}/>
+    </div>
+    <footer>
+      <button class="primary" autofocus on.click={on.close()}>"Back to the griddle"</button>
+    </footer>
+  </dialog.Dialog>
+}
