@@ -3,8 +3,10 @@ import ./rules/pull { Pull }
 import ./rules/shot { Shot, full_power, largest_size, least_power, smallest_size }
 import ./rules/vector { Vector }
 
+const opening_shot = Shot { size: 20, angle: 0, power: 70 }
+
 // A pull only changes this once it's let go, so one that's abandoned leaves no trace.
-var chosen = Shot { size: 20, angle: 0, power: 70 }
+var chosen = opening_shot
 pub var pull: Pull? = none
 
 pub live shot = @pull?.applied_to(@chosen) else @chosen
@@ -15,6 +17,11 @@ pub fn set_power(power: Int) { @chosen.power = power.clamp(least_power, full_pow
 // An angle past either end comes round from the other.
 pub fn set_angle(angle: Int) {
   @chosen.angle = if angle.abs() <= 180 { angle } else { (angle + 180).floor_mod(360) - 180 }
+}
+
+pub fn reset() {
+  @chosen = opening_shot
+  @pull = none
 }
 
 pub fn start_pull(pointer_id: Int, at: Vector) {

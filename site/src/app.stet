@@ -2,15 +2,22 @@ import icons { Icon }
 import ./controls { Controls }
 import ./help { Help }
 import ./keys
+import ./menu_board { MenuBoard }
+import ./progress
 import ./stage { Stage }
 import ./ticket { Ticket }
 
 var is_help_open = false
+var is_menu_open = false
 
 view Page() {
   <div class="kitchen dark" on.keydown={keys.press(event)}>
     <header>
       <h1>"Skitter " <em>"on the"</em> " Griddle"</h1>
+      <span class="tally" title="Stars earned">
+        <Icon name={icons.star}/>"{progress.stars_earned} / {progress.stars_on_offer}"
+      </span>
+      <button on.click={@is_menu_open = true}><Icon name={icons.utensils}/>"Menu"</button>
       <button
         class="ghost icon"
         aria-label="How to play"
@@ -24,6 +31,7 @@ view Page() {
       <Stage/>
       <aside><Ticket/><Controls/></aside>
     </main>
+    if @is_menu_open { <MenuBoard on.close={@is_menu_open = false}/> }
     if @is_help_open { <Help on.close={@is_help_open = false}/> }
   </div>
 }

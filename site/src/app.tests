@@ -6,7 +6,7 @@ with test_tabs
 
 test "the ticket gives the order, and says how each of the last three flicks ended" {
   tab = open_game()
-  expect tab.texts(css(".order")) == ["The flour needs 10 to 18 units."]
+  expect tab.texts(css(".order")) == ["The flour needs 10 to 18 units, ideally 14."]
   expect attempts(tab) == ["No flicks yet."]
   play(tab, Shot { size: 10, angle: -90, power: 60 })
   play(tab, Shot { size: 15, angle: -16, power: 70 })

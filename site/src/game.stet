@@ -1,8 +1,10 @@
 // The round that's being played, and the clock that drives it.
 import ./aim
+import ./progress
+import ./rules/dish { Dish }
 import ./rules/drop { tick_seconds }
-import ./rules/menu
 import ./rules/round { Round }
+import ./rules/score
 import ./rules/track
 
 // The guide shows this much of a shot, and leaves the rest to the player's eye.
@@ -11,12 +13,18 @@ const guide_ticks = 60
 // How many times faster a shot plays when the player hurries it.
 const hurry_factor = 6.0
 
-pub var round = Round(menu.dishes[0])
+pub var round = Round(progress.dish_to_resume())
 var is_hurried = false
 
 pub live is_busy = @round.griddle.is_busy()
 pub live can_flick = @round.griddle.can_flick()
+pub live review = score.review(@round)
 pub live guide = track.foresee(@round.griddle, aim.shot, guide_ticks)
+
+pub fn start(dish: Dish) {
+  @round = Round(dish)
+  aim.reset()
+}
 
 pub fn flick() {
   if @round.flick(aim.let_go()) { @is_hurried = false }
@@ -44,7 +52,14 @@ task play {
     last_frame = now
     while seconds_owed >= tick_seconds {
       seconds_owed -= tick_seconds
-      _ = @round.tick()
+      tick()
     }
+  }
+}
+
+fn tick() {
+  news = @round.tick()
+  if news.served is not none and @review is some(review) {
+    progress.record(@round.dish.name, review.stars())
   }
 }

@@ -29,6 +29,10 @@ pub view Help(on.close) {
         <li>
           <b>"Every passage cools the metal,"</b> " until you reheat it and start the dish again."
         </li>
+        <li>
+          <b>"Three stars:"</b>
+          " one for dough, one for keeping to par, and one for the ideal amount."
+        </li>
       </ul>
       <shortcuts.Sheet commands={keys.commands}/>
     </div>

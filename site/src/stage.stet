@@ -2,11 +2,11 @@
 import browser
 import ./aim
 import ./game
-import ./paint/brush { Pen }
 import ./paint/scene
 import ./rules/heat
 import ./rules/vector { Vector, point }
 import ./thermometer { Thermometer }
+import ./verdict { Verdict }
 
 // How far a wheel has to turn to change the drop by one unit. A trackpad sends many small turns.
 const wheel_per_unit = 50.0
@@ -29,6 +29,7 @@ pub view Stage() {
       on.wheel.prevent={turn_wheel(event)}
     ></canvas>
     <Thermometer pointer={@pointer}/>
+    if game.review is some(review) { <Verdict review={review}/> }
   </div>
 }
 
@@ -65,15 +66,15 @@ fn animate(canvas: HTMLCanvasElement) {
   pen = canvas.get_context("2d") else return
   loop {
     now = await Window.next_frame()
-    prepare(canvas, pen)
+    scene.prepare(pen, fit_to_screen(canvas))
     aiming = scene.Aiming { shot: aim.shot, guide: game.guide, pull: aim.pull }
     scene.draw(pen, game.round, aiming, now / 1000.0)
   }
 }
 
-// Gives the canvas a pixel for each of the screen's, wipes it, and has the pen use the griddle's
+// Gives the canvas a pixel for each of the screen's, and returns how many make one of the griddle's
 // units.
-fn prepare(canvas: HTMLCanvasElement, pen: Pen) {
+fn fit_to_screen(canvas: HTMLCanvasElement) -> F64 {
   scale = F64(canvas.client_width) * window.device_pixel_ratio / scene.width
   width = (scene.width * scale).round().to_int_clamped(1, 8000)
   if canvas.width != width {
@@ -81,6 +82,5 @@ fn prepare(canvas: HTMLCanvasElement, pen: Pen) {
     canvas.height = (scene.height * scale).round().to_int_clamped(1, 8000)
   }
 
-  pen.set_transform(scale, 0, 0, scale, scene.margin * scale, scene.margin * scale)
-  pen.clear_rect(-scene.margin, -scene.margin, scene.width, scene.height)
+  scale
 }

@@ -37,3 +37,6 @@ p { margin: 0 }
 .attempts { min-height: 4.9rem; margin: 0; padding-left: 0; list-style: none; font-size: 0.9rem }
 .attempts li { margin: 0; color: var(--faded) }
 .attempts li:last-child:not(.unplayed) { color: inherit; font-weight: 600 }
+
+.heading { display: flex; justify-content: space-between; align-items: center; font-size: 1.1rem }
+.heading > span:first-child { color: var(--faded); font-size: 0.75rem; letter-spacing: 0.08em; text-transform: uppercase }

@@ -1,9 +1,12 @@
 // The order ticket: what the dish needs, how much water is in play, and how each flick went.
 import ./aim
 import ./game
+import ./progress
+import ./rules/menu
 import ./rules/pan { Order }
 import ./rules/round { Attempt }
 import ./rules/shot { largest_size }
+import ./stars { StarRow }
 
 const attempts_shown = 3
 
@@ -11,10 +14,20 @@ pub view Ticket() {
   dish = game.round.dish
 
   <section class="ticket" aria-label="The order">
+    <div class="heading">
+      <span>
+        if menu.position_of(dish) is some(index) { "Order {index + 1} of {menu.dishes.size} · " }
+        "Par {dish.par()}"
+      </span>
+      <StarRow stars={progress.stars_for(dish)}/>
+    </div>
     <h2>{dish.name}</h2>
     <p class="tip">{dish.tip}</p>
     <p class="order">
-      "The flour needs " <b>"{dish.pan.order.least()} to {dish.pan.order.most()}"</b> " units."
+      "The flour needs "
+      <b>"{dish.pan.order.least()} to {dish.pan.order.most()}"</b>
+      " units, ideally "
+      <b>"{dish.pan.order.ideal}"</b> "."
     </p>
     <Gauge order={dish.pan.order} water={water_in_play()}/>
     <Attempts/>

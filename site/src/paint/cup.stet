@@ -6,10 +6,10 @@ import ./brush { Pen, at, disc, fill, fill_lit, stroke, write }
 
 const flour_radius = cup_radius - 8.0
 
-pub fn draw_cup(pen: Pen, pan: Pan) {
+pub fn draw_cup(pen: Pen, pan: Pan, dough: Int?) {
   at(pen, pan.cup, () => {
     draw_china(pen)
-    draw_flour(pen, pan.order)
+    if dough is some(volume) { draw_dough(pen, volume) } else { draw_flour(pen, pan.order) }
   })
 }
 
@@ -28,4 +28,10 @@ fn draw_flour(pen: Pen, order: Order) {
   disc(pen, Vector {}, flour_radius)
   fill_lit(pen, flour_radius, "#ffffff", "#f8f2e4", "#d9ccb0")
   write(pen, "{order.least()}–{order.most()}", 14.0, "#4a3420")
+}
+
+fn draw_dough(pen: Pen, volume: Int) {
+  disc(pen, Vector {}, flour_radius + 1.0)
+  fill_lit(pen, flour_radius, "#fff3cf", "#f3cf86", "#b9823a")
+  write(pen, "{volume}", 22.0, "#6b4212")
 }

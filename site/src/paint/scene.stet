@@ -21,20 +21,28 @@ pub const height = heat.height + 2.0 * margin
 // The shot that's being lined up, and the start of its track.
 pub data Aiming { shot: Shot, guide: Track, pull: Pull? }
 
+// Wipes the canvas, and has the pen use the griddle's units, at `scale` pixels each.
+pub fn prepare(pen: Pen, scale: F64) {
+  pen.set_transform(scale, 0, 0, scale, margin * scale, margin * scale)
+  pen.clear_rect(-margin, -margin, width, height)
+}
+
 pub fn draw(pen: Pen, round: Round, aiming: Aiming, seconds: F64) {
-  griddle = round.griddle
+  draw_griddle(pen, round.griddle, seconds, track: round.track)
+  if round.griddle.can_flick() { draw_aiming(pen, round.griddle, aiming, seconds) }
+}
+
+pub fn draw_griddle(pen: Pen, griddle: Griddle, seconds: F64, track: Track = Track {}) {
   metal.draw_heat(pen, griddle.heat)
   for ridges in griddle.pan.ridges { metal.draw_ridges(pen, ridges, seconds) }
-  guides.draw_last_track(pen, round.track)
+  guides.draw_last_track(pen, track)
   for rim in griddle.pan.rims { metal.draw_rim(pen, rim) }
   metal.draw_edge(pen)
-  cup.draw_cup(pen, griddle.pan)
+  cup.draw_cup(pen, griddle.pan, griddle.dough)
   water.draw_dropper(pen, griddle.pan.dropper)
   for drop in griddle.drops {
     water.draw_drop(pen, drop, griddle.contact_of(drop), seconds)
   }
-
-  if griddle.can_flick() { draw_aiming(pen, griddle, aiming, seconds) }
 }
 
 fn draw_aiming(pen: Pen, griddle: Griddle, aiming: Aiming, seconds: F64) {

@@ -8,6 +8,10 @@ import ./vector { point }
 
 pub const dishes: List<Dish> = [first_flick, cold_snap, bank_shot]
 
+pub fn position_of(dish: Dish) -> Int? { dishes.find_where(other => other.name == dish.name) }
+
+pub fn dish_after(dish: Dish) -> Dish? { dishes.get(try position_of(dish) + 1) }
+
 const first_flick = Dish {
   name: "First Flick",
   tip: "A drop glides over glowing metal, and shrinks a little as it goes.",

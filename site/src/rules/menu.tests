@@ -17,3 +17,6 @@ test "each dish forgives a hand that's a degree out" {
   shots[shots.size - 1].angle += each(-1, 1)
   expect (dish.name, dish.after(shots).dough is not none) == (dish.name, true)
 }
+
+// Stars are saved under the names.
+expect Set.of(dishes.map(dish => dish.name)).size == dishes.size

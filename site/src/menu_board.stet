@@ -1,0 +1,56 @@
+// The dialog in which to choose a dish, with a picture of each griddle.
+import browser
+import icons { Icon }
+import widgets/dialog
+import ./game
+import ./paint/scene
+import ./progress
+import ./rules/dish { Dish }
+import ./rules/griddle { Griddle }
+import ./rules/menu
+import ./stars { StarRow }
+
+pub view MenuBoard(on.close) {
+  fn choose(dish: Dish) {
+    game.start(dish)
+    on.close()
+  }
+
+  <dialog.Dialog class="board" aria-label="The menu" on.close={on.close()}>
+    <header>
+      <h2>"The menu"</h2>
+      <button class="ghost icon" aria-label="Close" on.click={on.close()}>
+        <Icon name={icons.x}/>
+      </button>
+    </header>
+    <div class="dishes">
+      for dish in menu.dishes key dish.name { <Card dish={dish} on.choose={choose(dish)}/> }
+    </div>
+  </dialog.Dialog>
+}
+
+view Card(dish: Dish, on.choose) {
+  is_current = dish.name == game.round.dish.name
+
+  <button
+    class="plain dish"
+    class.current={is_current}
+    autofocus={is_current}
+    on.click={on.choose()}
+  >
+    <canvas
+      width="400"
+      height="256"
+      aria-hidden="true"
+      on.mount={draw_thumbnail(element, dish)}
+    ></canvas>
+    <span class="name">{dish.name}</span>
+    <StarRow stars={progress.stars_for(dish)}/>
+  </button>
+}
+
+fn draw_thumbnail(canvas: HTMLCanvasElement, dish: Dish) {
+  pen = canvas.get_context("2d") else return
+  scene.prepare(pen, F64(canvas.width) / scene.width)
+  scene.draw_griddle(pen, Griddle(dish.pan), 0.0)
+}

@@ -1,0 +1,19 @@
+// The player's stars, which the browser keeps from one visit to the next.
+import storage
+import ./rules/dish { Dish }
+import ./rules/menu
+import ./rules/score { Scorebook, Stars, most_stars }
+
+live scorebook = storage.slot("scorebook", Scorebook())
+
+pub const stars_on_offer = menu.dishes.size * most_stars
+pub live stars_earned = menu.dishes.sum(dish => stars_for(dish))
+
+pub fn stars_for(dish: Dish) -> Stars { @scorebook.value.stars_for(dish.name) }
+
+pub fn record(name: Str, stars: Stars) { @scorebook.change(book => book.record(name, stars)) }
+
+// The first dish that has yet to be made, or the first of all if there's none.
+pub fn dish_to_resume() -> Dish {
+  menu.dishes.first_where(dish => stars_for(dish) == 0) else menu.dishes[0]
+}

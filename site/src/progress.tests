@@ -1,0 +1,58 @@
+import test_tabs { BrowserTab, css, open_blank_tab, wait }
+import ./helpers { attempts, dials, open_game, play }
+import ./rules/shot { Shot }
+
+with test_tabs
+
+const miss = Shot { size: 10, angle: 90, power: 60 }
+const exact = Shot { size: 20, angle: -16, power: 70 }
+
+fn tally(tab: BrowserTab) -> List<Text> { tab.texts(css(".tally")) }
+
+test "dough earns stars, and the next dish starts afresh" {
+  tab = open_game()
+  play(tab, Shot { ..exact, size: 22 })
+  wait(1s)
+  expect tab.is_disabled("Flick") and tally(tab) == ["2 / {stars_on_offer}"]
+  expect tab.texts(css(".verdict li"))
+    == ["Met: Make dough", "Met: Take no more than 1 flick", "Missed: Arrive with exactly 14"]
+  expect tab.count(css(".verdict .earned")) == 2
+  tab.press("enter")
+  expect tab.texts(css("h2")) == ["Cold Snap"] and tab.count(css(".ticket .earned")) == 0
+  expect attempts(tab) == ["No flicks yet."] and dials(tab) == ["20", "0°", "70%"]
+}
+
+test "a dish keeps its best stars, and a reload goes on from the first that isn't made" {
+  tab = open_game()
+  play(tab, exact)
+  wait(1s)
+  tab.click("Cook it again")
+  play(tab, miss)
+  play(tab, exact)
+  wait(1s)
+  expect tab.count(css(".verdict .earned")) == 2 and tab.count(css(".ticket .earned")) == 3
+  tab.reload()
+  expect tally(tab) == ["3 / {stars_on_offer}"] and tab.texts(css("h2")) == ["Cold Snap"]
+}
+
+test "the menu shows each dish's stars, and choosing one in the middle of a shot drops that shot" {
+  tab = open_game()
+  tab.store(:local, "scorebook", `{"best":{"Cold Snap":1,"Bank Shot":3,"Off the Menu":2}}`)
+  tab.click("Flick")
+  tab.click("Menu")
+  expect tally(tab) == ["4 / {stars_on_offer}"]
+  for (number, stars) in [(1, 0), (2, 1), (3, 3)] {
+    expect tab.count(css(".dish:nth-child({number}) .earned")) == stars
+  }
+
+  tab.click(css(".dish:nth-child(3)"))
+  wait(1s)
+  expect tab.texts(css("h2")) == ["Bank Shot"] and attempts(tab) == ["No flicks yet."]
+}
+
+test "a scorebook that can't be read counts as empty" {
+  tab = open_blank_tab()
+  tab.store(:local, "scorebook", `{"best":{"First Flick":99}}`)
+  tab.visit("/")
+  expect tally(tab) == ["0 / {stars_on_offer}"] and tab.texts(css("h2")) == ["First Flick"]
+}

@@ -1,0 +1,38 @@
+// The stars that a round earns, and the book that keeps each dish's best.
+import json { Json }
+import ./round { Round }
+
+pub const most_stars = 3
+pub type Stars = Int where 0 <= it <= most_stars
+
+// Dough earns one star, and each of these earns another.
+pub data Review { is_on_par: Bool, is_exact: Bool }
+
+pub fn Review.stars(self) -> Stars {
+  1 + (if @is_on_par { 1 } else { 0 }) + (if @is_exact { 1 } else { 0 })
+}
+
+pub fn review(round: Round) -> Review? {
+  claim (result is none) == (round.griddle.dough is none)
+
+  volume = try round.griddle.dough
+  Review {
+    is_on_par: round.griddle.flicks <= round.dish.par(),
+    is_exact: volume == round.griddle.pan.order.ideal,
+  }
+}
+
+// It's kept by each dish's name, so that the menu can be put in another order.
+pub type Scorebook { best: Map<Text, Stars> = Map() }
+pub Scorebook is Json
+
+pub fn Scorebook.new() -> Scorebook { Scorebook {} }
+
+pub fn Scorebook.stars_for(self, name: Str) -> Stars { @best.get(name) else 0 }
+
+pub fn Scorebook.record(edit self, name: Str, stars: Stars) {
+  claim @stars_for(name) == max(stars, old @stars_for(name))
+  claim every other, best in old @best { @stars_for(other) >= best }
+
+  @best[name] = max(stars, @stars_for(name))
+}

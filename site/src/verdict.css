@@ -1,0 +1,25 @@
+.verdict {
+  position: absolute;
+  top: 47%;
+  left: 50%;
+  display: grid;
+  gap: 0.75rem;
+  justify-items: center;
+  width: max-content;
+  padding: 1.4rem 2rem;
+  translate: -50% -50%;
+  border: 1px solid #ffffff26;
+  border-radius: 1.1rem;
+  background: #1a1310f2;
+  box-shadow: 0 1rem 3rem #000a;
+  animation: rise 350ms ease-out;
+}
+
+@keyframes rise { from { opacity: 0; scale: 0.85 } }
+@media (prefers-reduced-motion) { .verdict { animation: none } }
+
+.award { display: flex; font-size: 2.6rem }
+h2 { margin: 0; font: 700 1.8rem var(--font-heading) }
+ul { display: grid; gap: 0.25rem; margin: 0 0 0.3rem; padding: 0; list-style: none }
+li { display: flex; gap: 0.5rem; align-items: center; margin: 0; color: var(--muted-foreground) }
+.met { color: #a9e6b5 }

@@ -1,0 +1,53 @@
+// The card that's laid on the griddle once there's dough.
+import icons { Icon }
+import ./game
+import ./rules/menu
+import ./rules/score { Review }
+import ./stars { StarRow }
+
+pub view Verdict(review: Review) {
+  var is_shown = false
+
+  // The dough gets a moment to itself, and a late press of Space doesn't land on a button.
+  task appear {
+    await sleep(800ms)
+    @is_shown = true
+  }
+
+  if @is_shown {
+    dish = game.round.dish
+    <section class="verdict" aria-label="Your stars">
+      <div class="award"><StarRow stars={review.stars()}/></div>
+      <h2>{headline(review)}</h2>
+      <ul>
+        <Goal is_met={true}>"Make dough"</Goal>
+        <Goal is_met={review.is_on_par}>"Take no more than {dish.par().with_noun("flick")}"</Goal>
+        <Goal is_met={review.is_exact}>"Arrive with exactly {dish.pan.order.ideal}"</Goal>
+      </ul>
+      <div class="row">
+        <button on.click={game.reheat()}>"Cook it again"</button>
+        if menu.dish_after(dish) is some(next) {
+          <button class="primary" autofocus on.click={game.start(next)}>"Next dish"</button>
+        }
+      </div>
+    </section>
+  }
+}
+
+fn headline(review: Review) -> Text {
+  match review.stars() {
+    3 => "Perfect dough!"
+    2 => "Lovely dough!"
+    else => "That's dough!"
+  }
+}
+
+view Goal(is_met: Bool, children: view()) {
+  <li class.met={is_met}>
+    <Icon name={if is_met { icons.check } else { icons.x }}/>
+    <span class="sr-only">
+      if is_met { "Met: " } else { "Missed: " }
+    </span>
+    children()
+  </li>
+}
