@@ -56,16 +56,19 @@ pub fn draw_edge(pen: Pen) {
   stroke(pen, "#77706a", 1.5)
 }
 
-pub fn draw_rim(pen: Pen, rim: Curve) {
-  at(pen, point(2, 4), () => {
-    trace(pen, rim)
-    stroke(pen, "rgb(0 0 0 / 0.35)", 2.0 * rim_margin + 3.0)
-  })
+// Each coat goes on all the rims before the next, so that rims which meet show no seam.
+pub fn draw_rims(pen: Pen, rims: [Curve]) {
+  at(pen, point(2, 4), () => coat(pen, rims, "rgb(0 0 0 / 0.3)", 2.0 * rim_margin + 3.0))
+  coat(pen, rims, "#4b4845", 2.0 * rim_margin)
+  coat(pen, rims, "#a9a49d", 1.3 * rim_margin)
+  coat(pen, rims, "#e6e1d8", 0.4 * rim_margin)
+}
 
-  trace(pen, rim)
-  stroke(pen, "#4b4845", 2.0 * rim_margin)
-  stroke(pen, "#a9a49d", 1.3 * rim_margin)
-  stroke(pen, "#e6e1d8", 0.4 * rim_margin)
+fn coat(pen: Pen, rims: [Curve], color: Str, thickness: F64) {
+  for rim in rims {
+    trace(pen, rim)
+    stroke(pen, color, thickness)
+  }
 }
 
 // The ridges are open strokes, so that the heat shows between them.

@@ -36,7 +36,7 @@ pub fn draw_griddle(pen: Pen, griddle: Griddle, seconds: F64, track: Track = Tra
   metal.draw_heat(pen, griddle.heat)
   for ridges in griddle.pan.ridges { metal.draw_ridges(pen, ridges, seconds) }
   guides.draw_last_track(pen, track)
-  for rim in griddle.pan.rims { metal.draw_rim(pen, rim) }
+  metal.draw_rims(pen, griddle.pan.rims)
   metal.draw_edge(pen)
   cup.draw_cup(pen, griddle.pan, griddle.dough)
   water.draw_dropper(pen, griddle.pan.dropper)

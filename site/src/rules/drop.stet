@@ -96,9 +96,13 @@ pub fn Drop.bounce_off(edit self, obstacle: Vector, margin: F64) -> F64 {
   outward = (@position - obstacle).with_length(1.0)
   impact = max(0.0, -@velocity.dot(outward))
   @position = obstacle + outward * clearance
-  @velocity += outward * (impact * 1.85)
+  @velocity += outward * (impact * (1.0 + rebound(impact / max(@speed(), 1.0))))
   impact
 }
+
+// The share of an impact that's given back. Water clings after a glancing blow, and so it follows a
+// curved rim round. `squareness` runs from 0 for a graze to 1 for a hit that's head on.
+fn rebound(squareness: F64) -> F64 { 0.85 * ((squareness - 0.35) / 0.25).clamp(0.0, 1.0) }
 
 // The two drops as one, which keeps their water and their momentum.
 pub fn Drop.merged_with(self, other: Drop) -> Drop {

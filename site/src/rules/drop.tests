@@ -45,6 +45,12 @@ test "a bounce turns back the speed toward a rim, and keeps the speed along it" 
   expect drop.velocity == point(-170, 50) and drop.position == point(95, 100)
 }
 
+test "a drop that grazes a rim runs along it" {
+  var drop = drop_of(25, velocity: point(50, 200))
+  expect drop.bounce_off(point(116, 100), 5.0) == 50.0
+  expect drop.velocity == point(0, 200)
+}
+
 test "merged drops share their water and their momentum" {
   resting = Drop { id: 1, position: point(120, 100), volume: 10 }
   expect drop_of(30, velocity: point(200, 0)).merged_with(resting)

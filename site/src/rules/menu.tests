@@ -1,3 +1,7 @@
+import ./drop { ticks_per_second }
+import ./heat { height, width }
+import ./shot { Shot }
+
 test "each dish's recipe makes dough with the ideal amount of water" {
   dish = dishes[each(0..dishes.size)]
   griddle = dish.after(dish.recipe)
@@ -20,3 +24,21 @@ test "each dish forgives a hand that's a degree out" {
 
 // Stars are saved under the names.
 expect Set.of(dishes.map(dish => dish.name)).size == dishes.size
+
+test "on every dish, drops stay on the griddle and a shot is soon over" (
+  first: Shot,
+  second: Shot,
+) {
+  for dish in dishes {
+    var griddle = dish.after([first]), ticks = 0
+    griddle.flick(second)
+    while griddle.is_busy() {
+      _ = griddle.tick()
+      ticks += 1
+      expect ticks < 20 * ticks_per_second
+      expect griddle.drops.all(
+        drop => 0.0 < drop.position.x < width and 0.0 < drop.position.y < height
+      )
+    }
+  }
+}
