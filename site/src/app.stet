@@ -4,6 +4,7 @@ import ./help { Help }
 import ./keys
 import ./menu_board { MenuBoard }
 import ./progress
+import ./sound
 import ./stage { Stage }
 import ./ticket { Ticket }
 
@@ -18,6 +19,15 @@ view Page() {
         <Icon name={icons.star}/>"{progress.stars_earned} / {progress.stars_on_offer}"
       </span>
       <button on.click={@is_menu_open = true}><Icon name={icons.utensils}/>"Menu"</button>
+      <button
+        class="ghost icon"
+        aria-label="Mute"
+        title="Mute"
+        aria-pressed={sound.is_muted}
+        on.click={sound.toggle()}
+      >
+        <Icon name={if sound.is_muted { icons.volume_x } else { icons.volume_2 }}/>
+      </button>
       <button
         class="ghost icon"
         aria-label="How to play"

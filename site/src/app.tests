@@ -51,3 +51,11 @@ test "a double click on Flick takes one shot" {
   wait_for_rest(tab)
   expect attempts(tab).size == 1
 }
+
+test "muting lasts through a reload" {
+  tab = open_game()
+  expect tab.attribute("Mute", "aria-pressed") == "false"
+  tab.click("Mute")
+  tab.reload()
+  expect tab.attribute("Mute", "aria-pressed") == "true"
+}

@@ -1,5 +1,6 @@
 // The round that's being played, and the clock that drives it.
 import ./aim
+import ./effects
 import ./progress
 import ./rules/dish { Dish }
 import ./rules/drop { tick_seconds }
@@ -24,10 +25,13 @@ pub live guide = track.foresee(@round.griddle, aim.shot, guide_ticks)
 pub fn start(dish: Dish) {
   @round = Round(dish)
   aim.reset()
+  effects.clear()
 }
 
 pub fn flick() {
-  if @round.flick(aim.let_go()) { @is_hurried = false }
+  if not @round.flick(aim.let_go()) { return }
+  @is_hurried = false
+  effects.show_flick()
 }
 
 pub fn hurry() { @is_hurried = true }
@@ -36,7 +40,10 @@ pub fn flick_or_hurry() {
   if @is_busy { hurry() } else { flick() }
 }
 
-pub fn reheat() { @round = @round.reheated() }
+pub fn reheat() {
+  @round = @round.reheated()
+  effects.clear()
+}
 
 task play {
   run while @is_busy
@@ -59,6 +66,7 @@ task play {
 
 fn tick() {
   news = @round.tick()
+  effects.show(news, @round.griddle)
   if news.served is not none and @review is some(review) {
     progress.record(@round.dish.name, review.stars())
   }

@@ -1,7 +1,9 @@
 // The canvas that the griddle is drawn on, and the gestures that it takes.
 import browser
 import ./aim
+import ./effects
 import ./game
+import ./paint/brush { Pen }
 import ./paint/scene
 import ./rules/heat
 import ./rules/vector { Vector, point }
@@ -64,12 +66,22 @@ fn turn_wheel(event: PointerEvent) {
 
 fn animate(canvas: HTMLCanvasElement) {
   pen = canvas.get_context("2d") else return
+  var last_frame = await Window.next_frame()
   loop {
     now = await Window.next_frame()
+    effects.drift((now - last_frame) / 1000.0)
+    last_frame = now
     scene.prepare(pen, fit_to_screen(canvas))
-    aiming = scene.Aiming { shot: aim.shot, guide: game.guide, pull: aim.pull }
-    scene.draw(pen, game.round, aiming, now / 1000.0)
+    draw(pen, now / 1000.0)
   }
+}
+
+// For someone who has asked for less motion, only the drops move.
+fn draw(pen: Pen, seconds: F64) {
+  is_calm = Window.matches_media("(prefers-reduced-motion)")
+  aiming = scene.Aiming { shot: aim.shot, guide: game.guide, pull: aim.pull }
+  scene.draw(pen, game.round, aiming, if is_calm { 0.0 } else { seconds })
+  if not is_calm { effects.air.draw(pen) }
 }
 
 // Gives the canvas a pixel for each of the screen's, and returns how many make one of the griddle's

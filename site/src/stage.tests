@@ -23,6 +23,7 @@ test "the heat map shows a trail's cooling until the griddle is reheated" {
     (menu.dishes[0].after([]).heat.under(at), menu.dishes[0].after([shot]).heat.under(at))
   expect fresh - used == 13
   play(tab, shot)
+  wait(1500ms)  // The steam clears.
   expect looks_like(color_on_griddle(tab, at.x, at.y), color_of(used))
   wait(3s)
   expect looks_like(color_on_griddle(tab, at.x, at.y), color_of(used))

@@ -72,11 +72,7 @@ fn describe(attempt: Attempt, order: Order) -> Text {
     :under_way => "is under way…"
     :boiled_away => "boiled away."
     :at_rest(volume) => "came to rest as {volume}."
-    :in_cup(volume) => match order.judge(volume) {
-      :too_dry => "arrived as {volume}. Too dry!"
-      :too_wet => "arrived as {volume}. Too wet!"
-      :dough => "arrived as {volume}. Dough!"
-    }
+    :in_cup(volume) => "arrived as {volume}. {order.judge(volume).cry}"
   }
 
   "Size {attempt.shot.size} {ending}"

@@ -28,7 +28,8 @@ pub data Merge { first: Drop, second: Drop }
 // What happened in one tick, for the page to show and sound.
 pub data News {
   impact: F64 = 0.0,
-  boiled_away: List<Drop> = [],
+  // The drops that lost a unit, including any that lost its last.
+  shrunk: List<Drop> = [],
   merge: Merge? = none,
   served: Drop? = none,
 }
@@ -129,7 +130,8 @@ fn Griddle.advance_drops(edit self) -> News {
     var drop = before
     news.impact += advance(edit drop, edit @heat, @pan)
     steam += before.volume - drop.volume
-    if drop.volume > 0 { left.push(drop) } else { news.boiled_away.push(drop) }
+    if drop.volume > 0 { left.push(drop) }
+    if drop.volume < before.volume { news.shrunk.push(drop) }
   }
 
   @drops = left

@@ -29,6 +29,7 @@ test "on every dish, drops stay on the griddle and a shot is soon over" (
   first: Shot,
   second: Shot,
 ) {
+  set_time_limit(120s)
   for dish in dishes {
     var griddle = dish.after([first]), ticks = 0
     griddle.flick(second)

@@ -23,7 +23,11 @@ pub data Bead { position: Vector, volume: Volume } where volume > 0
 // The water that the flour needs: `ideal` units, give or take `leeway`.
 pub data Order { ideal: Int, leeway: Int } where 0 <= leeway < ideal <= 999
 
-pub type Verdict = too_dry | dough | too_wet
+pub table Verdict | cry: Str {
+  too_dry         | "Too dry!"
+  dough           | "Dough!"
+  too_wet         | "Too wet!"
+}
 
 pub fn Order.least(self) -> Int { @ideal - @leeway }
 pub fn Order.most(self) -> Int { @ideal + @leeway }

@@ -1,0 +1,47 @@
+// Turns what happens on the griddle into steam and sound.
+import ./paint/steam { Air }
+import ./rules/drop { Drop }
+import ./rules/griddle { Griddle, Merge, News }
+import ./rules/pan { Pan }
+import ./sound
+
+// A drop that's following a curved rim presses on it more softly than this.
+const least_audible_impact = 60.0
+
+pub var air = Air()
+
+pub fn clear() { @air = Air() }
+pub fn drift(seconds: F64) { @air.drift(seconds) }
+
+pub fn show_flick() {
+  sound.wake()
+  sound.note(420.0, 980.0)
+}
+
+pub fn show(news: News, griddle: Griddle) {
+  for drop in news.shrunk {
+    contact = griddle.contact_of(drop)
+    @air.puff_from(drop, contact)
+    sound.hiss(if contact == :sizzling { 0.16 } else { 0.025 })
+  }
+
+  if news.impact > least_audible_impact {
+    sound.note(1500.0, 1350.0, loudness: min(news.impact / 4000.0, 0.14))
+  }
+
+  if news.merge is some(merge) { show_merge(merge) }
+  if news.served is some(drop) { show_serving(drop, griddle.pan) }
+}
+
+fn show_merge(merge: Merge) {
+  @air.ripple(merge.first.position, merge.first.radius() + merge.second.radius())
+  @air.say("{merge.second.volume} + {merge.first.volume}", merge.first.position)
+  sound.note(240.0, 620.0, loudness: 0.25)
+}
+
+fn show_serving(drop: Drop, pan: Pan) {
+  verdict = pan.order.judge(drop.volume)
+  @air.say(verdict.cry, pan.cup)
+  @air.throw_flour(pan.cup, if verdict == :dough { 60 } else { 12 })
+  if verdict == :dough { sound.fanfare() } else { sound.note(260.0, 140.0, seconds: 0.35) }
+}
