@@ -38,5 +38,3 @@ aside { display: grid; gap: 1rem }
 
 .tally { display: flex; gap: 0.35rem; align-items: center; margin-right: 0.6rem; color: var(--ember); font-weight: 600; white-space: nowrap }
 
-.stove { position: relative }
-.stove canvas { display: block; width: 100%; aspect-ratio: 1000 / 640; cursor: crosshair; touch-action: none; user-select: none }

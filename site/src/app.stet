@@ -1,4 +1,5 @@
 import icons { Icon }
+import ./chef { Chef }
 import ./controls { Controls }
 import ./help { Help }
 import ./keys
@@ -39,7 +40,7 @@ view Page() {
     </header>
     <main>
       <Stage/>
-      <aside><Ticket/><Controls/></aside>
+      <aside><Ticket/><Controls/><Chef/></aside>
     </main>
     if @is_menu_open { <MenuBoard on.close={@is_menu_open = false}/> }
     if @is_help_open { <Help on.close={@is_help_open = false}/> }

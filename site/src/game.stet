@@ -6,7 +6,7 @@ import ./rules/dish { Dish }
 import ./rules/drop { tick_seconds }
 import ./rules/round { Round }
 import ./rules/score
-import ./rules/track
+import ./rules/track { Track }
 
 // The guide shows this much of a shot, and leaves the rest to the player's eye.
 const guide_ticks = 60
@@ -17,13 +17,18 @@ const hurry_factor = 6.0
 pub var round = Round(progress.dish_to_resume())
 var is_hurried = false
 
+// The tracks of the chef's own shots, while the player has asked to see them.
+pub var hints: List<Track> = []
+
 pub live is_busy = @round.griddle.is_busy()
 pub live can_flick = @round.griddle.can_flick()
+pub live is_hinting = not @hints.is_empty()
 pub live review = score.review(@round)
 pub live guide = track.foresee(@round.griddle, aim.shot, guide_ticks)
 
 pub fn start(dish: Dish) {
   @round = Round(dish)
+  @hints = []
   aim.reset()
   effects.clear()
 }
@@ -43,6 +48,10 @@ pub fn flick_or_hurry() {
 pub fn reheat() {
   @round = @round.reheated()
   effects.clear()
+}
+
+pub fn toggle_hint() {
+  @hints = if @is_hinting { [] } else { track.recipe_tracks(@round.dish) }
 }
 
 task play {

@@ -5,6 +5,7 @@ import ./effects
 import ./game
 import ./paint/brush { Pen }
 import ./paint/scene
+import ./progress
 import ./rules/heat
 import ./rules/vector { Vector, point }
 import ./thermometer { Thermometer }
@@ -31,8 +32,15 @@ pub view Stage() {
       on.wheel.prevent={turn_wheel(event)}
     ></canvas>
     <Thermometer pointer={@pointer}/>
+    if is_newcomer() {
+      <p class="coach">"Pull back anywhere on the griddle, and let go."</p>
+    }
     if game.review is some(review) { <Verdict review={review}/> }
   </div>
+}
+
+fn is_newcomer() -> Bool {
+  progress.stars_earned == 0 and game.round.track.footprints.is_empty()
 }
 
 fn on_griddle(event: PointerEvent) -> Vector {
@@ -79,7 +87,7 @@ fn animate(canvas: HTMLCanvasElement) {
 // For someone who has asked for less motion, only the drops move.
 fn draw(pen: Pen, seconds: F64) {
   is_calm = Window.matches_media("(prefers-reduced-motion)")
-  aiming = scene.Aiming { shot: aim.shot, guide: game.guide, pull: aim.pull }
+  aiming = scene.Aiming { shot: aim.shot, guide: game.guide, pull: aim.pull, hints: game.hints }
   scene.draw(pen, game.round, aiming, if is_calm { 0.0 } else { seconds })
   if not is_calm { effects.air.draw(pen) }
 }

@@ -36,7 +36,7 @@ test "the thermometer reads the metal under the pointer, or under a drop that's 
   tab = open_game()
   heat = menu.dishes[0].after([]).heat
   expect tab.texts(css(".reading"))
-    == ["{heat.under(point(150, 400))}°C under the drop: water glides"]
+    == ["{heat.under(point(150, 400))}°C under the dropper: water glides"]
   point_on_griddle(tab, 102.5, 82.5)
   expect tab.texts(css(".reading"))
     == ["{heat.under(point(102.5, 82.5))}°C under the pointer: water sizzles"]

@@ -34,7 +34,7 @@ fn probe(pointer: Vector?) -> (Text, Vector) {
   if pointer is some(position) {
     ("pointer", position)
   } else {
-    ("drop", game.round.dish.pan.dropper)
+    ("dropper", game.round.dish.pan.dropper)
   }
 }
 

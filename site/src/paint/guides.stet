@@ -30,3 +30,10 @@ pub fn draw_pull(pen: Pen, pull: Pull) {
   disc(pen, pull.hand, 10.0)
   stroke(pen, "#fff3dc", 2.5)
 }
+
+pub fn draw_hint(pen: Pen, track: Track) {
+  pen.begin_path()
+  for footprint in track.footprints { pen.line_to(footprint.position.x, footprint.position.y) }
+  stroke(pen, "rgb(4 40 24 / 0.55)", 6.0)
+  stroke(pen, "#a6f5c8", 3.0)
+}

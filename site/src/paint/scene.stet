@@ -18,8 +18,8 @@ pub const margin = 20.0
 pub const width = heat.width + 2.0 * margin
 pub const height = heat.height + 2.0 * margin
 
-// The shot that's being lined up, and the start of its track.
-pub data Aiming { shot: Shot, guide: Track, pull: Pull? }
+// The shot that's being lined up, the start of its track, and any tracks that the chef has shown.
+pub data Aiming { shot: Shot, guide: Track, pull: Pull?, hints: [Track] }
 
 // Wipes the canvas, and has the pen use the griddle's units, at `scale` pixels each.
 pub fn prepare(pen: Pen, scale: F64) {
@@ -46,6 +46,7 @@ pub fn draw_griddle(pen: Pen, griddle: Griddle, seconds: F64, track: Track = Tra
 }
 
 fn draw_aiming(pen: Pen, griddle: Griddle, aiming: Aiming, seconds: F64) {
+  for hint in aiming.hints { guides.draw_hint(pen, hint) }
   guides.draw_guide(pen, aiming.guide)
   if aiming.pull is some(pull) { guides.draw_pull(pen, pull) }
   waiting = Drop { id: 0, position: griddle.pan.dropper, volume: aiming.shot.size }

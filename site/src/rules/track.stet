@@ -1,4 +1,5 @@
 // Where a drop has been, or where it's about to go.
+import ./dish { Dish }
 import ./griddle { Griddle }
 import ./heat { Contact }
 import ./shot { Shot }
@@ -31,9 +32,18 @@ pub fn foresee(griddle: Griddle, shot: Shot, ticks: Int) -> Track {
   rehearsal.flick(shot)
   id = rehearsal.drops.last()?.id
   for _ in 0..ticks {
+    if not rehearsal.is_busy() { break }
     track.follow(rehearsal, id)
     _ = rehearsal.tick()
   }
 
   track
+}
+
+// The whole track of each shot in the dish's recipe.
+pub fn recipe_tracks(dish: Dish) -> List<Track> {
+  List.filled_by(
+    dish.par(),
+    index => foresee(dish.after(dish.recipe[..index]), dish.recipe[index], Int.max_value()),
+  )
 }

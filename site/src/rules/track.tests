@@ -16,3 +16,10 @@ test "a track marks where the drop sizzled" {
   sizzled = footprints.filter(footprint => footprint.contact == :sizzling)
   expect sizzled.size > 5 and sizzled.all(footprint => 380.0 < footprint.position.x < 590.0)
 }
+
+test "a recipe's last track ends at the cup" {
+  dish = menu.dishes[each(0..menu.dishes.size)]
+  tracks = recipe_tracks(dish)
+  end = tracks.last()?.footprints.last() else panic("the recipe has no track")
+  expect tracks.size == dish.par() and end.position.distance_to(dish.pan.cup) < 55.0
+}

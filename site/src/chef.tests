@@ -1,0 +1,33 @@
+import test_tabs { css, wait }
+import ./helpers { color_on_griddle, open_game, play }
+import ./paint/heat_map { Color }
+import ./rules/shot { Shot }
+
+with test_tabs
+
+const hint_color = Color { red: 166, green: 245, blue: 200 }
+
+test "the chef's advice is drawn and written, lasts through a reheat, and goes with the dish" {
+  tab = open_game()
+
+  // This point is 500 units from the dropper, at 16 degrees above the right.
+  expect color_on_griddle(tab, 630.6, 262.2) != hint_color
+  tab.click("Ask the chef")
+  tab.click("Reheat")
+  wait(200ms)
+  expect color_on_griddle(tab, 630.6, 262.2) == hint_color
+  expect tab.has_text(css(".chef p"), "I'd aim -16° at 70%. The size")
+  tab.click("Menu")
+  tab.click(css(".dish:nth-child(9)"))
+  expect not tab.is_visible(css(".chef p"))
+  tab.click("Ask the chef")
+  expect tab.has_text(css(".chef p"), "I'd aim 0° at 55%, and then -1° at 95%. The size")
+}
+
+test "a newcomer is told what to do, until they've done it" {
+  tab = open_game()
+  expect tab.is_visible("Pull back anywhere on the griddle, and let go.")
+  play(tab, Shot { size: 8, angle: 90, power: 80 })
+  tab.click("Reheat")
+  expect not tab.is_visible("Pull back anywhere on the griddle, and let go.")
+}
