@@ -6,6 +6,7 @@ import ./rules/dish { Dish }
 import ./rules/drop { tick_seconds }
 import ./rules/round { Round }
 import ./rules/score
+import ./rules/special
 import ./rules/track { Track }
 
 // The guide shows this much of a shot, and leaves the rest to the player's eye.
@@ -31,6 +32,14 @@ pub fn start(dish: Dish) {
   @hints = []
   aim.reset()
   effects.clear()
+}
+
+// Starts a dish that's made up on the spot. About one number in a thousand gives none.
+pub fn start_special() {
+  loop {
+    start(special.invent(1 + Random.below(special.count)) else continue)
+    return
+  }
 }
 
 pub fn flick() {
@@ -77,6 +86,6 @@ fn tick() {
   news = @round.tick()
   effects.show(news, @round.griddle)
   if news.served is not none and @review is some(review) {
-    progress.record(@round.dish.name, review.stars())
+    progress.record(@round.dish, review.stars())
   }
 }

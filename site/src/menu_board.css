@@ -1,6 +1,6 @@
 .board { width: 58rem; max-width: calc(100vw - 1.5rem) }
-header { display: flex; justify-content: space-between; align-items: center }
-h2 { margin: 0; font: 700 1.6rem var(--font-heading) }
+header { display: flex; gap: 0.5rem; align-items: center }
+h2 { margin: 0 auto 0 0; font: 700 1.6rem var(--font-heading) }
 
 .dishes { display: grid; grid-template-columns: repeat(auto-fill, minmax(min(11.5rem, 42%), 1fr)); gap: 0.5rem }
 

@@ -16,9 +16,15 @@ pub view MenuBoard(on.close) {
     on.close()
   }
 
+  fn choose_special() {
+    game.start_special()
+    on.close()
+  }
+
   <dialog.Dialog class="board" aria-label="The menu" on.close={on.close()}>
     <header>
       <h2>"The menu"</h2>
+      <button on.click={choose_special()}><Icon name={icons.dices}/>"Chef's special"</button>
       <button class="ghost icon" aria-label="Close" on.click={on.close()}>
         <Icon name={icons.x}/>
       </button>

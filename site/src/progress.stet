@@ -11,7 +11,11 @@ pub live stars_earned = menu.dishes.sum(dish => stars_for(dish))
 
 pub fn stars_for(dish: Dish) -> Stars { @scorebook.value.stars_for(dish.name) }
 
-pub fn record(name: Str, stars: Stars) { @scorebook.change(book => book.record(name, stars)) }
+// A special is soon forgotten, so its stars aren't kept.
+pub fn record(dish: Dish, stars: Stars) {
+  if menu.position_of(dish) is none { return }
+  @scorebook.change(book => book.record(dish.name, stars))
+}
 
 // The first dish that has yet to be made, or the first of all if there's none.
 pub fn dish_to_resume() -> Dish {

@@ -1,6 +1,7 @@
 import test_tabs { BrowserTab, css, open_blank_tab, wait }
 import ./helpers { attempts, dials, open_game, play }
 import ./rules/shot { Shot }
+import ./rules/special
 
 with test_tabs
 
@@ -55,4 +56,17 @@ test "a scorebook that can't be read counts as empty" {
   tab.store(:local, "scorebook", `{"best":{"First Flick":99}}`)
   tab.visit("/")
   expect tally(tab) == ["0 / {stars_on_offer}"] and tab.texts(css("h2")) == ["First Flick"]
+}
+
+test "a special can be cooked, keeps no stars, and leads to another" {
+  tab = open_game()
+  tab.click("Menu")
+  tab.click("Chef's special")
+  name = tab.texts(css("h2"))[0]
+  number = name.strip_prefix("Special No. ")?.to_int() else panic("the ticket names no special")
+  play(tab, (special.invent(number) else panic("there's no such special")).recipe[0])
+  wait(1s)
+  expect tab.is_visible("Perfect dough!") and tab.stored(:local, "scorebook") is none
+  tab.click("Try a special")
+  expect tab.texts(css("h2")) != [name] and attempts(tab) == ["No flicks yet."]
 }

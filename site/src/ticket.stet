@@ -15,11 +15,12 @@ pub view Ticket() {
 
   <section class="ticket" aria-label="The order">
     <div class="heading">
-      <span>
-        if menu.position_of(dish) is some(index) { "Order {index + 1} of {menu.dishes.size} · " }
-        "Par {dish.par()}"
-      </span>
-      <StarRow stars={progress.stars_for(dish)}/>
+      if menu.position_of(dish) is some(index) {
+        <span>"Order {index + 1} of {menu.dishes.size} · Par {dish.par()}"</span>
+        <StarRow stars={progress.stars_for(dish)}/>
+      } else {
+        <span>"Off the menu · Par {dish.par()}"</span>
+      }
     </div>
     <h2>{dish.name}</h2>
     <p class="tip">{dish.tip}</p>

@@ -28,6 +28,8 @@ pub view Verdict(review: Review) {
         <button on.click={game.reheat()}>"Cook it again"</button>
         if menu.dish_after(dish) is some(next) {
           <button class="primary" autofocus on.click={game.start(next)}>"Next dish"</button>
+        } else {
+          <button class="primary" autofocus on.click={game.start_special()}>"Try a special"</button>
         }
       </div>
     </section>
