@@ -34,7 +34,7 @@ pub fn start(dish: Dish) {
   effects.clear()
 }
 
-// Starts a dish that's made up on the spot. About one number in a thousand gives none.
+// Starts a dish that's made up on the spot. A rare number gives none, so then it draws another.
 pub fn start_special() {
   loop {
     start(special.invent(1 + Random.below(special.count)) else continue)

@@ -74,7 +74,7 @@ fn coat(pen: Pen, rims: [Curve], color: Str, thickness: F64) {
 // The ridges are open strokes, so that the heat shows between them.
 pub fn draw_ridges(pen: Pen, ridges: Ridges, seconds: F64) {
   size = point(ridges.right - ridges.left, ridges.bottom - ridges.top)
-  at(pen, point(ridges.left, ridges.top) + size / 2.0, () => {
+  at(pen, ridges.center(), () => {
     pen.begin_path()
     pen.round_rect(-size.x / 2.0, -size.y / 2.0, size.x, size.y, 6)
     stroke(pen, "rgb(20 8 4 / 0.6)", 2.0)

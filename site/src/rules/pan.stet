@@ -3,7 +3,7 @@ import ./burner { Burner }
 import ./curve { Curve, arc, line }
 import ./drop { Drop, Volume }
 import ./heat { height, width }
-import ./vector { Vector, toward }
+import ./vector { Vector, point, toward }
 
 pub const cup_radius = 34.0
 
@@ -62,7 +62,9 @@ const outer_rim: List<Curve> = [
   arc(width - corner_radius, corner_radius, corner_radius, start: 270, sweep: 90),
 ]
 
-pub fn Ridges.has(self, position: Vector) -> Bool {
+pub fn Ridges.center(self) -> Vector { point(@left + @right, @top + @bottom) / 2.0 }
+
+fn Ridges.has(self, position: Vector) -> Bool {
   @left <= position.x < @right and @top <= position.y < @bottom
 }
 

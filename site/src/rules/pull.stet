@@ -1,5 +1,5 @@
 // The slingshot gesture: pull back from anywhere, and the drop goes the other way.
-import ./shot { Shot, full_power, least_power }
+import ./shot { Shot, angle_of, full_power, least_power }
 import ./vector { Vector }
 
 // A pull that's shorter than this is a click, or a change of mind.
@@ -18,7 +18,7 @@ pub fn Pull.applied_to(self, shot: Shot) -> Shot {
   reach = @anchor - @hand
   Shot {
     size: shot.size,
-    angle: reach.y.atan2(reach.x).to_degrees().round().to_int_clamped(-180, 180),
+    angle: angle_of(reach),
     power: (reach.length() / length_per_power).round().to_int_clamped(least_power, full_power),
   }
 }

@@ -17,3 +17,7 @@ pub type Angle = Int where -180 <= it <= 180
 pub data Shot { size: DropSize, angle: Angle, power: Power }
 
 pub fn Shot.velocity(self) -> Vector { toward(F64(@angle)) * (F64(@power) * speed_per_power) }
+
+pub fn angle_of(way: Vector) -> Angle {
+  way.y.atan2(way.x).to_degrees().round().to_int_clamped(-180, 180)
+}

@@ -7,14 +7,14 @@ import ./dish { Dish }
 import ./griddle { Griddle }
 import ./heat { height, width }
 import ./pan { Order, Pan, Ridges, cup_radius }
-import ./shot { Shot }
+import ./shot { Shot, angle_of }
 import ./track { Footprint, foresee }
 import ./vector { Vector, point, toward }
 
 // Specials are numbered from 1 to this.
 pub const count = 9999
 
-const most_drafts = 300
+const most_drafts = 1000
 const longest_shot_ticks = 900
 
 // While a dish is being drafted, its cup waits off the griddle.
@@ -48,15 +48,27 @@ fn is_forgiving(dish: Dish) -> Bool {
 
 fn draft(edit rng: Rng) -> (Pan, Shot)? {
   var pan = try furnish(edit rng)
-  shot = Shot { size: rng.between(24, 38), angle: rng.between(-70, 70), power: rng.between(75, 95) }
+  shot = shot_toward_ridges(pan, edit rng)
   footprints = foresee(Griddle(pan), shot, longest_shot_ticks).footprints
-  route = footprints[..footprints.size * 3 / 4]
-  pan.cup = try route.last()?.position
-  if not is_good_place_for_cup(pan, shot) { return none }
 
+  // Toward the end the drop is too slow to cross a cool patch, so the cup comes before that.
+  end = try footprints[..footprints.size * 4 / 5].find_last_where(
+    footprint => suits_cup(footprint.position, pan, shot)
+  )
+  route = footprints[..end + 1]
+  pan.cup = route[end].position
   pan.burners = burners_along(route, edit rng)
   pan.order = Order { ideal: try arriving_volume(pan, shot), leeway: 2 }
   (pan, shot)
+}
+
+fn shot_toward_ridges(pan: Pan, edit rng: Rng) -> Shot {
+  way = pan.ridges[0].center() - pan.dropper
+  Shot {
+    size: rng.between(24, 38),
+    angle: angle_of(way) + rng.between(-10, 10),
+    power: rng.between(75, 95),
+  }
 }
 
 // A griddle that's hot all over, with a patch of ridges and two rims that leave each other room.
@@ -105,13 +117,13 @@ fn random_rim(edit rng: Rng) -> Curve {
 }
 
 // The cup stands clear of everything, far from the dropper, and well off the line of the shot.
-fn is_good_place_for_cup(pan: Pan, shot: Shot) -> Bool {
+fn suits_cup(place: Vector, pan: Pan, shot: Shot) -> Bool {
   room = cup_radius + 20.0
-  way = pan.cup - pan.dropper
-  room < pan.cup.x < width - room
-    and room < pan.cup.y < height - room
-    and pan.rims.all(rim => rim.distance_to(pan.cup) > room)
-    and pan.ridges.all(ridges => not ridges.has(pan.cup))
+  way = place - pan.dropper
+  room < place.x < width - room
+    and room < place.y < height - room
+    and pan.rims.all(rim => rim.distance_to(place) > room)
+    and pan.ridges.all(ridges => ridges.center().distance_to(place) > 130.0)
     and way.length() > 380.0
     and way.with_length(1.0).dot(toward(F64(shot.angle))) < 0.95
 }
