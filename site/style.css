@@ -28,7 +28,7 @@ h1 em { color: var(--ember); font-weight: 400 }
 /* The griddle is as large as it can be without making the page scroll. */
 main {
   display: grid;
-  grid-template-columns: minmax(0, max(32rem, (100dvh - 8.5rem) * 1000 / 640)) 19rem;
+  grid-template-columns: minmax(0, max(24rem, (100dvh - 8.5rem) * 1000 / 640)) 19rem;
   gap: 1.25rem;
   justify-content: center;
   align-items: start;
@@ -38,3 +38,15 @@ aside { display: grid; gap: 1rem }
 
 .tally { display: flex; gap: 0.35rem; align-items: center; margin-right: 0.6rem; color: var(--ember); font-weight: 600; white-space: nowrap }
 
+
+/* On a phone the griddle stands on end, between the ticket and the controls. */
+@media (orientation: portrait) and (max-width: 60rem) {
+  .kitchen { gap: 0.4rem; padding: 0.4rem 0.6rem 1rem }
+  main { grid-template-columns: minmax(0, 36rem); gap: 0.4rem }
+  aside { display: contents }
+}
+
+@media (max-width: 32rem) {
+  h1 { font-size: 1.15rem }
+  .tally { display: none }
+}

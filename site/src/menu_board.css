@@ -8,3 +8,7 @@ h2 { margin: 0 auto 0 0; font: 700 1.6rem var(--font-heading) }
 .dish:hover, .current { background: #ffffff14 }
 .dish canvas { width: 100% }
 .name { font-weight: 600 }
+
+@media (max-width: 32rem) {
+  .dish { display: grid; justify-content: stretch; justify-items: center }
+}

@@ -3,6 +3,7 @@ import browser
 import icons { Icon }
 import widgets/dialog
 import ./game
+import ./paint/frame
 import ./paint/scene
 import ./progress
 import ./rules/dish { Dish }
@@ -57,6 +58,6 @@ view Card(dish: Dish, on.choose) {
 
 fn draw_thumbnail(canvas: HTMLCanvasElement, dish: Dish) {
   pen = canvas.get_context("2d") else return
-  scene.prepare(pen, F64(canvas.width) / scene.width)
+  frame.prepare(pen)
   scene.draw_griddle(pen, Griddle(dish.pan), 0.0)
 }

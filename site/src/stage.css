@@ -1,4 +1,5 @@
-.stove { position: relative }
+/* On a short screen the griddle stays in view while the controls are scrolled to. */
+.stove { position: sticky; top: 0.5rem }
 
 canvas { display: block; width: 100%; aspect-ratio: 1000 / 640; cursor: crosshair; touch-action: none; user-select: none }
 
@@ -15,4 +16,10 @@ canvas { display: block; width: 100%; aspect-ratio: 1000 / 640; cursor: crosshai
   font-size: 1.05rem;
   font-weight: 600;
   pointer-events: none;
+}
+
+@media (orientation: portrait) and (max-width: 60rem) {
+  .stove { position: relative; top: 0 }
+  canvas { max-width: max(19rem, (100dvh - 18rem) * 640 / 1000); aspect-ratio: 640 / 1000; margin-inline: auto }
+  .coach { top: auto; bottom: 3.7rem; left: 50%; width: max-content; padding: 0.3rem 0.8rem; translate: -50%; font-size: 0.8rem }
 }

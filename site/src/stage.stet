@@ -4,6 +4,7 @@ import ./aim
 import ./effects
 import ./game
 import ./paint/brush { Pen }
+import ./paint/frame { Frame }
 import ./paint/scene
 import ./progress
 import ./rules/heat
@@ -44,7 +45,7 @@ fn is_newcomer() -> Bool {
 }
 
 fn on_griddle(event: PointerEvent) -> Vector {
-  point(event.x, event.y) * (scene.width / event.width) - point(scene.margin, scene.margin)
+  Frame { width: event.width, height: event.height }.to_griddle(point(event.x, event.y))
 }
 
 fn press(event: PointerEvent) {
@@ -79,7 +80,8 @@ fn animate(canvas: HTMLCanvasElement) {
     now = await Window.next_frame()
     effects.drift((now - last_frame) / 1000.0)
     last_frame = now
-    scene.prepare(pen, fit_to_screen(canvas))
+    fit_to_screen(canvas)
+    frame.prepare(pen)
     draw(pen, now / 1000.0)
   }
 }
@@ -92,15 +94,13 @@ fn draw(pen: Pen, seconds: F64) {
   if not is_calm { effects.air.draw(pen) }
 }
 
-// Gives the canvas a pixel for each of the screen's, and returns how many make one of the griddle's
-// units.
-fn fit_to_screen(canvas: HTMLCanvasElement) -> F64 {
-  scale = F64(canvas.client_width) * window.device_pixel_ratio / scene.width
-  width = (scene.width * scale).round().to_int_clamped(1, 8000)
-  if canvas.width != width {
-    canvas.width = width
-    canvas.height = (scene.height * scale).round().to_int_clamped(1, 8000)
-  }
+// Gives the canvas a pixel for each of the screen's.
+fn fit_to_screen(canvas: HTMLCanvasElement) {
+  (width, height) = (in_device_pixels(canvas.client_width), in_device_pixels(canvas.client_height))
+  if canvas.width != width { canvas.width = width }
+  if canvas.height != height { canvas.height = height }
+}
 
-  scale
+fn in_device_pixels(length: Int) -> Int {
+  (F64(length) * window.device_pixel_ratio).round().to_int_clamped(1, 8000)
 }

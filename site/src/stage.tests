@@ -1,6 +1,8 @@
 import test_tabs { css, wait }
-import ./helpers { color_on_griddle, looks_like, open_game, play, point_on_griddle }
-import ./paint/heat_map { color_of }
+import ./helpers {
+  attempts, color_on_griddle, looks_like, open_game, play, point_on_griddle, wait_for_rest,
+}
+import ./paint/heat_map { Color, color_of }
 import ./rules/menu
 import ./rules/shot { Shot }
 import ./rules/vector { point }
@@ -44,4 +46,25 @@ test "the thermometer reads the metal under the pointer, or under a drop that's 
   tab.press("space")
   wait(700ms)
   expect tab.has_text(css(".reading"), "under the drop: water sizzles")
+}
+
+test "on a phone the griddle stands on end, and a pull downward sends the drop up it" {
+  tab = open_game()
+  tab.resize(360, 780)
+  wait(200ms)
+  expect not tab.overflows_horizontally(css("html"))
+  box = tab.bounding_box(css("canvas"))
+  scale = box.height / 1000.0
+
+  // The griddle's point (252.5, 447.5) is 467.5 units from the left, and 272.5 from the bottom.
+  seen = tab.color_at(css("canvas"), 467.5 * scale, 727.5 * scale)
+  wanted = color_of(menu.dishes[0].after([]).heat.under(point(252.5, 447.5)))
+  expect looks_like(Color { red: u8(seen.r), green: u8(seen.g), blue: u8(seen.b) }, wanted)
+
+  tab.point_at(css("canvas"), 300.0 * scale, 300.0 * scale)
+  tab.pointer_down()
+  tab.point_at(css("canvas"), 333.0 * scale, 414.0 * scale)
+  tab.pointer_up()
+  wait_for_rest(tab)
+  expect attempts(tab) == ["1. Size 20 arrived as 14. Dough!"]
 }

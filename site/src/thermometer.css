@@ -7,3 +7,8 @@
 
 .reading { width: 17.5rem; margin: 0; color: var(--muted-foreground); font-variant-numeric: tabular-nums }
 .reading b { color: var(--foreground) }
+
+@media (orientation: portrait) and (max-width: 60rem) {
+  .thermometer { justify-content: center; gap: 0.2rem; font-size: 0.82rem; text-align: center }
+  .scale { flex-basis: 100% }
+}

@@ -15,17 +15,17 @@ p { margin: 0 }
 .tip { color: var(--faded) }
 .order, .attempts { padding-top: 0.6rem; border-top: 1px dashed #b9a583 }
 
-.gauge { position: relative; height: 0.8rem; margin: 0.45rem 0.6rem 0.6rem; border-radius: 1rem; background: #d9c8a4 }
+.gauge { position: relative; height: 0.7rem; margin: 1.7rem 0.6rem 0.2rem; border-radius: 1rem; background: #d9c8a4 }
 .wanted { position: absolute; height: 100%; background: #3f9a5c }
 
 .marker {
   position: absolute;
-  top: 50%;
+  bottom: 100%;
   display: grid;
   place-items: center;
   width: 1.6rem;
   height: 1.6rem;
-  translate: -50% -50%;
+  translate: -50% -2px;
   border: 2px solid #1e6a99;
   border-radius: 50%;
   color: #0b2f4a;
@@ -34,9 +34,22 @@ p { margin: 0 }
   font-weight: 700;
 }
 
+.marker::after { content: ""; position: absolute; top: 100%; width: 2px; height: 0.95rem; background: #1e6a99 }
+
 .attempts { min-height: 4.9rem; margin: 0; padding-left: 0; list-style: none; font-size: 0.9rem }
 .attempts li { margin: 0; color: var(--faded) }
 .attempts li:last-child:not(.unplayed) { color: inherit; font-weight: 600 }
 
 .heading { display: flex; justify-content: space-between; align-items: center; font-size: 1.1rem }
 .heading > span:first-child { color: var(--faded); font-size: 0.75rem; letter-spacing: 0.08em; text-transform: uppercase }
+
+/* On a phone the ticket shrinks to a strip above the griddle. */
+@media (orientation: portrait) and (max-width: 60rem) {
+  .ticket { order: -1; grid-template-columns: auto 1fr; gap: 0.15rem 0.6rem; padding: 0.55rem 0.8rem 0.9rem; font-size: 0.82rem }
+  .ticket > * { grid-column: 1 / -1 }
+  .ticket > h2 { grid-area: 1 / 1; font-size: 1.15rem }
+  .ticket > .heading { grid-area: 1 / 2; justify-content: end; gap: 0.5rem; font-size: 0.9rem }
+  .heading > span:first-child { font-size: 0.65rem; letter-spacing: 0 }
+  .order, .attempts { min-height: 0; padding: 0; border: 0; font-size: inherit }
+  .gauge, .attempts li:not(:last-child) { display: none }
+}

@@ -55,6 +55,15 @@ pub fn at(pen: Pen, origin: Vector, draw: fn()) {
   pen.restore()
 }
 
+// The same, but with up at the top of the screen, however the griddle has been turned.
+pub fn upright_at(pen: Pen, origin: Vector, draw: fn()) {
+  at(pen, origin, () => {
+    transform = pen.get_transform()
+    pen.rotate(-transform.b.atan2(transform.a))
+    draw()
+  })
+}
+
 // Writes text that's centered on the origin.
 pub fn write(pen: Pen, text: Str, size: F64, color: Str) {
   pen.font = "700 {size}px system-ui, sans-serif"

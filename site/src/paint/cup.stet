@@ -2,12 +2,12 @@
 import browser
 import ../rules/pan { Order, Pan, cup_radius }
 import ../rules/vector { Vector, point, toward }
-import ./brush { Pen, at, disc, fill, fill_lit, stroke, write }
+import ./brush { Pen, disc, fill, fill_lit, stroke, upright_at, write }
 
 const flour_radius = cup_radius - 8.0
 
 pub fn draw_cup(pen: Pen, pan: Pan, dough: Int?) {
-  at(pen, pan.cup, () => {
+  upright_at(pen, pan.cup, () => {
     draw_china(pen)
     if dough is some(volume) { draw_dough(pen, volume) } else { draw_flour(pen, pan.order) }
   })

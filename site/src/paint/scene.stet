@@ -6,26 +6,14 @@ import ../rules/round { Round }
 import ../rules/shot { Shot }
 import ../rules/track { Track }
 import ../rules/griddle { Griddle }
-import ../rules/heat
 import ./brush { Pen }
 import ./cup
 import ./guides
 import ./metal
 import ./water
 
-// The room round the griddle, for its outer rim.
-pub const margin = 20.0
-pub const width = heat.width + 2.0 * margin
-pub const height = heat.height + 2.0 * margin
-
 // The shot that's being lined up, the start of its track, and any tracks that the chef has shown.
 pub data Aiming { shot: Shot, guide: Track, pull: Pull?, hints: [Track] }
-
-// Wipes the canvas, and has the pen use the griddle's units, at `scale` pixels each.
-pub fn prepare(pen: Pen, scale: F64) {
-  pen.set_transform(scale, 0, 0, scale, margin * scale, margin * scale)
-  pen.clear_rect(-margin, -margin, width, height)
-}
 
 pub fn draw(pen: Pen, round: Round, aiming: Aiming, seconds: F64) {
   draw_griddle(pen, round.griddle, seconds, track: round.track)

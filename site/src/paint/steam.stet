@@ -4,7 +4,7 @@ import random
 import ../rules/drop { Drop }
 import ../rules/heat { Contact }
 import ../rules/vector { Vector, point, toward }
-import ./brush { Pen, at, disc, fill, stroke, write }
+import ./brush { Pen, at, disc, fill, stroke, upright_at, write }
 
 type Look = steam | spray | flour | ripple | words(text: Text)
 
@@ -77,7 +77,7 @@ pub fn Air.drift(edit self, seconds: F64) {
 }
 
 pub fn Air.draw(self, pen: Pen) {
-  for mote in @motes { at(pen, mote.position, () => draw_mote(pen, mote)) }
+  for mote in @motes { upright_at(pen, mote.position, () => draw_mote(pen, mote)) }
 }
 
 fn draw_mote(pen: Pen, mote: Mote) {

@@ -4,7 +4,7 @@ import math { tau }
 import ../rules/drop { Drop }
 import ../rules/heat { Contact }
 import ../rules/vector { Vector, point, toward }
-import ./brush { Pen, at, disc, fill, fill_lit, stroke, write }
+import ./brush { Pen, at, disc, fill, fill_lit, stroke, upright_at, write }
 
 const outline_points = 36
 
@@ -19,8 +19,13 @@ pub fn draw_drop(pen: Pen, drop: Drop, contact: Contact, seconds: F64) {
     }
 
     stroke(pen, "rgb(255 255 255 / 0.75)", 1.2)
-    write(pen, "{drop.volume}", max(10.0, radius * 0.95), "#0b2f4a")
   })
+
+  upright_at(
+    pen,
+    drop.position,
+    () => write(pen, "{drop.volume}", max(11.0, radius * 1.05), "#0b2f4a"),
+  )
 }
 
 // A gliding drop stands clear of its shadow, on a skirt of steam.

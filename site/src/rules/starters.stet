@@ -17,7 +17,7 @@ pub const dishes: List<Dish> = [
 
 const first_flick = Dish {
   name: "First Flick",
-  tip: "A drop glides over glowing metal, and shrinks a little as it goes.",
+  tip: "Get the drop into the cup of flour. It glides over glowing metal, and shrinks as it goes.",
   pan: Pan {
     dropper: point(150, 400),
     cup: point(800, 210),
