@@ -170,6 +170,13 @@ fn Griddle.merge_touching(edit self) -> Merge? {
   (earlier, later) = try touching_pair(@drops)
   merge = Merge { first: @drops[earlier], second: @drops[later] }
   @drops[later] = merge.first.merged_with(merge.second)
+
+  // The newer drop lurches forward as they join, and that's part of its passage too.
+  @heat.cool_behind(
+    cell_under(merge.second.position),
+    cell_under(@drops[later].position),
+    merge.second.chill(),
+  )
   _ = @drops.remove(earlier)
   merge
 }

@@ -60,6 +60,14 @@ test "a passage cools its own trail once, and leaves the rest alone" {
   expect fresh.under(point(850, 300)) == used.under(point(850, 300))
 }
 
+test "a trail has no gap where the drop lurched into a merge" {
+  beaded = Pan { ..lane, beads: [Bead { position: point(400, 300), volume: 15 }] }
+  (fresh, used) = (Griddle(beaded).heat, after(beaded, [straight(20, 100)]).heat)
+  for x in 100..740 by 5 {
+    expect 6 <= fresh.under(point(F64(x), 300)) - used.under(point(F64(x), 300)) <= 20
+  }
+}
+
 test "a lane that's used often enough stops carrying drops" {
   griddle = after(lane, List.filled(14, straight(40, 80)))
   expect griddle.heat.under(point(200, 300)) < 200
