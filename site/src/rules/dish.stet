@@ -11,6 +11,8 @@ pub fn Dish.par(self) -> Int { @recipe.size }
 
 // The griddle as it stands once these shots have played out on a fresh one.
 pub fn Dish.after(self, shots: [Shot]) -> Griddle {
+  claim terminates
+
   var griddle = Griddle(@pan)
   for shot in shots {
     griddle.flick(shot)

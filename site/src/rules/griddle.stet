@@ -1,7 +1,7 @@
 // A griddle in play: its heat, the drops on it, and what has reached the cup.
 import ./burner
-import ./drop { Drop, Volume, doses_left, doses_per_tick }
-import ./heat { Cell, Contact, Heat, cell_under, contact_at }
+import ./drop { Drop, Volume, doses_left, doses_per_tick, doses_per_unit }
+import ./heat { Cell, Contact, Heat, cell_under, contact_at, coolest, is_left }
 import ./pan { Pan }
 import ./shot { Shot }
 import ./vector { Vector }
@@ -21,6 +21,9 @@ pub type Griddle {
   // Every unit that was poured is in a drop, in the air or in the cup.
   claim @poured == @drops.sum(drop => drop.volume) + @steamed + @served
   claim every drop in @drops { drop.volume > 0 and drop.id < @next_id }
+  claim every later in 0..@drops.size {
+    every earlier in 0..later { @drops[earlier].id < @drops[later].id }
+  }
   claim if @dough is some(volume) { @pan.order.judge(volume) == :dough }
 
 pub data Merge { first: Drop, second: Drop }
@@ -82,9 +85,14 @@ spec fn has_not_grown(drop: Drop, earlier: [Drop]) -> Bool {
 spec fn is_made_by(drop: Drop, merge: Merge, earlier: [Drop]) -> Bool {
   has_not_grown(merge.first, earlier)
     and has_not_grown(merge.second, earlier)
+    and merge.first.id != merge.second.id
     and merge.first.touches(merge.second)
     and drop.volume == merge.first.volume + merge.second.volume
 }
+
+// This falls with every tick of a shot. A drop counts for a unit more than it holds, since two that
+// merge forget a part of a unit's heat.
+spec fn life_of(drop: Drop) -> Int { doses_left(drop) + doses_per_unit }
 
 pub fn Griddle.tick(edit self) -> News {
   // A drop never grows, except that two which touch become one with the water of both.
@@ -95,6 +103,8 @@ pub fn Griddle.tick(edit self) -> News {
 
   claim @drops.sum(drop => drop.volume) <= old @drops.sum(drop => drop.volume)
 
+  claim if old @is_busy() { @drops.sum(life_of) < old @drops.sum(life_of) }
+
   // Nothing changes while the player aims, and the metal never warms up again.
   claim if not old @is_busy() { identical(self, old self) }
   claim every cell: Cell { @heat.of(cell) <= old @heat.of(cell) }
@@ -102,6 +112,7 @@ pub fn Griddle.tick(edit self) -> News {
   // Dough is made just when a drop is in the cup with the right amount of water.
   claim if result.served is some(drop) {
     @pan.is_in_cup(drop.position)
+      and has_not_grown(drop, old @drops)
       and @dough == if @pan.order.judge(drop.volume) == :dough { some(drop.volume) } else { none }
   } else {
     @dough == old @dough
@@ -116,7 +127,13 @@ pub fn Griddle.tick(edit self) -> News {
 
 // Ticks until nothing moves.
 pub fn Griddle.play_out(edit self) {
-  while @is_busy() { _ = @tick() }
+  claim terminates
+
+  while @is_busy() {
+    decreases @drops.sum(life_of)
+
+    _ = @tick()
+  }
 }
 
 fn Griddle.advance_drops(edit self) -> News {
@@ -124,6 +141,15 @@ fn Griddle.advance_drops(edit self) -> News {
   for index, before in @drops {
     invariant left.sum(drop => drop.volume) + steam == @drops[..index].sum(drop => drop.volume)
     invariant steam >= 0
+    invariant left.sum(life_of) + index <= @drops[..index].sum(life_of)
+    invariant every later in 0..left.size {
+      every earlier in 0..later { left[earlier].id < left[later].id }
+    }
+
+    invariant every drop in left {
+      every later in index..@drops.size { drop.id < @drops[later].id }
+    }
+
     invariant every drop in left { drop.volume > 0 and has_not_grown(drop, @drops) }
     invariant every cell: Cell { @heat.of(cell) <= old @heat.of(cell) }
 
@@ -146,6 +172,15 @@ fn advance(edit drop: Drop, edit heat: Heat, pan: Pan) -> F64 {
     or doses_left(drop)
       == doses_left(old drop) - doses_per_tick(old heat.under(drop.position), old drop.speed())
 
+  // Each cell that it leaves is cooled a little, unless that's already down to the boil.
+  claim every cell: Cell {
+    if is_left(cell, cell_under(old drop.position), cell_under(drop.position)) {
+      heat.of(cell) <= max(coolest, old heat.of(cell) - 6)
+    }
+  }
+
+  claim every cell: Cell { heat.of(cell) >= old heat.of(cell) - 20 }
+
   from = cell_under(drop.position)
   temperature = heat.of(from)
   drop.boil(temperature)
@@ -158,6 +193,8 @@ fn advance(edit drop: Drop, edit heat: Heat, pan: Pan) -> F64 {
 
 // Takes a drop that has reached the cup. After a wrong amount, the cup gets fresh flour.
 fn Griddle.serve(edit self) -> Drop? {
+  claim (result is none) == not old @drops.any(drop => @pan.is_in_cup(drop.position))
+
   index = try @drops.find_where(drop => @pan.is_in_cup(drop.position))
   drop = @drops.remove(index)
   @served += drop.volume

@@ -18,6 +18,8 @@ pub const glide_point = 200
 pub type Contact = gliding | sizzling
 
 pub fn contact_at(temperature: Celsius) -> Contact {
+  claim (result == :gliding) == (temperature >= 200)
+
   if temperature >= glide_point { :gliding } else { :sizzling }
 }
 
