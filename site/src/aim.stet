@@ -24,8 +24,10 @@ pub fn reset() {
   @pull = none
 }
 
+// A second finger leaves the first one's pull alone.
 pub fn start_pull(pointer_id: Int, at: Vector) {
-  if @pull is none { @pull = Pull { pointer_id, anchor: at, hand: at } }
+  if @pull is some(pull) and pull.pointer_id != pointer_id { return }
+  @pull = Pull { pointer_id, anchor: at, hand: at }
 }
 
 pub fn move_pull(pointer_id: Int, to: Vector) {

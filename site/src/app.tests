@@ -1,5 +1,6 @@
 import test_tabs { css, wait }
 import ./helpers { attempts, line_up, open_game, play, wait_for_rest }
+import ./rules/menu
 import ./rules/shot { Shot }
 
 with test_tabs
@@ -58,4 +59,40 @@ test "muting lasts through a reload" {
   tab.click("Mute")
   tab.reload()
   expect tab.attribute("Mute", "aria-pressed") == "true"
+}
+
+test "the whole menu can be cooked in order, for every star" {
+  set_time_limit(180s)
+  tab = open_game()
+  tab.resize(800, 500)
+  for index, dish in menu.dishes {
+    expect tab.texts(css("h2")) == [dish.name]
+    expect tab.has_text(css(".heading"), "{index + 1} of 12 · Par {dish.recipe.size}")
+    for shot in dish.recipe { play(tab, shot) }
+    wait(800ms)
+    expect tab.is_visible("Perfect dough!")
+    if index < 11 { tab.click("Next dish") }
+  }
+
+  expect tab.texts(css(".tally")) == ["36 / 36"] and tab.is_visible("Try a special")
+}
+
+test "a shot ends the same way at any frame rate, and after the tab has been hidden" {
+  tab = open_game()
+  tab.set_frame_rate(each(3, 50))
+  line_up(tab, Shot { size: 20, angle: -16, power: 70 })
+  tab.click("Flick")
+  wait(500ms)
+  tab.hide()
+  wait(1m)
+  tab.show()
+  wait_for_rest(tab)
+  expect attempts(tab) == ["1. Size 20 arrived as 14. Dough!"]
+}
+
+test "random clicks and keys never break the page" {
+  set_time_limit(120s)
+  tab = open_game()
+  tab.set_frame_rate(1)
+  tab.run_random_steps(40)
 }

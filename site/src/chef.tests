@@ -1,5 +1,5 @@
 import test_tabs { css, wait }
-import ./helpers { color_on_griddle, open_game, play }
+import ./helpers { choose_dish, color_on_griddle, open_game, play }
 import ./paint/heat_map { Color }
 import ./rules/shot { Shot }
 
@@ -17,8 +17,7 @@ test "the chef's advice is drawn and written, lasts through a reheat, and goes w
   wait(200ms)
   expect color_on_griddle(tab, 630.6, 262.2) == hint_color
   expect tab.has_text(css(".chef p"), "I'd aim -16° at 70%. The size")
-  tab.click("Menu")
-  tab.click(css(".dish:nth-child(9)"))
+  choose_dish(tab, 9)
   expect not tab.is_visible(css(".chef p"))
   tab.click("Ask the chef")
   expect tab.has_text(css(".chef p"), "I'd aim 0° at 55%, and then -1° at 95%. The size")

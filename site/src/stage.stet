@@ -30,7 +30,7 @@ pub view Stage() {
       on.pointerup={release(event)}
       on.pointercancel={aim.abandon_pull()}
       on.contextmenu={aim.abandon_pull()}
-      on.wheel.prevent={turn_wheel(event)}
+      on.wheel={turn_wheel(event)}
     ></canvas>
     <Thermometer pointer={@pointer}/>
     if is_newcomer() {
@@ -67,6 +67,9 @@ fn release(event: PointerEvent) {
 }
 
 fn turn_wheel(event: PointerEvent) {
+  // With Ctrl, the wheel is the browser's zoom.
+  if event.ctrl { return }
+  event.prevent_default()
   @wheel_turned += event.dy
   if @wheel_turned.abs() < wheel_per_unit { return }
   aim.set_size(aim.shot.size + if @wheel_turned < 0.0 { 1 } else { -1 })
