@@ -46,6 +46,14 @@ test "reheating in the middle of a shot clears the griddle, and keeps the aim" {
   expect attempts(tab) == ["No flicks yet."] and tab.value("Aim") == "-16"
 }
 
+test "hurrying one shot doesn't hurry the next" {
+  tab = open_game()
+  play(tab, Shot { size: 40, angle: -16, power: 70 })
+  tab.click("Flick")
+  wait(1s)
+  expect attempts(tab) == ["1. Size 40 arrived as 34. Too wet!", "2. Size 40 is under way…"]
+}
+
 test "a double click on Flick takes one shot" {
   tab = open_game()
   tab.double_click("Flick")

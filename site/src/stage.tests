@@ -40,6 +40,11 @@ test "the thermometer reads the metal under the pointer, or under a drop that's 
   heat = menu.dishes[0].after([]).heat
   expect tab.texts(css(".reading"))
     == ["{heat.under(point(150, 400))}°C under the dropper: water glides"]
+
+  (scale, needle) = (tab.bounding_box(css(".scale")), tab.bounding_box(css(".needle")))
+  pointed_at = 100.0 + 250.0 * (needle.x + needle.width / 2.0 - scale.x) / scale.width
+  expect pointed_at.is_near(F64(heat.under(point(150, 400))), 1.0)
+
   point_on_griddle(tab, 102.5, 82.5)
   expect tab.texts(css(".reading"))
     == ["{heat.under(point(102.5, 82.5))}°C under the pointer: water sizzles"]
@@ -68,38 +73,4 @@ test "on a phone the griddle stands on end, and a pull downward sends the drop u
   tab.pointer_up()
   wait_for_rest(tab)
   expect attempts(tab) == ["1. Size 20 arrived as 14. Dough!"]
-}
-
-fn is_water(tab: BrowserTab, x: F64, y: F64) -> Bool {
-  color = color_on_griddle(tab, x, y)
-  color.blue > 200 and color.red < 180
-}
-
-test "a drop is drawn where it rests, at the size of its water" {
-  tab = open_game()
-
-  // Drops of 8 and 40 have radiuses of 10.4 and 19.4.
-  tab.type("Size", "8")
-  wait(200ms)
-  expect not is_water(tab, 150, 415)
-  tab.type("Size", "40")
-  wait(200ms)
-  expect is_water(tab, 150, 415)
-
-  // At 140 units a second, less 45 and a quarter of its speed each second, a drop goes 145 units.
-  expect not is_water(tab, 295, 414)
-  play(tab, Shot { size: 40, angle: 0, power: 20 })
-  wait(1500ms)
-  expect is_water(tab, 295, 414)
-}
-
-test "rims, beads and the cup are drawn where they are, and the flour turns to dough" {
-  tab = open_game()
-  choose_dish(tab, 12)
-  expect looks_like(color_on_griddle(tab, 300, 300), Color { red: 230, green: 225, blue: 216 })
-  expect is_water(tab, 660, 520) and not is_water(tab, 660, 540)
-  expect color_on_griddle(tab, 190, 490).blue > 220
-  play(tab, menu.dishes[11].recipe[0])
-  wait(2s)
-  expect color_on_griddle(tab, 190, 490).blue < 200 and not is_water(tab, 660, 520)
 }

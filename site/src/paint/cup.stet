@@ -27,7 +27,7 @@ fn draw_china(pen: Pen) {
 fn draw_flour(pen: Pen, order: Order) {
   disc(pen, Vector {}, flour_radius)
   fill_lit(pen, flour_radius, "#ffffff", "#f8f2e4", "#d9ccb0")
-  write(pen, "{order.least()}–{order.most()}", 14.0, "#4a3420")
+  write(pen, order.label(), 14.0, "#4a3420")
 }
 
 fn draw_dough(pen: Pen, volume: Int) {

@@ -32,6 +32,8 @@ pub table Verdict | cry: Str {
 pub fn Order.least(self) -> Int { @ideal - @leeway }
 pub fn Order.most(self) -> Int { @ideal + @leeway }
 
+pub fn Order.label(self) -> Text { "{@least()}–{@most()}" }
+
 pub fn Order.judge(self, volume: Volume) -> Verdict {
   claim (result == :dough) == ((volume - @ideal).abs() <= @leeway)
   claim if result == :too_dry { volume < @ideal }

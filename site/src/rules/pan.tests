@@ -5,6 +5,8 @@ const order = Order { ideal: 12, leeway: 2 }
 expect [9, 10, 14, 15].map(volume => order.judge(volume))
   == [Verdict.too_dry, :dough, :dough, :too_wet]
 
+expect order.label() == "10–14"
+
 const pan = Pan {
   dropper: point(100, 300),
   cup: point(800, 300),
