@@ -1,7 +1,6 @@
-import test_tabs { BrowserTab, css, wait }
+import test_tabs { css, wait }
 import ./helpers {
-  attempts, choose_dish, color_on_griddle, looks_like, open_game, play, point_on_griddle,
-  wait_for_rest,
+  attempts, color_on_griddle, looks_like, open_game, play, point_on_griddle, wait_for_rest,
 }
 import ./paint/heat_map { Color, color_of }
 import ./rules/menu

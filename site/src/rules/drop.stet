@@ -60,8 +60,8 @@ pub proof fn hotter_lasts_longer(
 
 pub fn Drop.boil(edit self, temperature: Celsius) {
   claim old @volume - 1 <= @volume <= old @volume
-  claim @volume == 0
-    or doses_left(self) == doses_left(old self) - doses_per_tick(temperature, old @speed())
+  claim max(0, doses_left(self))
+    == max(0, doses_left(old self) - doses_per_tick(temperature, old @speed()))
 
   doses = @doses + doses_per_tick(temperature, @speed())
   @volume = max(0, @volume - doses / doses_per_unit)

@@ -103,6 +103,7 @@ pub fn Griddle.tick(edit self) -> News {
 
   claim @drops.sum(drop => drop.volume) <= old @drops.sum(drop => drop.volume)
 
+  // Every tick of a shot boils something, which is why every shot ends.
   claim if old @is_busy() { @drops.sum(life_of) < old @drops.sum(life_of) }
 
   // Nothing changes while the player aims, and the metal never warms up again.
@@ -168,9 +169,8 @@ fn Griddle.advance_drops(edit self) -> News {
 // Moves one drop on by a tick, and returns how hard it hit any rim.
 fn advance(edit drop: Drop, edit heat: Heat, pan: Pan) -> F64 {
   // It boils by the temperature directly beneath it, and by no other.
-  claim drop.volume == 0
-    or doses_left(drop)
-      == doses_left(old drop) - doses_per_tick(old heat.under(drop.position), old drop.speed())
+  spec doses = doses_per_tick(old heat.under(drop.position), old drop.speed())
+  claim max(0, doses_left(drop)) == max(0, doses_left(old drop) - doses)
 
   // Each cell that it leaves is cooled a little, unless that's already down to the boil.
   claim every cell: Cell {
