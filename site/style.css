@@ -15,7 +15,7 @@ body { min-height: 100dvh; background: radial-gradient(120% 90% at 40% 45%, #2a1
   display: grid;
   gap: 0.75rem;
   align-content: start;
-  max-width: 100rem;
+  max-width: 112rem;
   margin-inline: auto;
   padding: 0.75rem 1.25rem;
   background: none;

@@ -21,5 +21,5 @@ canvas { display: block; width: 100%; aspect-ratio: 1000 / 640; cursor: crosshai
 @media (orientation: portrait) and (max-width: 60rem) {
   .stove { position: relative; top: 0 }
   canvas { max-width: max(19rem, (100dvh - 18rem) * 640 / 1000); aspect-ratio: 640 / 1000; margin-inline: auto }
-  .coach { top: auto; bottom: 3.7rem; left: 50%; width: max-content; padding: 0.3rem 0.8rem; translate: -50%; font-size: 0.8rem }
+  .coach { top: auto; bottom: 3.7rem; left: 50%; width: max-content; max-width: none; padding: 0.3rem 0.8rem; translate: -50%; font-size: 0.8rem }
 }
