@@ -62,3 +62,13 @@ pub fn choose_dish(tab: BrowserTab, number: Int) {
   tab.click(css(".dish:nth-child({number})"))
   wait(200ms)
 }
+
+// Presses Tab at least once, and until the target has the focus.
+pub fn tab_to(tab: BrowserTab, target: Str) {
+  for _ in 0..20 {
+    tab.press("tab")
+    if tab.is_focused(target) { return }
+  }
+
+  panic("Tab never reaches {target}")
+}

@@ -1,5 +1,8 @@
-import test_tabs { role }
-import ./helpers { attempts, dials, open_game, point_on_griddle, wait_for_rest }
+import test_tabs { BrowserTab, css, role, wait }
+import ./helpers {
+  attempts, choose_dish, dials, line_up, open_game, point_on_griddle, tab_to, wait_for_rest,
+}
+import ./rules/shot { Shot }
 
 with test_tabs
 
@@ -54,4 +57,102 @@ test "the game's keys do nothing while the help is open" {
   tab.press("w")
   tab.press("escape")
   expect not tab.is_visible(role(:dialog)) and tab.value("Size") == "20"
+}
+
+const dough_on_first_flick = Shot { size: 20, angle: -16, power: 70 }
+
+fn press_often(tab: BrowserTab, key: Str, times: Int) {
+  for _ in 0..times { tab.press(key) }
+}
+
+fn expect_space_to_flick(tab: BrowserTab, ending: Str) {
+  tab.press("space")
+  expect not tab.is_visible(role(:dialog))
+  wait_for_rest(tab)
+  expect attempts(tab) == [ending]
+}
+
+test "Space flicks once the help has been closed" {
+  tab = open_game()
+  tab.click("How to play")
+  tab.click("Back to the griddle")
+  press_often(tab, "left", 16)
+  expect_space_to_flick(tab, "1. Size 20 arrived as 14. Dough!")
+}
+
+test "Space flicks once a dish has been chosen" {
+  tab = open_game()
+  choose_dish(tab, 2)
+  press_often(tab, "w", 13)
+  press_often(tab, "right", 14)
+  press_often(tab, "up", 15)
+  expect_space_to_flick(tab, "1. Size 33 arrived as 14. Dough!")
+}
+
+test "Space flicks after a click on a button, and leaves that button alone" {
+  tab = open_game()
+  button = each("Reheat", "Mute", "Ask the chef")
+  tab.click(button)
+  expect_space_to_flick(tab, "1. Size 20 boiled away.")
+  expect (tab.attribute("Mute", "aria-pressed") == "true") == (button == "Mute")
+  expect tab.is_visible(css(".chef p")) == (button == "Ask the chef")
+}
+
+test "Space presses a button that was reached by Tab, until a key aims" {
+  tab = open_game()
+  expect_space_to_flick(tab, "1. Size 20 boiled away.")
+  tab_to(tab, "Reheat")
+  tab.press("space")
+  expect attempts(tab) == ["No flicks yet."]
+  tab.press("left")
+  expect_space_to_flick(tab, "1. Size 20 boiled away.")
+}
+
+test "Space opens the menu, chooses a dish and then flicks" {
+  tab = open_game()
+  tab_to(tab, "Menu")
+  tab.press("space")
+  tab_to(tab, css(".dish", showing: "Cold Snap"))
+  tab.press("space")
+  expect tab.texts(css("h2")) == ["Cold Snap"] and attempts(tab) == ["No flicks yet."]
+  expect_space_to_flick(tab, "1. Size 20 boiled away.")
+}
+
+test "Space on the card of stars starts the next dish, and flicks nothing" {
+  tab = open_game()
+  line_up(tab, dough_on_first_flick)
+  tab.click("Flick")
+  wait_for_rest(tab)
+  wait(1s)
+  tab.press("space")
+  expect tab.texts(css("h2")) == ["Cold Snap"] and attempts(tab) == ["No flicks yet."]
+}
+
+test "a Space that's held from the flick doesn't go on to press the card of stars" {
+  tab = open_game()
+  line_up(tab, dough_on_first_flick)
+  tab.key_down("space")
+  wait_for_rest(tab)
+  wait(1s)
+  tab.key_repeat("space")
+  tab.key_up("space")
+  expect tab.is_visible("Perfect dough!")
+}
+
+test "a Space that's held from the flick doesn't go on to press a button in a dialog" {
+  tab = open_game()
+  tab.key_down("space")
+  tab.click("How to play")
+  tab.key_repeat("space")
+  tab.key_up("space")
+  expect tab.is_visible(role(:dialog))
+}
+
+test "the game's keys do nothing behind a dialog, even once Tab has gone past its last button" {
+  tab = open_game()
+  tab.click("How to play")
+  press_often(tab, "tab", each(1, 2, 3))
+  tab.press("w")
+  tab.press("escape")
+  expect tab.value("Size") == "20"
 }
