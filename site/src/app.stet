@@ -12,8 +12,19 @@ import ./ticket { Ticket }
 var is_help_open = false
 var is_menu_open = false
 
+fn close_dialog() {
+  @is_help_open = false
+  @is_menu_open = false
+  keys.end_tabbing()
+}
+
 view Page() {
-  <div class="kitchen dark" on.keydown={keys.press(event)}>
+  <div
+    class="kitchen dark"
+    on.mount={keys.disarm_held_space()}
+    on.keydown={keys.press(event)}
+    on.pointerdown={keys.end_tabbing()}
+  >
     <header>
       <h1>"Skitter " <em>"on the"</em> " Griddle"</h1>
       <span class="tally" title="Stars earned">
@@ -42,7 +53,7 @@ view Page() {
       <Stage/>
       <aside><Ticket/><Controls/><Chef/></aside>
     </main>
-    if @is_menu_open { <MenuBoard on.close={@is_menu_open = false}/> }
-    if @is_help_open { <Help on.close={@is_help_open = false}/> }
+    if @is_menu_open { <MenuBoard on.close={close_dialog()}/> }
+    if @is_help_open { <Help on.close={close_dialog()}/> }
   </div>
 }

@@ -34,7 +34,16 @@ pub view Help(on.close) {
           " one for dough, one for keeping to par, and one for the ideal amount."
         </li>
       </ul>
-      <shortcuts.Sheet commands={keys.commands}/>
+      <div class="stack">
+        <shortcuts.Sheet commands={keys.commands}/>
+        <p>
+          <b>"Space"</b>
+          " flicks, whatever you clicked last. It presses a button only in a dialog, on the card of stars, "
+          "or when you've reached it by Tab and haven't since clicked, closed a dialog or set up a shot by key. "
+          <b>"Enter"</b>
+          " always presses the button that has the focus."
+        </p>
+      </div>
     </div>
     <footer>
       <button class="primary" autofocus on.click={on.close()}>"Back to the griddle"</button>

@@ -26,9 +26,27 @@ pub const commands: List<Command<Move>> = [
 
 var listener = shortcuts.Listener()
 
+// Whether the player is going from button to button by Tab. It starts true, since the page doesn't
+// hear a Tab that brings the focus in from the browser's own bar.
+var is_tabbing = true
+
+// A click or a closed dialog leaves the focus on a button that the player has done with.
+pub fn end_tabbing() { @is_tabbing = false }
+
 pub fn press(event: KeyEvent) {
+  if event.key == "Tab" and not (event.ctrl or event.alt or event.meta) { @is_tabbing = true }
   if belongs_to_control(event) { return }
-  match @listener.press(event, commands) else return {
+  if @listener.press(event, commands) is some(move) {
+    make(move, event)
+  } else if event.key == " " and is_focus_on("button") {
+    // With Shift or Ctrl, Space is no command, but the browser would still press the button.
+    event.prevent_default()
+  }
+}
+
+fn make(move: Move, event: KeyEvent) {
+  if move is :turn(_) | :power(_) | :size(_) { end_tabbing() }
+  match move {
     // A held Space would otherwise flick drop after drop.
     :flick => if not event.repeat { game.flick_or_hurry() }
     :turn(degrees) => aim.set_angle(aim.shot.angle + degrees)
@@ -39,12 +57,23 @@ pub fn press(event: KeyEvent) {
   }
 }
 
-// A slider that has the focus keeps its arrow keys, and a button keeps Space.
+// A slider that has the focus keeps its arrow keys. A button keeps Space if Tab led to it, or if
+// it's on the card of stars. A dialog's keys never get here.
 fn belongs_to_control(event: KeyEvent) -> Bool {
-  focused = document.active_element else return false
   if event.key == " " {
-    focused.matches("button")
+    is_focus_on(if @is_tabbing { "button" } else { ".verdict button" })
   } else {
-    event.key.starts_with("Arrow") and focused.matches("input")
+    event.key.starts_with("Arrow") and is_focus_on("input")
   }
+}
+
+fn is_focus_on(selector: Str) -> Bool { document.active_element?.matches(selector) else false }
+
+// A held Space would press any button that took the focus meanwhile. This listens on the document,
+// so that it hears the keys in a dialog too.
+pub fn disarm_held_space() {
+  document.on_keydown(
+    event => if event.key == " " and event.repeat { event.prevent_default() },
+    capture: true,
+  )
 }

@@ -32,7 +32,7 @@ test "holding Space flicks one drop" {
   expect attempts(tab) == ["1. Size 20 boiled away."]
 }
 
-test "a slider keeps its arrow keys, and a button keeps Space" {
+test "a slider keeps its arrow keys, and a button that's reached without a click keeps Space" {
   tab = open_game()
   tab.press_in("Size", "right")
   expect dials(tab) == ["21", "0°", "70%"]
@@ -54,6 +54,7 @@ test "the game's keys do nothing while the help is open" {
   tab = open_game()
   tab.click("How to play")
   expect tab.has_text(role(:dialog), "Bigger drop")
+  expect tab.has_text(role(:dialog), "Space flicks, whatever you clicked last.")
   tab.press("w")
   tab.press("escape")
   expect not tab.is_visible(role(:dialog)) and tab.value("Size") == "20"
@@ -155,4 +156,11 @@ test "the game's keys do nothing behind a dialog, even once Tab has gone past it
   tab.press("w")
   tab.press("escape")
   expect tab.value("Size") == "20"
+}
+
+test "a Tab that switches tabs or windows doesn't give Space to a button" {
+  tab = open_game()
+  tab.click("Reheat")
+  tab.press(each("ctrl+tab", "alt+tab"))
+  expect_space_to_flick(tab, "1. Size 20 boiled away.")
 }

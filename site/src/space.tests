@@ -1,6 +1,7 @@
 // Space, against a model of the rule for it in README.md.
-import test_tabs { BrowserTab, css, open_tab, role, wait }
-import ./helpers { attempts, tab_to }
+import random
+import test_tabs { BrowserTab, css, role, wait }
+import ./helpers { attempts, open_game, tab_to }
 
 with test_tabs
 
@@ -19,7 +20,6 @@ type Press = once | held | shifted
 
 // The player comes to a button, does one more thing, and presses Space.
 data Turn { button: Button, is_by_tab: Bool, interlude: Interlude, press: Press, exit: Exit }
-type Turns = List<Turn> where 2 <= it.size <= 5
 
 // How any dialog that opens is closed.
 type Exit = escape | click | space
@@ -63,7 +63,7 @@ fn Model.expect_job(edit self, tab: BrowserTab, button: Button, exit: Exit) {
   }
 }
 
-// Left to itself, each of these shots takes longer than this.
+// Left to itself, the opening shot takes longer than this.
 fn expect_space_to_hurry(tab: BrowserTab) {
   tab.press("space")
   wait(1s)
@@ -125,12 +125,21 @@ fn Model.press_space(edit self, tab: BrowserTab, turn: Turn) {
   }
 }
 
-test "Space does one thing, and it's a flick unless Tab has just led to a button" (turns: Turns) {
-  set_time_limit(300s)
-  tab = open_tab("/")
-  tab.set_frame_rate(10)
+const interludes: List<Interlude> = AimingKey.all.map(key => Interlude.aim(key))
+  + [Interlude.nothing, :enter, :r, :escape, :click_griddle, :click_title]
+
+// A turn takes most of a second, so this tries every button, way to it and interlude once, and
+// draws the rest.
+test "Space does one thing, and it's a flick unless Tab has just led to a button" {
+  set_time_limit(120s)
+  (button, is_by_tab) = (Button.all[each(0..6)], each(false, true))
+  var rng = random.new(2 * Int(button) + if is_by_tab { 1 } else { 0 })
+  tab = open_game()
+  tab.resize(700, 620)
   var model = Model {}
-  for turn in turns {
+  for interlude in interludes {
+    (press, exit) = (Press.all[rng.below(3)], Exit.all[rng.below(3)])
+    turn = Turn { button, is_by_tab, interlude, press, exit }
     model.come_to_button(tab, turn)
     model.play_interlude(tab, turn)
     model.press_space(tab, turn)
