@@ -1,0 +1,49 @@
+// What's in view, and what's clear of what, at each size of window.
+import test_tabs { BoundingBox, BrowserTab, css, open_blank_tab, wait }
+import ./helpers { choose_dish, play }
+import ./rules/shot { Shot }
+
+with test_tabs
+
+data Screen { width: Int, height: Int, is_touch: Bool = false }
+
+const upright = Screen { width: 390, height: 664 }
+const sideways = Screen { width: 844, height: 390 }
+
+fn open_on(screen: Screen) -> BrowserTab {
+  tab = open_blank_tab()
+  if screen.is_touch { tab.add_touch_screen() }
+  tab.resize(screen.width, screen.height)
+  tab.visit("/")
+  tab.set_frame_rate(10)
+  wait(200ms)
+  tab
+}
+
+fn Screen.holds(self, box: BoundingBox) -> Bool {
+  0.0 <= box.x <= F64(@width) - box.width and 0.0 <= box.y <= F64(@height) - box.height
+}
+
+// Which of these are partly or wholly outside the window, with the page at its top.
+fn out_of_view(tab: BrowserTab, screen: Screen, targets: [Text]) -> List<Text> {
+  scrolled = -tab.bounding_box(css(".kitchen")).y
+  targets.filter(target => {
+    box = tab.bounding_box(target)
+    not screen.holds(BoundingBox { ..box, y: box.y + scrolled })
+  })
+}
+
+test "a phone shows Thin Crust's griddle, order and third flick together with Size and Reheat" {
+  screen = each(upright, sideways)
+  tab = open_on(screen)
+  choose_dish(tab, 7)
+  for _ in 0..3 { play(tab, Shot { size: 20, angle: -25, power: 70 }) }
+  needed: List<Text> = [
+    css("canvas"),
+    css("b", text: "29 to 31"),
+    css("li", text: "3. Size 20 boiled away."),
+    "Size",
+    "Reheat",
+  ]
+  expect out_of_view(tab, screen, needed) == []
+}
