@@ -1,6 +1,7 @@
 // What's in view, and what's clear of what, at each size of window.
 import test_tabs { BoundingBox, BrowserTab, css, open_blank_tab, wait }
 import ./helpers { choose_dish, play }
+import ./rules/menu
 import ./rules/shot { Shot }
 
 with test_tabs
@@ -46,4 +47,40 @@ test "a phone shows Thin Crust's griddle, order and third flick together with Si
     "Reheat",
   ]
   expect out_of_view(tab, screen, needed) == []
+}
+
+fn expect_shot_in_view(tab: BrowserTab, screen: Screen) {
+  needed: List<Text> = [
+    css("canvas"),
+    css(".order"),
+    css(".attempts li:last-child"),
+    "Size",
+    "Reheat",
+  ]
+  expect out_of_view(tab, screen, needed) == []
+  expect not tab.overflows_horizontally(css("html"))
+
+  // The metal itself is 960 of the canvas's 1,000 units.
+  canvas = tab.bounding_box(css("canvas"))
+  expect 0.96 * max(canvas.width, canvas.height)
+    >= if screen.height > screen.width { 400.0 } else { 390.0 }
+}
+
+test "a phone shows all that a shot needs on every dish, before a flick and after it" {
+  set_time_limit(120s)
+  screen = Screen { ..each(upright, sideways), is_touch: each(false, true) }
+  tab = open_on(screen)
+  for index, dish in menu.dishes {
+    choose_dish(tab, index + 1)
+    expect_shot_in_view(tab, screen)
+    play(tab, Shot { size: 40, angle: 180, power: 10 })
+    expect_shot_in_view(tab, screen)
+    expect tab.is_visible(dish.tip)
+  }
+
+  tab.click("Menu")
+  tab.click("Chef's special")
+  tab.click("Ask the chef")
+  expect_shot_in_view(tab, screen)
+  expect tab.is_visible(css(".scale")) and tab.is_visible(css(".reading"))
 }
