@@ -38,12 +38,20 @@ aside { display: grid; gap: 1rem }
 
 .tally { display: flex; gap: 0.35rem; align-items: center; margin-right: 0.6rem; color: var(--ember); font-weight: 600; white-space: nowrap }
 
+/* A phone's first screen holds the order, the latest flick, the whole griddle, Size and Reheat. */
+@media (orientation: portrait) and (max-width: 60rem), (orientation: landscape) and (max-height: 30rem) {
+  .kitchen { gap: 0.25rem; padding: 0.25rem 0.6rem 1rem }
+}
 
-/* On a phone the griddle stands on end, between the ticket and the controls. */
+/* Upright, the griddle stands on end, between the ticket and the controls. */
 @media (orientation: portrait) and (max-width: 60rem) {
-  .kitchen { gap: 0.4rem; padding: 0.4rem 0.6rem 1rem }
-  main { grid-template-columns: minmax(0, 36rem); gap: 0.4rem }
+  main { grid-template-columns: minmax(0, 36rem); gap: 0.25rem }
   aside { display: contents }
+}
+
+@media (orientation: landscape) and (max-height: 30rem) {
+  main { grid-template-columns: minmax(0, calc((100dvh - 4rem) * 1000 / 640)) min(21rem, 40vw); gap: 0.75rem }
+  aside { gap: 0.4rem }
 }
 
 @media (max-width: 32rem) {

@@ -7,7 +7,7 @@ import ./menu_board { MenuBoard }
 import ./progress
 import ./sound
 import ./stage { Stage }
-import ./ticket { Ticket }
+import ./ticket { Stub, Ticket }
 
 var is_help_open = false
 var is_menu_open = false
@@ -51,7 +51,7 @@ view Page() {
     </header>
     <main>
       <Stage/>
-      <aside><Ticket/><Controls/><Chef/></aside>
+      <aside><Ticket/><Controls/><Stub/><Chef/></aside>
     </main>
     if @is_menu_open { <MenuBoard on.close={close_dialog()}/> }
     if @is_help_open { <Help on.close={close_dialog()}/> }

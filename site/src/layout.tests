@@ -47,6 +47,11 @@ test "a phone shows Thin Crust's griddle, order and third flick together with Si
     "Reheat",
   ]
   expect out_of_view(tab, screen, needed) == []
+
+  // The bridge takes 7 units from a drop, as it does from the chef's, until it's worn through.
+  expect tab.texts(css(".stub li"))
+    == ["1. Size 20 arrived as 13. Too dry!", "2. Size 20 arrived as 13. Too dry!"]
+  expect tab.texts(css(".marker")) == ["20"]
 }
 
 fn expect_shot_in_view(tab: BrowserTab, screen: Screen) {
@@ -55,6 +60,7 @@ fn expect_shot_in_view(tab: BrowserTab, screen: Screen) {
     css(".order"),
     css(".attempts li:last-child"),
     "Size",
+    "Flick",
     "Reheat",
   ]
   expect out_of_view(tab, screen, needed) == []

@@ -1,5 +1,6 @@
 /* On a short screen the griddle stays in view while the controls are scrolled to. */
 .stove { position: sticky; top: 0.5rem }
+.griddle { position: relative }
 
 canvas { display: block; width: 100%; aspect-ratio: 1000 / 640; cursor: crosshair; touch-action: none; user-select: none }
 
@@ -19,7 +20,7 @@ canvas { display: block; width: 100%; aspect-ratio: 1000 / 640; cursor: crosshai
 }
 
 @media (orientation: portrait) and (max-width: 60rem) {
-  .stove { position: relative; top: 0 }
-  canvas { max-width: max(19rem, (100dvh - 18rem) * 640 / 1000); aspect-ratio: 640 / 1000; margin-inline: auto }
-  .coach { top: auto; bottom: 3.7rem; left: 50%; width: max-content; max-width: none; padding: 0.3rem 0.8rem; translate: -50%; font-size: 0.8rem }
+  .stove { display: contents }
+  canvas { max-width: max(13rem, (100dvh - 12.25rem) * 640 / 1000); aspect-ratio: 640 / 1000; margin-inline: auto }
+  .coach { top: auto; bottom: 0.5rem; left: 50%; width: max-content; max-width: none; padding: 0.3rem 0.8rem; translate: -50%; font-size: 0.8rem }
 }

@@ -20,23 +20,25 @@ var pointer: Vector? = none
 
 pub view Stage() {
   <div class="stove">
-    <canvas
-      role="img"
-      aria-label="The griddle"
-      on.mount={await animate(element)}
-      on.pointerdown={press(event)}
-      on.pointermove={follow(event)}
-      on.pointerleave={@pointer = none}
-      on.pointerup={release(event)}
-      on.pointercancel={aim.abandon_pull()}
-      on.contextmenu={aim.abandon_pull()}
-      on.wheel={turn_wheel(event)}
-    ></canvas>
+    <div class="griddle">
+      <canvas
+        role="img"
+        aria-label="The griddle"
+        on.mount={await animate(element)}
+        on.pointerdown={press(event)}
+        on.pointermove={follow(event)}
+        on.pointerleave={@pointer = none}
+        on.pointerup={release(event)}
+        on.pointercancel={aim.abandon_pull()}
+        on.contextmenu={aim.abandon_pull()}
+        on.wheel={turn_wheel(event)}
+      ></canvas>
+      if is_newcomer() {
+        <p class="coach">"Pull back anywhere on the griddle, and let go."</p>
+      }
+      if game.review is some(review) { <Verdict review={review}/> }
+    </div>
     <Thermometer pointer={@pointer}/>
-    if is_newcomer() {
-      <p class="coach">"Pull back anywhere on the griddle, and let go."</p>
-    }
-    if game.review is some(review) { <Verdict review={review}/> }
   </div>
 }
 

@@ -9,6 +9,6 @@
 .reading b { color: var(--foreground) }
 
 @media (orientation: portrait) and (max-width: 60rem) {
-  .thermometer { justify-content: center; gap: 0.2rem; font-size: 0.82rem; text-align: center }
+  .thermometer { order: 1; justify-content: center; gap: 0.2rem; font-size: 0.82rem; text-align: center }
   .scale { flex-basis: 100% }
 }

@@ -1,4 +1,4 @@
-.ticket {
+.ticket, .stub {
   --faded: #6d5a44;
   display: grid;
   gap: 0.5rem;
@@ -36,20 +36,24 @@ p { margin: 0 }
 
 .marker::after { content: ""; position: absolute; top: 100%; width: 2px; height: 0.95rem; background: #1e6a99 }
 
-.attempts { min-height: 4.9rem; margin: 0; padding-left: 0; list-style: none; font-size: 0.9rem }
-.attempts li { margin: 0; color: var(--faded) }
+ol { margin: 0; padding-left: 0; list-style: none }
+.attempts { min-height: 4.9rem; font-size: 0.9rem }
+li { margin: 0; color: var(--faded) }
 .attempts li:last-child:not(.unplayed) { color: inherit; font-weight: 600 }
 
 .heading { display: flex; justify-content: space-between; align-items: center; font-size: 1.1rem }
 .heading > span:first-child { color: var(--faded); font-size: 0.75rem; letter-spacing: 0.08em; text-transform: uppercase }
 
-/* On a phone the ticket shrinks to a strip above the griddle. */
-@media (orientation: portrait) and (max-width: 60rem) {
-  .ticket { order: -1; grid-template-columns: auto 1fr; gap: 0.15rem 0.6rem; padding: 0.55rem 0.8rem 0.9rem; font-size: 0.82rem }
+.stub { display: none; padding: 0.6rem 0.8rem 1rem; font-size: 0.82rem }
+
+/* On a phone the ticket shrinks to a strip, and the rest of it goes on a stub below the controls. */
+@media (orientation: portrait) and (max-width: 60rem), (orientation: landscape) and (max-height: 30rem) {
+  .ticket { order: -1; grid-template-columns: auto 1fr; gap: 0 0.6rem; padding: 0.4rem 0.8rem 0.75rem; font-size: 0.82rem }
   .ticket > * { grid-column: 1 / -1 }
-  .ticket > h2 { grid-area: 1 / 1; font-size: 1.15rem }
+  .ticket > h2 { grid-area: 1 / 1; font-size: 1.05rem }
   .ticket > .heading { grid-area: 1 / 2; justify-content: end; gap: 0.5rem; font-size: 0.9rem }
   .heading > span:first-child { font-size: 0.65rem; letter-spacing: 0 }
   .order, .attempts { min-height: 0; padding: 0; border: 0; font-size: inherit }
-  .gauge, .attempts li:not(:last-child) { display: none }
+  .ticket .tip, .ticket .gauge, .attempts li:not(:last-child) { display: none }
+  .stub { display: grid }
 }

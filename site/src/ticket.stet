@@ -35,6 +35,19 @@ pub view Ticket() {
   </section>
 }
 
+// What a phone's ticket has no room for. It only shows there.
+pub view Stub() {
+  (dish, attempts) = (game.round.dish, game.round.attempts)
+
+  <section class="stub" aria-label="The rest of the order">
+    <p class="tip">{dish.tip}</p>
+    <Gauge order={dish.pan.order} water={water_in_play()}/>
+    if attempts.size > 1 {
+      <ol aria-label="Earlier flicks"><AttemptRows end={attempts.size - 1}/></ol>
+    }
+  </section>
+}
+
 fn water_in_play() -> Int {
   if game.can_flick { return aim.shot.size }
   game.round.griddle.dough else game.round.flicked_drop()?.volume else 0
@@ -61,11 +74,18 @@ view Attempts() {
   attempts = game.round.attempts
 
   <ol class="attempts" aria-label="Flicks" aria-live="polite">
-    for index in max(0, attempts.size - attempts_shown)..attempts.size {
-      <li><b>"{index + 1}."</b> " {describe(attempts[index], game.round.dish.pan.order)}"</li>
-    }
+    <AttemptRows end={attempts.size}/>
     if attempts.is_empty() { <li class="unplayed">"No flicks yet."</li> }
   </ol>
+}
+
+// The latest few flicks, as far as the one before `end`.
+view AttemptRows(end: Int) {
+  attempts = game.round.attempts
+
+  for index in max(0, attempts.size - attempts_shown)..end {
+    <li><b>"{index + 1}."</b> " {describe(attempts[index], game.round.dish.pan.order)}"</li>
+  }
 }
 
 fn describe(attempt: Attempt, order: Order) -> Text {

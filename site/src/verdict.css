@@ -1,6 +1,6 @@
 .verdict {
   position: absolute;
-  top: 47%;
+  top: 50%;
   left: 50%;
   display: grid;
   gap: 0.75rem;
