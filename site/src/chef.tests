@@ -1,4 +1,4 @@
-import test_tabs { css, wait }
+import test_tabs { BrowserTab, css, wait }
 import ./helpers { choose_dish, color_on_griddle, open_game, play }
 import ./paint/heat_map { Color }
 import ./rules/shot { Shot }
@@ -21,6 +21,22 @@ test "the chef's advice is drawn and written, lasts through a reheat, and goes w
   expect not tab.is_visible(css(".chef p"))
   tab.click("Ask the chef")
   expect tab.has_text(css(".chef p"), "I'd aim 0° at 55%, and then -1° at 95%. The size")
+}
+
+// The colors across the middle of the number on the drop that's here.
+fn number_at(tab: BrowserTab, x: F64, y: F64) -> List<Color> {
+  List.filled_by(13, step => color_on_griddle(tab, x - 6.0 + F64(step), y))
+}
+
+test "the chef's line leaves the numbers on Full Breakfast's beads whole" {
+  tab = open_game()
+  tab.set_reduced_motion(true)
+  choose_dish(tab, 12)
+  (x, y) = each((380.0, 100.0), (890.0, 300.0), (660.0, 510.0))
+  whole = number_at(tab, x, y)
+  tab.click("Ask the chef")
+  wait(200ms)
+  expect number_at(tab, x, y) == whole
 }
 
 test "a newcomer is told what to do, until they've done it" {

@@ -1,13 +1,17 @@
 // What's in view, and what's clear of what, at each size of window.
 import test_tabs { BoundingBox, BrowserTab, css, open_blank_tab, wait }
 import ./helpers { choose_dish, play }
+import ./rules/drop { radius_of }
 import ./rules/menu
+import ./rules/pan { cup_radius }
 import ./rules/shot { Shot }
+import ./rules/vector { Vector, point }
 
 with test_tabs
 
 data Screen { width: Int, height: Int, is_touch: Bool = false }
 
+const desktop = Screen { width: 1280, height: 800 }
 const upright = Screen { width: 390, height: 664 }
 const sideways = Screen { width: 844, height: 390 }
 
@@ -89,4 +93,31 @@ test "a phone shows all that a shot needs on every dish, before a flick and afte
   tab.click("Ask the chef")
   expect_shot_in_view(tab, screen)
   expect tab.is_visible(css(".scale")) and tab.is_visible(css(".reading"))
+}
+
+// The box in the window round a circle on the griddle, which stands on end on a tall canvas.
+fn box_round(canvas: BoundingBox, center: Vector, radius: F64) -> BoundingBox {
+  scale = max(canvas.width, canvas.height) / 1000.0
+  (x, y) = (center.x + 20.0, center.y + 20.0)
+  middle = if canvas.height > canvas.width { point(y, 1000.0 - x) } else { point(x, y) }
+  BoundingBox {
+    x: canvas.x + (middle.x - radius) * scale,
+    y: canvas.y + (middle.y - radius) * scale,
+    width: 2.0 * radius * scale,
+    height: 2.0 * radius * scale,
+  }
+}
+
+test "the newcomer's note is clear of the cup, the dropper and the beads on every dish" {
+  set_time_limit(120s)
+  tab = open_on(each(desktop, upright, sideways))
+  for index, dish in menu.dishes {
+    choose_dish(tab, index + 1)
+    (canvas, note) = (tab.bounding_box(css("canvas")), tab.bounding_box(css(".coach")))
+    expect not note.overlaps(box_round(canvas, dish.pan.cup, cup_radius))
+    expect not note.overlaps(box_round(canvas, dish.pan.dropper, 30.0))
+    for bead in dish.pan.beads {
+      expect not note.overlaps(box_round(canvas, bead.position, radius_of(bead.volume)))
+    }
+  }
 }
