@@ -1,5 +1,5 @@
-import test_tabs { BrowserTab, css, wait }
-import ./helpers { choose_dish, color_on_griddle, open_game, play }
+import test_tabs { css, wait }
+import ./helpers { choose_dish, color_on_griddle, number_at, open_game, play }
 import ./paint/heat_map { Color }
 import ./rules/shot { Shot }
 
@@ -21,11 +21,6 @@ test "the chef's advice is drawn and written, lasts through a reheat, and goes w
   expect not tab.is_visible(css(".chef p"))
   tab.click("Ask the chef")
   expect tab.has_text(css(".chef p"), "I'd aim 0° at 55%, and then -1° at 95%. The size")
-}
-
-// The colors across the middle of the number on the drop that's here.
-fn number_at(tab: BrowserTab, x: F64, y: F64) -> List<Color> {
-  List.filled_by(13, step => color_on_griddle(tab, x - 6.0 + F64(step), y))
 }
 
 test "the chef's line leaves the numbers on Full Breakfast's beads whole" {

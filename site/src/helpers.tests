@@ -22,6 +22,13 @@ pub fn color_on_griddle(tab: BrowserTab, x: F64, y: F64) -> Color {
   Color { red: u8(color.r), green: u8(color.g), blue: u8(color.b) }
 }
 
+// The colors in three rows across the number on the drop that's here.
+pub fn number_at(tab: BrowserTab, x: F64, y: F64) -> List<Color> {
+  [-4.0, 0.0, 4.0].flat_map(
+    down => List.filled_by(7, step => color_on_griddle(tab, x - 6.0 + 2.0 * F64(step), y + down))
+  )
+}
+
 // The canvas blends a cell with its neighbors, which are a degree or two away.
 pub fn looks_like(seen: Color, wanted: Color) -> Bool {
   [(seen.red, wanted.red), (seen.green, wanted.green), (seen.blue, wanted.blue)].all(

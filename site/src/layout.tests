@@ -121,3 +121,31 @@ test "the newcomer's note is clear of the cup, the dropper and the beads on ever
     }
   }
 }
+
+// A special's cup and dropper can be almost anywhere, so no part of the griddle is safe to cover.
+test "the newcomer's note is in view and off the griddle in any window, and goes without a jolt" {
+  (width, height) = each(
+    (320, 568),
+    (390, 664),
+    (430, 932),
+    (667, 375),
+    (768, 1024),
+    (844, 390),
+    (1024, 700),
+    (1280, 800),
+    (1920, 900),
+  )
+  screen = Screen { width, height, is_touch: each(false, true) }
+  tab = open_on(screen)
+  note = tab.bounding_box(css(".coach"))
+  expect screen.holds(note)
+  for target in [css("canvas"), css(".thermometer"), css(".controls"), css(".ticket")] {
+    expect not note.overlaps(tab.bounding_box(target))
+  }
+
+  before = tab.bounding_boxes(css("canvas, .controls"))
+  tab.press("space")
+  wait(200ms)
+  expect not tab.is_visible(css(".coach"))
+    and tab.bounding_boxes(css("canvas, .controls")) == before
+}

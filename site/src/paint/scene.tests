@@ -1,6 +1,9 @@
 import test_tabs { BrowserTab, wait }
-import ../helpers { choose_dish, color_on_griddle, looks_like, open_game, play }
+import ../helpers {
+  choose_dish, color_on_griddle, looks_like, number_at, open_game, play, point_on_griddle,
+}
 import ../rules/menu
+import ../rules/shot { angle_of }
 import ../rules/track { foresee }
 import ./heat_map { Color }
 
@@ -74,4 +77,39 @@ test "the last shot's track stays on a reheated griddle" {
   tab.click("Reheat")
   wait(200ms)
   expect color_on_griddle(tab, dot.x, dot.y).blue > 100
+}
+
+test "no aid to aiming changes the number on a bead or a parked drop, on any dish" {
+  set_time_limit(120s)
+  aid = each("the chef's line", "the guide", "the band")
+  tab = open_game()
+  tab.set_reduced_motion(true)
+  for index, dish in menu.dishes {
+    parking_shots = dish.recipe[..dish.par() - 1]
+    for drop in dish.after(parking_shots).drops {
+      choose_dish(tab, index + 1)
+      for shot in parking_shots { play(tab, shot) }
+      tab.type("Aim", "180")
+      wait(200ms)
+      (x, y) = (drop.position.x, drop.position.y)
+      whole = number_at(tab, x, y)
+      if aid == "the chef's line" {
+        tab.click("Ask the chef")
+      } else if aid == "the guide" {
+        tab.type("Aim", "{angle_of(drop.position - dish.pan.dropper)}")
+        tab.type("Power", "100")
+      } else {
+        point_on_griddle(tab, x - 40.0, y)
+        tab.pointer_down()
+        point_on_griddle(tab, x + 40.0, y)
+      }
+
+      wait(200ms)
+      expect number_at(tab, x, y) == whole
+      if aid == "the band" {
+        tab.press("escape")
+        tab.pointer_up()
+      }
+    }
+  }
 }
