@@ -50,11 +50,11 @@ aside { display: grid; gap: 1rem }
 }
 
 @media (orientation: landscape) and (max-height: 30rem) {
-  main { grid-template-columns: minmax(0, calc((100dvh - 4rem) * 1000 / 640)) min(21rem, 40vw); gap: 0.75rem }
+  main { grid-template-columns: minmax(0, calc((100dvh - 5.25rem) * 1000 / 640)) min(21rem, 40vw); gap: 0.75rem }
   aside { gap: 0.4rem }
 }
 
 @media (max-width: 32rem) {
-  h1 { font-size: 1.15rem }
+  h1 { font-size: 1.15rem; line-height: 1.1; white-space: normal }
   .tally { display: none }
 }

@@ -138,7 +138,7 @@ test "the newcomer's note is in view and off the griddle in any window, and goes
   screen = Screen { width, height, is_touch: each(false, true) }
   tab = open_on(screen)
   note = tab.bounding_box(css(".coach"))
-  expect screen.holds(note)
+  expect screen.holds(note) and not tab.overflows_horizontally(css("html"))
   for target in [css("canvas"), css(".thermometer"), css(".controls"), css(".ticket")] {
     expect not note.overlaps(tab.bounding_box(target))
   }

@@ -4,23 +4,26 @@
 
 canvas { display: block; width: 100%; aspect-ratio: 1000 / 640; cursor: crosshair; touch-action: none; user-select: none }
 
+/* The note stays off the griddle, since a cup or a dropper can be anywhere on it. */
 .coach {
-  position: absolute;
-  top: 7%;
-  left: 6%;
-  max-width: 88%;
-  margin: 0;
-  padding: 0.55rem 1.1rem;
+  width: fit-content;
+  margin: 0 auto 0.3rem;
+  padding: 0.15rem 0.9rem;
   border-radius: 2rem;
   color: #33261a;
   background: #fbf3e0;
-  font-size: 1.05rem;
+  font-size: 1rem;
   font-weight: 600;
-  pointer-events: none;
+}
+
+@media (orientation: portrait) and (max-width: 60rem), (orientation: landscape) and (max-height: 30rem) {
+  .coach { margin-bottom: 0; font-size: min(0.8rem, 3.3vw); white-space: nowrap }
 }
 
 @media (orientation: portrait) and (max-width: 60rem) {
   .stove { display: contents }
-  canvas { max-width: max(13rem, (100dvh - 12.25rem) * 640 / 1000); aspect-ratio: 640 / 1000; margin-inline: auto }
-  .coach { top: auto; bottom: 0.5rem; left: 50%; width: max-content; max-width: none; padding: 0.3rem 0.8rem; translate: -50%; font-size: 0.8rem }
+  canvas { max-width: max(13rem, (100dvh - 14.25rem) * 640 / 1000); aspect-ratio: 640 / 1000; margin-inline: auto }
+
+  /* The note's room is kept once it has gone, so that the buttons don't move from under a finger. */
+  .ledge { min-height: 1.5rem }
 }

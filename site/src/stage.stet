@@ -33,10 +33,12 @@ pub view Stage() {
         on.contextmenu={aim.abandon_pull()}
         on.wheel={turn_wheel(event)}
       ></canvas>
+      if game.review is some(review) { <Verdict review={review}/> }
+    </div>
+    <div class="ledge">
       if is_newcomer() {
         <p class="coach">"Pull back anywhere on the griddle, and let go."</p>
       }
-      if game.review is some(review) { <Verdict review={review}/> }
     </div>
     <Thermometer pointer={@pointer}/>
   </div>
