@@ -33,17 +33,16 @@ pub view Help(on.close) {
           <b>"Three stars:"</b>
           " one for dough, one for keeping to par, and one for the ideal amount."
         </li>
-      </ul>
-      <div class="stack">
-        <shortcuts.Sheet commands={keys.commands}/>
-        <p>
+        <li>
           <b>"Space"</b>
-          " flicks, whatever you clicked last. It presses a button only in a dialog, on the card of stars, "
-          "or when you've reached it by Tab and haven't since clicked, closed a dialog or set up a shot by key. "
+          " flicks, whatever you clicked last. It presses a button only in a dialog, on the card of "
+          "stars, or if you reached it by Tab and haven't since clicked, closed a dialog, or set "
+          "the size, aim or power by key. "
           <b>"Enter"</b>
           " always presses the button that has the focus."
-        </p>
-      </div>
+        </li>
+      </ul>
+      <shortcuts.Sheet commands={keys.commands}/>
     </div>
     <footer>
       <button class="primary" autofocus on.click={on.close()}>"Back to the griddle"</button>

@@ -109,6 +109,13 @@ test "Space presses a button that was reached by Tab, until a key aims" {
   expect_space_to_flick(tab, "1. Size 20 boiled away.")
 }
 
+test "a click or a tap takes Space back from a button that was reached by Tab" {
+  tab = open_game()
+  tab_to(tab, "Reheat")
+  if each(false, true) { tab.tap("Reheat") } else { tab.click("Reheat") }
+  expect_space_to_flick(tab, "1. Size 20 boiled away.")
+}
+
 test "Space opens the menu, chooses a dish and then flicks" {
   tab = open_game()
   tab_to(tab, "Menu")
