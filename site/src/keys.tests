@@ -116,6 +116,16 @@ test "a click or a tap takes Space back from a button that was reached by Tab" {
   expect_space_to_flick(tab, "1. Size 20 boiled away.")
 }
 
+// A button is also down for a moment after a tap.
+test "letting go of the Space that flicked doesn't press a button that's down" {
+  tab = open_game()
+  tab.hover("Mute")
+  tab.pointer_down()
+  tab.press("space")
+  expect attempts(tab) == ["1. Size 20 is under way…"]
+  expect tab.attribute("Mute", "aria-pressed") == "false"
+}
+
 test "Space opens the menu, chooses a dish and then flicks" {
   tab = open_game()
   tab_to(tab, "Menu")
