@@ -21,7 +21,7 @@ fn close_dialog() {
 view Page() {
   <div
     class="kitchen dark"
-    on.mount={keys.disarm_held_space()}
+    on.mount={keys.guard_space()}
     on.keydown={keys.press(event)}
     on.pointerdown={keys.end_tabbing()}
   >

@@ -30,12 +30,16 @@ var listener = shortcuts.Listener()
 // hear a Tab that brings the focus in from the browser's own bar.
 var is_tabbing = true
 
+// Whether the latest press of Space was the game's, and not a button's.
+var is_space_taken = false
+
 // A click or a closed dialog leaves the focus on a button that the player has done with.
 pub fn end_tabbing() { @is_tabbing = false }
 
 pub fn press(event: KeyEvent) {
   if event.key == "Tab" and not (event.ctrl or event.alt or event.meta) { @is_tabbing = true }
   if belongs_to_control(event) { return }
+  if event.key == " " and not event.repeat { @is_space_taken = true }
   if @listener.press(event, commands) is some(move) {
     make(move, event)
   } else if event.key == " " and is_focus_on("button") {
@@ -69,11 +73,18 @@ fn belongs_to_control(event: KeyEvent) -> Bool {
 
 fn is_focus_on(selector: Str) -> Bool { document.active_element?.matches(selector) else false }
 
-// A held Space would press any button that took the focus meanwhile. This listens on the document,
-// so that it hears the keys in a dialog too.
-pub fn disarm_held_space() {
+// Keeps one press of Space to one job. The browser would also press any button that takes the focus
+// while Space is held, or that's down when it's let go. These listen on the document, so that they
+// hear the keys in a dialog too.
+pub fn guard_space() {
   document.on_keydown(
-    event => if event.key == " " and event.repeat { event.prevent_default() },
+    event => if event.key == " " {
+      if event.repeat { event.prevent_default() } else { @is_space_taken = false }
+    },
+    capture: true,
+  )
+  document.on_keyup(
+    event => if event.key == " " and @is_space_taken { event.prevent_default() },
     capture: true,
   )
 }
