@@ -69,7 +69,11 @@ pub fn Drop.boil(edit self, temperature: Celsius) {
 }
 
 // A bigger drop takes more heat from the metal that it passes over.
-pub fn Drop.chill(self) -> Chill { min(6 + @volume / 5, 20) }
+pub fn Drop.chill(self) -> Chill {
+  claim 6 <= result <= 20
+
+  min(6 + @volume / 5, 20)
+}
 
 // How readily a drop is pushed or held back. It's 1 for a drop of 20 units, and more for a smaller.
 fn Drop.lightness(self) -> F64 { radius_of(20) / @radius() }

@@ -1,9 +1,10 @@
 // A griddle in play: its heat, the drops on it, and what has reached the cup.
 import ./burner
-import ./drop { Drop, Volume, doses_left, doses_per_tick, doses_per_unit }
-import ./heat { Cell, Contact, Heat, cell_under, contact_at, coolest, is_left }
+import ./drop { Drop, Volume, doses_left, doses_per_unit }
+import ./heat { Cell, Contact, Heat, cell_under, contact_at, coolest }
 import ./pan { Pan }
 import ./shot { Shot }
+import ./step { Step, advance, cooled, is_by_its_temperature, leaves }
 import ./vector { Vector }
 
 pub type Griddle {
@@ -35,6 +36,8 @@ pub data News {
   shrunk: List<Drop> = [],
   merge: Merge? = none,
   served: Drop? = none,
+  // Each drop's step, from the oldest drop to the newest.
+  steps: ProofOnly<List<Step>> = proof_only([]),
 }
 
 pub fn Griddle.new(pan: Pan) -> Griddle {
@@ -94,7 +97,46 @@ spec fn is_made_by(drop: Drop, merge: Merge, earlier: [Drop]) -> Bool {
 // merge forget a part of a unit's heat.
 spec fn life_of(drop: Drop) -> Int { doses_left(drop) + doses_per_unit }
 
+// Whether each drop took one step, by the temperature that the cell beneath it had at its turn.
+spec fn are_steps_of(steps: [Step], drops: [Drop], heat: Heat, pan: Pan) -> Bool {
+  steps.size == drops.size and every turn, step in steps {
+    identical(step.before, drops[turn])
+      and step.temperature == cooled(heat, cell_under(step.before.position), steps[..turn])
+      and is_by_its_temperature(step, pan)
+  }
+}
+
+// The degrees that a cell loses as the newer drop lurches off it into a merge.
+spec fn chill_from_merge(merge: Merge?, cell: Cell) -> Int {
+  Merge { first, second } = merge else return 0
+  if leaves(second, first.merged_with(second), cell) { second.chill() } else { 0 }
+}
+
+spec fn is_passed(cell: Cell, news: News) -> Bool {
+  (any step in news.steps { leaves(step.before, step.after, cell) })
+    or (news.merge is some(merge)
+      and leaves(merge.second, merge.first.merged_with(merge.second), cell))
+}
+
 pub fn Griddle.tick(edit self) -> News {
+  // Every drop boils and moves by the cell beneath it.
+  claim if old @is_busy() { are_steps_of(result.steps, old @drops, old @heat, @pan) }
+
+  // A cell loses the chill of each drop that left it, and nothing else.
+  claim every cell: Cell {
+    @heat.of(cell)
+      == max(coolest, cooled(old @heat, cell, result.steps) - chill_from_merge(result.merge, cell))
+  }
+
+  // So no passage is free, and no metal cools unless a drop has left it.
+  claim every cell: Cell {
+    if is_passed(cell, result) {
+      @heat.of(cell) <= max(100, old @heat.of(cell) - 6)
+    } else {
+      @heat.of(cell) == old @heat.of(cell)
+    }
+  }
+
   // A drop never grows, except that two which touch become one with the water of both.
   claim every drop in @drops {
     has_not_grown(drop, old @drops)
@@ -138,6 +180,9 @@ pub fn Griddle.play_out(edit self) {
 }
 
 fn Griddle.advance_drops(edit self) -> News {
+  claim are_steps_of(result.steps, old @drops, old @heat, @pan)
+  claim every cell: Cell { @heat.of(cell) == cooled(old @heat, cell, result.steps) }
+
   var news = News {}, left = List<Drop>(), steam = 0
   for index, before in @drops {
     invariant left.sum(drop => drop.volume) + steam == @drops[..index].sum(drop => drop.volume)
@@ -153,9 +198,13 @@ fn Griddle.advance_drops(edit self) -> News {
 
     invariant every drop in left { drop.volume > 0 and has_not_grown(drop, @drops) }
     invariant every cell: Cell { @heat.of(cell) <= old @heat.of(cell) }
+    invariant every cell: Cell { @heat.of(cell) == cooled(old @heat, cell, news.steps) }
+    invariant are_steps_of(news.steps, @drops[..index], old @heat, @pan)
 
     var drop = before
+    spec temperature = @heat.under(before.position)
     news.impact += advance(edit drop, edit @heat, @pan)
+    news.steps = proof_only(news.steps + [Step { before, after: drop, temperature }])
     steam += before.volume - drop.volume
     if drop.volume > 0 { left.push(drop) }
     if drop.volume < before.volume { news.shrunk.push(drop) }
@@ -164,31 +213,6 @@ fn Griddle.advance_drops(edit self) -> News {
   @drops = left
   @steamed += steam
   news
-}
-
-// Moves one drop on by a tick, and returns how hard it hit any rim.
-fn advance(edit drop: Drop, edit heat: Heat, pan: Pan) -> F64 {
-  // It boils by the temperature directly beneath it, and by no other.
-  spec doses = doses_per_tick(old heat.under(drop.position), old drop.speed())
-  claim max(0, doses_left(drop)) == max(0, doses_left(old drop) - doses)
-
-  // Each cell that it leaves is cooled a little, unless that's already down to the boil.
-  claim every cell: Cell {
-    if is_left(cell, cell_under(old drop.position), cell_under(drop.position)) {
-      heat.of(cell) <= max(coolest, old heat.of(cell) - 6)
-    }
-  }
-
-  claim every cell: Cell { heat.of(cell) >= old heat.of(cell) - 20 }
-
-  from = cell_under(drop.position)
-  temperature = heat.of(from)
-  drop.boil(temperature)
-  drop.slide(contact_at(temperature), pan.push_at(drop.position))
-  impact = pan.turn_at_rims(edit drop)
-  to = if drop.volume > 0 { some(cell_under(drop.position)) } else { none }
-  heat.cool_behind(from, to, drop.chill())
-  impact
 }
 
 // Takes a drop that has reached the cup. After a wrong amount, the cup gets fresh flour.

@@ -53,6 +53,30 @@ test "a second flick is ignored while the first is under way" {
   expect griddle.flicks == 1 and griddle.drops.size == 1
 }
 
+// A drop of 20 after its first tick at 420 units a second, on ridges that push it onward. Only the
+// cell that it starts on has this temperature, and the rest are on the other side of 200 degrees.
+fn after_one_tick_on(temperature: Int) -> Drop {
+  pan = Pan { ..lane, ridges: [Ridges { left: 0, top: 0, right: 200, bottom: 600, heading: 0 }] }
+  others = if temperature < 200 { 300 } else { 120 }
+  heat = Heat(at => if at == point(102.5, 302.5) { temperature } else { others })
+  var griddle = Griddle { pan, heat }
+  griddle.flick(straight(20, 60))
+  _ = griddle.tick()
+  griddle.drops[0]
+}
+
+test "one degree in the cell beneath a drop changes both how it boils and how it moves" {
+  // Ridges add 700 a second to its speed, and gliding takes off 45 and a quarter of it.
+  (gliding, pushed) = (after_one_tick_on(200), 420.0 + 700.0 / 120.0)
+  expect gliding.doses == 6 + 420 / 12
+  expect gliding.speed().is_near(pushed - (45.0 + pushed / 4.0) / 120.0, 0.001)
+
+  // Sizzling gets no push, and takes off 200 and 1.1 times the speed.
+  sizzling = after_one_tick_on(199)
+  expect sizzling.doses == 100 + 199
+  expect sizzling.speed().is_near(420.0 - 662.0 / 120.0, 0.001)
+}
+
 test "a passage cools its own trail once, and leaves the rest alone" {
   (fresh, used) = (Griddle(lane).heat, after(lane, [straight(40, 80)]).heat)
   expect fresh.under(point(400, 300)) - used.under(point(400, 300)) == 6 + 37 / 5

@@ -31,7 +31,15 @@ const footprint_reach = 2
 
 pub data Cell { column: Int, row: Int } where 0 <= column < columns and 0 <= row < rows
 
+// Whether a length along the griddle falls in the cell with this number, give or take rounding.
+spec fn is_within(length: F64, number: Int) -> Bool {
+  -0.000001 <= length - 5.0 * F64(number) <= 5.000001
+}
+
 pub fn cell_under(position: Vector) -> Cell {
+  claim if 0.0 <= position.x <= 960.0 { is_within(position.x, result.column) }
+  claim if 0.0 <= position.y <= 600.0 { is_within(position.y, result.row) }
+
   Cell {
     column: (position.x / cell_size).floor().to_int_clamped(0, columns - 1),
     row: (position.y / cell_size).floor().to_int_clamped(0, rows - 1),
