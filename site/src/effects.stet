@@ -1,7 +1,8 @@
 // Turns what happens on the griddle into steam and sound.
 import ./paint/steam { Air }
 import ./rules/drop { Drop }
-import ./rules/griddle { Griddle, Merge, News }
+import ./rules/griddle { Griddle }
+import ./rules/news { Merge, News }
 import ./rules/pan { Pan }
 import ./sound
 

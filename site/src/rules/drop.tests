@@ -51,6 +51,15 @@ test "a drop that grazes a rim runs along it" {
   expect drop.velocity == point(0, 200)
 }
 
+test "drops touch once their edges overlap, whichever is asked" {
+  // Their radiuses are 16 and 10.8, and they're 26.5 and then 27 apart.
+  large = drop_of(25)
+  near = Drop { id: 1, position: point(115.9, 121.2), volume: 9 }
+  far = Drop { ..near, position: point(116.2, 121.6) }
+  expect large.touches(near) and near.touches(large)
+  expect not large.touches(far) and not far.touches(large)
+}
+
 test "merged drops share their water and their momentum" {
   resting = Drop { id: 1, position: point(120, 100), volume: 10 }
   expect drop_of(30, velocity: point(200, 0)).merged_with(resting)

@@ -2,9 +2,13 @@
 import ./burner
 import ./drop { Drop, Volume, doses_left, doses_per_unit }
 import ./heat { Cell, Contact, Heat, cell_under, contact_at, coolest }
+import ./news {
+  Merge, News, are_apart, are_steps_of, chill_from_merge, has_not_grown, is_among, is_made_by,
+  is_part_of, is_passed, is_result_of, is_whole_of,
+}
 import ./pan { Pan }
 import ./shot { Shot }
-import ./step { Step, advance, cooled, is_by_its_temperature, leaves }
+import ./step { Step, advance, cooled }
 import ./vector { Vector }
 
 pub type Griddle {
@@ -26,19 +30,6 @@ pub type Griddle {
     every earlier in 0..later { @drops[earlier].id < @drops[later].id }
   }
   claim if @dough is some(volume) { @pan.order.judge(volume) == :dough }
-
-pub data Merge { first: Drop, second: Drop }
-
-// What happened in one tick, for the page to show and sound.
-pub data News {
-  impact: F64 = 0.0,
-  // The drops that lost a unit, including any that lost its last.
-  shrunk: List<Drop> = [],
-  merge: Merge? = none,
-  served: Drop? = none,
-  // Each drop's step, from the oldest drop to the newest.
-  steps: ProofOnly<List<Step>> = proof_only([]),
-}
 
 pub fn Griddle.new(pan: Pan) -> Griddle {
   var griddle = Griddle { pan, heat: burner.heat_from(pan.burners) }
@@ -80,43 +71,9 @@ pub fn Griddle.flick(edit self, shot: Shot) {
   @flicks += 1
 }
 
-// Whether `drop` is one of `earlier`, with no more water than it had then.
-spec fn has_not_grown(drop: Drop, earlier: [Drop]) -> Bool {
-  any before in earlier { before.id == drop.id and drop.volume <= before.volume }
-}
-
-spec fn is_made_by(drop: Drop, merge: Merge, earlier: [Drop]) -> Bool {
-  has_not_grown(merge.first, earlier)
-    and has_not_grown(merge.second, earlier)
-    and merge.first.id != merge.second.id
-    and merge.first.touches(merge.second)
-    and drop.volume == merge.first.volume + merge.second.volume
-}
-
 // This falls with every tick of a shot. A drop counts for a unit more than it holds, since two that
 // merge forget a part of a unit's heat.
 spec fn life_of(drop: Drop) -> Int { doses_left(drop) + doses_per_unit }
-
-// Whether each drop took one step, by the temperature that the cell beneath it had at its turn.
-spec fn are_steps_of(steps: [Step], drops: [Drop], heat: Heat, pan: Pan) -> Bool {
-  steps.size == drops.size and every turn, step in steps {
-    identical(step.before, drops[turn])
-      and step.temperature == cooled(heat, cell_under(step.before.position), steps[..turn])
-      and is_by_its_temperature(step, pan)
-  }
-}
-
-// The degrees that a cell loses as the newer drop lurches off it into a merge.
-spec fn chill_from_merge(merge: Merge?, cell: Cell) -> Int {
-  Merge { first, second } = merge else return 0
-  if leaves(second, first.merged_with(second), cell) { second.chill() } else { 0 }
-}
-
-spec fn is_passed(cell: Cell, news: News) -> Bool {
-  (any step in news.steps { leaves(step.before, step.after, cell) })
-    or (news.merge is some(merge)
-      and leaves(merge.second, merge.first.merged_with(merge.second), cell))
-}
 
 pub fn Griddle.tick(edit self) -> News {
   // Every drop boils and moves by the cell beneath it.
@@ -161,6 +118,41 @@ pub fn Griddle.tick(edit self) -> News {
     @dough == old @dough
   }
 
+  // The cup takes a drop whenever a step ends in it, and takes it off the griddle.
+  claim (result.served is not none) == any step in result.steps {
+    step.after.volume > 0 and @pan.is_in_cup(step.after.position)
+  }
+
+  claim if result.served is some(served) {
+    is_result_of(served, result.steps) and every drop in @drops { drop.id != served.id }
+  }
+
+  // Two drops merge whenever any touch, and the one that they make takes the place of both.
+  claim if result.merge is some(merge) {
+    is_result_of(merge.first, result.steps)
+      and is_result_of(merge.second, result.steps)
+      and merge.first.id < merge.second.id
+      and merge.first.touches(merge.second)
+      and is_among(merge.first.merged_with(merge.second), @drops)
+      and every drop in @drops { drop.id != merge.first.id }
+  } else {
+    not old @is_busy() or are_apart(@drops)
+  }
+
+  // Nothing else becomes of a drop. None appears from nowhere, and none is lost while it has water.
+  claim if old @is_busy() {
+    every drop in @drops {
+      is_result_of(drop, result.steps) or is_whole_of(drop, result.merge)
+    }
+  }
+
+  claim every step in result.steps {
+    step.after.volume == 0
+      or is_among(step.after, @drops)
+      or identical(result.served, some(step.after))
+      or is_part_of(step.after, result.merge)
+  }
+
   if not @is_busy() { return News {} }
   var news = @advance_drops()
   news.served = @serve()
@@ -182,6 +174,13 @@ pub fn Griddle.play_out(edit self) {
 fn Griddle.advance_drops(edit self) -> News {
   claim are_steps_of(result.steps, old @drops, old @heat, @pan)
   claim every cell: Cell { @heat.of(cell) == cooled(old @heat, cell, result.steps) }
+  claim @drops.sum(drop => drop.volume) <= old @drops.sum(drop => drop.volume)
+  claim @drops.sum(life_of) + old @drops.size <= old @drops.sum(life_of)
+  claim every drop in @drops {
+    is_result_of(drop, result.steps) and has_not_grown(drop, old @drops)
+  }
+
+  claim every step in result.steps { step.after.volume == 0 or is_among(step.after, @drops) }
 
   var news = News {}, left = List<Drop>(), steam = 0
   for index, before in @drops {
@@ -200,6 +199,8 @@ fn Griddle.advance_drops(edit self) -> News {
     invariant every cell: Cell { @heat.of(cell) <= old @heat.of(cell) }
     invariant every cell: Cell { @heat.of(cell) == cooled(old @heat, cell, news.steps) }
     invariant are_steps_of(news.steps, @drops[..index], old @heat, @pan)
+    invariant every drop in left { is_result_of(drop, news.steps) }
+    invariant every step in news.steps { step.after.volume == 0 or is_among(step.after, left) }
 
     var drop = before
     spec temperature = @heat.under(before.position)
@@ -218,6 +219,13 @@ fn Griddle.advance_drops(edit self) -> News {
 // Takes a drop that has reached the cup. After a wrong amount, the cup gets fresh flour.
 fn Griddle.serve(edit self) -> Drop? {
   claim (result is none) == not old @drops.any(drop => @pan.is_in_cup(drop.position))
+  claim if result is some(served) {
+    is_among(served, old @drops) and every drop in @drops { drop.id != served.id }
+  }
+
+  claim every drop in @drops { is_among(drop, old @drops) }
+  claim every drop in old @drops { is_among(drop, @drops) or identical(result, some(drop)) }
+  claim @drops.sum(life_of) <= old @drops.sum(life_of)
 
   index = try @drops.find_where(drop => @pan.is_in_cup(drop.position))
   drop = @drops.remove(index)
@@ -228,6 +236,31 @@ fn Griddle.serve(edit self) -> Drop? {
 
 // Merges one pair of drops that touch. Any other pair has its turn a tick later.
 fn Griddle.merge_touching(edit self) -> Merge? {
+  claim if result is some(merge) {
+    is_among(merge.first, old @drops)
+      and is_among(merge.second, old @drops)
+      and merge.first.id < merge.second.id
+      and merge.first.touches(merge.second)
+      and is_among(merge.first.merged_with(merge.second), @drops)
+      and every drop in @drops { drop.id != merge.first.id }
+  } else {
+    are_apart(@drops) and identical(self, old self)
+  }
+
+  claim @steamed == old @steamed and @served == old @served and @poured == old @poured
+  claim every cell: Cell {
+    @heat.of(cell) == max(coolest, old @heat.of(cell) - chill_from_merge(result, cell))
+  }
+
+  claim every drop in @drops { is_among(drop, old @drops) or is_whole_of(drop, result) }
+  claim every drop in old @drops { is_among(drop, @drops) or is_part_of(drop, result) }
+  claim every drop in @drops {
+    has_not_grown(drop, old @drops)
+      or (result is some(merge) and is_made_by(drop, merge, old @drops))
+  }
+
+  claim @drops.sum(life_of) <= old @drops.sum(life_of)
+
   (earlier, later) = try touching_pair(@drops)
   merge = Merge { first: @drops[earlier], second: @drops[later] }
   @drops[later] = merge.first.merged_with(merge.second)
@@ -243,6 +276,11 @@ fn Griddle.merge_touching(edit self) -> Merge? {
 }
 
 fn touching_pair(drops: [Drop]) -> (Int, Int)? {
+  claim (result is none) == are_apart(drops)
+  claim if result is some((earlier, later)) {
+    0 <= earlier < later < drops.size and drops[earlier].touches(drops[later])
+  }
+
   for later in 0..drops.size {
     for earlier in 0..later {
       if drops[earlier].touches(drops[later]) { return (earlier, later) }

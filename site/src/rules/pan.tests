@@ -31,3 +31,6 @@ test "a pan's own rims turn a drop, and so does its edge" {
 }
 
 expect pan.is_in_cup(point(767, 300)) and not pan.is_in_cup(point(766, 300))
+
+// The cup is round: these are 33.5 and 34.5 from its middle, on a slant.
+expect pan.is_in_cup(point(820.1, 326.8)) and not pan.is_in_cup(point(820.7, 327.6))

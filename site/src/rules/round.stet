@@ -1,7 +1,8 @@
 // One go at a dish, from a fresh griddle until there's dough, with a record of its flicks.
 import ./dish { Dish }
 import ./drop { Drop, Volume }
-import ./griddle { Griddle, News }
+import ./griddle { Griddle }
+import ./news { News }
 import ./shot { Shot }
 import ./track { Track }
 

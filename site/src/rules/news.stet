@@ -1,0 +1,75 @@
+// What happens in one tick, and the terms in which `Griddle.tick` makes its claims about that.
+import ./drop { Drop }
+import ./heat { Cell, Heat, cell_under }
+import ./pan { Pan }
+import ./step { Step, cooled, is_by_its_temperature, leaves }
+
+pub data Merge { first: Drop, second: Drop }
+
+// What happened in one tick, for the page to show and sound.
+pub data News {
+  impact: F64 = 0.0,
+  // The drops that lost a unit, including any that lost its last.
+  shrunk: List<Drop> = [],
+  merge: Merge? = none,
+  served: Drop? = none,
+  // Each drop's step, from the oldest drop to the newest.
+  steps: ProofOnly<List<Step>> = proof_only([]),
+}
+
+// Whether `drop` is one of `earlier`, with no more water than it had then.
+pub spec fn has_not_grown(drop: Drop, earlier: [Drop]) -> Bool {
+  any before in earlier { before.id == drop.id and drop.volume <= before.volume }
+}
+
+pub spec fn is_made_by(drop: Drop, merge: Merge, earlier: [Drop]) -> Bool {
+  has_not_grown(merge.first, earlier)
+    and has_not_grown(merge.second, earlier)
+    and merge.first.id != merge.second.id
+    and merge.first.touches(merge.second)
+    and drop.volume == merge.first.volume + merge.second.volume
+}
+
+// Whether each drop took one step, by the temperature that the cell beneath it had at its turn.
+pub spec fn are_steps_of(steps: [Step], drops: [Drop], heat: Heat, pan: Pan) -> Bool {
+  steps.size == drops.size and every turn, step in steps {
+    identical(step.before, drops[turn])
+      and step.temperature == cooled(heat, cell_under(step.before.position), steps[..turn])
+      and is_by_its_temperature(step, pan)
+  }
+}
+
+// The degrees that a cell loses as the newer drop lurches off it into a merge.
+pub spec fn chill_from_merge(merge: Merge?, cell: Cell) -> Int {
+  Merge { first, second } = merge else return 0
+  if leaves(second, first.merged_with(second), cell) { second.chill() } else { 0 }
+}
+
+pub spec fn is_passed(cell: Cell, news: News) -> Bool {
+  (any step in news.steps { leaves(step.before, step.after, cell) })
+    or (news.merge is some(merge)
+      and leaves(merge.second, merge.first.merged_with(merge.second), cell))
+}
+
+// Whether one of these steps left a drop just like this one.
+pub spec fn is_result_of(drop: Drop, steps: [Step]) -> Bool {
+  any step in steps { identical(step.after, drop) }
+}
+
+pub spec fn is_among(drop: Drop, drops: [Drop]) -> Bool {
+  any other in drops { identical(other, drop) }
+}
+
+pub spec fn is_part_of(drop: Drop, merge: Merge?) -> Bool {
+  merge is some(pair) and (identical(drop, pair.first) or identical(drop, pair.second))
+}
+
+pub spec fn is_whole_of(drop: Drop, merge: Merge?) -> Bool {
+  merge is some(pair) and identical(drop, pair.first.merged_with(pair.second))
+}
+
+pub spec fn are_apart(drops: [Drop]) -> Bool {
+  every later in 0..drops.size {
+    every earlier in 0..later { not drops[earlier].touches(drops[later]) }
+  }
+}
