@@ -49,7 +49,21 @@ pub fn Griddle.contact_of(self, drop: Drop) -> Contact { contact_at(@heat.under(
 
 // Time stands still between shots, so a drop that comes to rest on its steam waits for the next.
 pub fn Griddle.is_busy(self) -> Bool {
-  @dough is none and @drops.any(drop => drop.speed() > 0.0 or @contact_of(drop) == :sizzling)
+  // Short of dough, a shot never ends with a drop moving, sizzling, in the cup or touching another.
+  claim result
+    == (@dough is none
+      and not (are_apart(@drops) and every drop in @drops {
+        not drop.speed() > 0.0
+          and @heat.under(drop.position) >= 200
+          and not @pan.is_in_cup(drop.position)
+      }))
+
+  @dough is none and (@drops.any(drop => @is_unsettled(drop)) or touching_pair(@drops) is not none)
+}
+
+// A merge can leave a drop in the cup with no speed at all.
+fn Griddle.is_unsettled(self, drop: Drop) -> Bool {
+  drop.speed() > 0.0 or @contact_of(drop) == :sizzling or @pan.is_in_cup(drop.position)
 }
 
 pub fn Griddle.can_flick(self) -> Bool { @dough is none and not @is_busy() }

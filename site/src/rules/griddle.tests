@@ -1,5 +1,6 @@
 import ./burner { Burner }
 import ./curve { arc, line, spot }
+import ./drop { radius_of }
 import ./heat { height, width }
 import ./pan { Bead, Order, Ridges }
 import ./vector { point }
@@ -44,6 +45,31 @@ test "a drop that stops on hot metal waits there, and the next one merges with i
   expect parked.can_flick() and parked.drops.map(drop => drop.volume) == [28]
   merged = after(lane, [straight(30, 20), straight(30, 40)])
   expect merged.drops.map(drop => drop.volume) == [55]
+}
+
+// With the last of its speed, a drop nudges the first of these beads, and grows to touch the
+// second. It has stopped by the time that they merge, in the place that's returned.
+fn nudged_beads() -> (List<Bead>, Vector) {
+  parked = after(lane, [straight(30, 20)]).drops[0]
+  first = parked.position + point(parked.radius() + radius_of(39) - 0.000001, 0)
+  beads: List<Bead> = [
+    Bead { position: first, volume: 40 },
+    Bead { position: first + point(-15, 62), volume: 200 },
+  ]
+  (beads, after(Pan { ..lane, beads }, [straight(30, 20)]).drops[0].position)
+}
+
+test "a drop that merges its way into the cup as it stops is taken in the same shot" {
+  (beads, end) = nudged_beads()
+  griddle = after(Pan { ..lane, beads, cup: end + point(33.9, 0) }, [straight(30, 20)])
+  expect griddle.drops.is_empty() and griddle.served == 28 + 39 + 199
+}
+
+test "drops that touch as they stop merge in the same shot" {
+  (beads, end) = nudged_beads()
+  third = Bead { position: end + point(60, 0), volume: 30 }
+  griddle = after(Pan { ..lane, beads: beads + [third] }, [straight(30, 20)])
+  expect griddle.drops.map(drop => drop.volume) == [28 + 39 + 199 + 29]
 }
 
 test "a second flick is ignored while the first is under way" {
