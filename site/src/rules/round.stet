@@ -43,7 +43,7 @@ pub fn Round.flick(edit self, shot: Shot) -> Bool {
 pub fn Round.tick(edit self) -> News {
   @track.follow(@griddle, @flicked_id)
   news = @griddle.tick()
-  if news.served is some(drop) {
+  if news.served is some(drop) and drop.id == @flicked_id {
     @end_attempt(:in_cup(drop.volume))
   } else if not @griddle.is_busy() {
     @end_attempt(if @flicked_drop() is some(drop) { :at_rest(drop.volume) } else { :boiled_away })

@@ -1,7 +1,11 @@
+import ./burner { Burner }
+import ./curve { spot }
 import ./menu
+import ./pan { Order, Pan, Ridges }
+import ./vector { point }
 
-fn played(shots: [Shot]) -> Round {
-  var round = Round(menu.dishes[0])
+fn played(shots: [Shot], dish: Dish = menu.dishes[0]) -> Round {
+  var round = Round(dish)
   for shot in shots {
     expect round.flick(shot)
     while round.griddle.is_busy() { _ = round.tick() }
@@ -25,4 +29,39 @@ test "a flick that's refused isn't recorded, and an idle tick changes no record"
   expect not round.flick(Shot { size: 10, angle: 0, power: 50 })
   _ = round.tick()
   expect round.attempts.map(attempt => attempt.ending) == [Ending.in_cup(14)]
+}
+
+// Ridges face the dropper, so a drop can stop dead on them, and the next flick sets it off again.
+fn backwash(order: Order) -> Dish {
+  pan = Pan {
+    dropper: point(300, 300),
+    cup: point(150, 300),
+    order,
+    burners: [Burner { curve: spot(400, 300), reach: 600 }],
+    ridges: [Ridges { left: 400, top: 200, right: 800, bottom: 400, heading: 180 }],
+  }
+
+  Dish { name: "Backwash", tip: "", pan, recipe: [] }
+}
+
+const stalled = Shot { size: 30, angle: 0, power: 79 }
+
+test "an earlier drop that slides into the cup isn't taken for the latest flick" {
+  dish = backwash(Order { ideal: 99, leeway: 0 })
+  parked = played([stalled, Shot { size: 12, angle: 90, power: 25 }], dish: dish)
+  expect parked.attempts.map(attempt => attempt.ending) == [Ending.at_rest(28), :at_rest(9)]
+  expect parked.griddle.drops.map(drop => drop.volume) == [9]
+}
+
+test "a flick that's stopped short by an earlier drop's dough has come to rest" {
+  dish = backwash(Order { ideal: 24, leeway: 0 })
+  round = played([stalled, Shot { size: 40, angle: -45, power: 100 }], dish: dish)
+  expect round.griddle.dough == 24
+  expect round.attempts.map(attempt => attempt.ending) == [Ending.at_rest(28), :at_rest(34)]
+}
+
+test "every flick sets a drop moving, so none stays under way for good" {
+  for angle in -180..=180 {
+    expect Shot { size: 8, angle, power: 10 }.velocity().length().is_near(70.0, 0.001)
+  }
 }
