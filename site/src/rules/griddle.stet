@@ -3,8 +3,8 @@ import ./burner
 import ./drop { Drop, Volume, doses_left, doses_per_unit }
 import ./heat { Cell, Contact, Heat, cell_under, contact_at, coolest }
 import ./news {
-  Merge, News, are_apart, are_steps_of, chill_from_merge, has_not_grown, is_among, is_made_by,
-  is_part_of, is_passed, is_result_of, is_whole_of,
+  Merge, News, are_apart, are_steps_of, chill_from_merge, has_not_grown, is_among, is_ended_by,
+  is_made_by, is_part_of, is_passed, is_result_of, is_whole_of,
 }
 import ./pan { Pan }
 import ./shot { Shot }
@@ -30,8 +30,16 @@ pub type Griddle {
     every earlier in 0..later { @drops[earlier].id < @drops[later].id }
   }
   claim if @dough is some(volume) { @pan.order.judge(volume) == :dough }
+  // Only ticks change the heat or make dough, whatever methods are added later.
+  claim every pub method except [tick, play_out] {
+    identical(@heat, old @heat) and @dough == old @dough
+  }
 
 pub fn Griddle.new(pan: Pan) -> Griddle {
+  claim identical(result.heat, burner.heat_from(pan.burners))
+  claim identical(result.pan, pan) and result.flicks == 0 and result.dough is none
+  claim result.drops.map(drop => drop.volume) == pan.beads.map(bead => bead.volume)
+
   var griddle = Griddle { pan, heat: burner.heat_from(pan.burners) }
   for bead in pan.beads { griddle.pour(bead.volume, bead.position, Vector {}) }
   griddle
@@ -165,6 +173,11 @@ pub fn Griddle.tick(edit self) -> News {
       or is_among(step.after, @drops)
       or identical(result.served, some(step.after))
       or is_part_of(step.after, result.merge)
+  }
+
+  // The newest drop keeps its id through any merge.
+  claim if old @drops.last() is some(newest) {
+    is_ended_by(result, newest.id) or any drop in @drops { drop.id == newest.id }
   }
 
   if not @is_busy() { return News {} }

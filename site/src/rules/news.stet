@@ -34,6 +34,7 @@ pub spec fn is_made_by(drop: Drop, merge: Merge, earlier: [Drop]) -> Bool {
 pub spec fn are_steps_of(steps: [Step], drops: [Drop], heat: Heat, pan: Pan) -> Bool {
   steps.size == drops.size and every turn, step in steps {
     identical(step.before, drops[turn])
+      and step.after.id == step.before.id
       and step.temperature == cooled(heat, cell_under(step.before.position), steps[..turn])
       and is_by_its_temperature(step, pan)
   }
@@ -72,4 +73,10 @@ pub spec fn are_apart(drops: [Drop]) -> Bool {
   every later in 0..drops.size {
     every earlier in 0..later { not drops[earlier].touches(drops[later]) }
   }
+}
+
+// Whether the drop with this id went into the cup, or boiled dry.
+pub spec fn is_ended_by(news: News, id: Int?) -> Bool {
+  (news.served is some(drop) and drop.id == id)
+    or any step in news.steps { step.after.id == id and step.after.volume == 0 }
 }

@@ -2,7 +2,7 @@
 import ./dish { Dish }
 import ./drop { Drop, Volume }
 import ./griddle { Griddle }
-import ./news { News }
+import ./news { News, is_ended_by }
 import ./shot { Shot }
 import ./track { Track }
 
@@ -19,11 +19,47 @@ pub type Round {
   // A drop that merges keeps the newer id, so this follows the flicked drop to its end.
   flicked_id: Int? = none,
 }
+  // The griddle is the dish's, and every flick on it is on record.
+  claim identical(@griddle.pan, @dish.pan)
+  claim @attempts.size == @griddle.flicks
+  claim (@flicked_id is none) == @attempts.is_empty()
+  claim if @flicked_id is some(id) {
+    every drop in @griddle.drops { drop.id <= id }
+  }
+  claim if @attempts.last() is some(latest) { agrees_with(latest.ending, @griddle, @flicked_id) }
+  // Only a tick changes the heat, and only a flick adds a record. That goes for later methods too.
+  claim every method except [tick] { identical(@griddle.heat, old @griddle.heat) }
+  claim every method except [flick] { @attempts.size == old @attempts.size }
+  claim every method { identical(@dish, old @dish) }
 
-pub fn Round.new(dish: Dish) -> Round { Round { dish, griddle: Griddle(dish.pan) } }
+// A flick's drop is on the griddle if it came to rest, and not if it ended in another way.
+spec fn agrees_with(ending: Ending, griddle: Griddle, id: Int?) -> Bool {
+  match ending {
+    :under_way => true
+    :at_rest(volume) => not griddle.is_busy()
+      and any drop in griddle.drops { drop.id == id and drop.volume == volume }
+    :in_cup(_) | :boiled_away => every drop in griddle.drops { drop.id != id }
+  }
+}
+
+pub fn Round.new(dish: Dish) -> Round {
+  claim is_fresh(result, dish)
+
+  Round { dish, griddle: Griddle(dish.pan) }
+}
+
+spec fn is_fresh(round: Round, dish: Dish) -> Bool {
+  identical(round.dish, dish)
+    and identical(round.griddle, Griddle(dish.pan))
+    and round.attempts.is_empty()
+}
 
 // A fresh griddle for the same dish. The last track stays, so that a near miss is easy to mend.
-pub fn Round.reheated(self) -> Round { Round { ..Round(@dish), track: @track } }
+pub fn Round.reheated(self) -> Round {
+  claim is_fresh(result, @dish)
+
+  Round { ..Round(@dish), track: @track }
+}
 
 // The drop that was flicked last, while it's still on the griddle.
 pub fn Round.flicked_drop(self) -> Drop? {
@@ -32,6 +68,19 @@ pub fn Round.flicked_drop(self) -> Drop? {
 
 // Returns false, and does nothing, if a drop is under way or the dough is made.
 pub fn Round.flick(edit self, shot: Shot) -> Bool {
+  claim result == old @griddle.can_flick()
+  claim if not result { identical(self, old self) }
+
+  // The new record is of this shot, and follows the drop that it poured.
+  claim if result {
+    @attempts == old @attempts + [Attempt { shot, ending: :under_way }]
+      and @griddle.drops.last() is some(drop)
+      and drop.id == @flicked_id
+      and drop.volume == shot.size
+      and identical(drop.position, @dish.pan.dropper)
+      and identical(drop.velocity, shot.velocity())
+  }
+
   if not @griddle.can_flick() { return false }
   @griddle.flick(shot)
   @flicked_id = @griddle.drops.last()?.id
@@ -40,20 +89,57 @@ pub fn Round.flick(edit self, shot: Shot) -> Bool {
   true
 }
 
+fn ticked(griddle: Griddle) -> Griddle {
+  var next = griddle
+  _ = next.tick()
+  next
+}
+
 pub fn Round.tick(edit self) -> News {
+  // It's one tick of the griddle, so all that `Griddle.tick` claims holds here too.
+  claim identical(@griddle, ticked(old @griddle))
+  claim @flicked_id == old @flicked_id
+
+  // Only the latest flick's result changes, and only while that's under way.
+  claim every index, was in old @attempts {
+    @attempts[index].shot == was.shot
+      and (@attempts[index].ending == was.ending
+        or (index == @attempts.size - 1 and was.ending == :under_way))
+  }
+
+  // It arrives just when the cup takes its own drop. Failing that, it ends when the shot does.
+  claim if old @attempts.last()?.ending == :under_way and @attempts.last() is some(latest) {
+    if result.served is some(drop) and drop.id == @flicked_id {
+      latest.ending == :in_cup(drop.volume)
+    } else {
+      latest.ending is not :in_cup(_) and (latest.ending == :under_way) == @griddle.is_busy()
+    }
+  }
+
+  // Its drop can only leave the griddle by the cup or by boiling dry, and never by a merge.
+  claim if old @flicked_drop() is not none and @flicked_drop() is none {
+    is_ended_by(result, @flicked_id)
+  }
+
   @track.follow(@griddle, @flicked_id)
   news = @griddle.tick()
   if news.served is some(drop) and drop.id == @flicked_id {
-    @end_attempt(:in_cup(drop.volume))
+    end_latest(edit @attempts, :in_cup(drop.volume))
   } else if not @griddle.is_busy() {
-    @end_attempt(if @flicked_drop() is some(drop) { :at_rest(drop.volume) } else { :boiled_away })
+    ending: Ending = if @flicked_drop() is some(drop) {
+      :at_rest(drop.volume)
+    } else {
+      :boiled_away
+    }
+
+    end_latest(edit @attempts, ending)
   }
 
   news
 }
 
-fn Round.end_attempt(edit self, ending: Ending) {
-  if edit @attempts.last() is some(attempt) and attempt.ending == :under_way {
+fn end_latest(edit attempts: List<Attempt>, ending: Ending) {
+  if edit attempts.last() is some(attempt) and attempt.ending == :under_way {
     attempt.ending = ending
   }
 }
