@@ -1,13 +1,29 @@
 import icons { Icon }
 import ./chef { Chef }
 import ./controls { Controls }
+import ./current
+import ./game
 import ./help { Help }
 import ./keys
 import ./menu_board { MenuBoard }
 import ./progress
+import ./rules/round { Round }
 import ./sound
 import ./stage { Stage }
 import ./ticket { Stub, Ticket }
+import ./verdict { Verdict }
+
+// Only the clock ticks the round, and only Reheat or the choice of a dish starts it afresh. These
+// cover every handler and task, including any that's added later.
+claim never uses current.tick except [game.play]
+claim never uses current.reheat except [game.reheat]
+claim never uses game.reheat except [Controls, Verdict, keys.make]
+claim never uses current.start except [game.start]
+claim never uses game.start except [MenuBoard, Verdict]
+
+// Nor is there another way to tick a round or make one.
+claim never uses Round.tick except [current.tick]
+claim never uses Round.new except [current.first_round, current.start, current.reheat]
 
 var is_help_open = false
 var is_menu_open = false

@@ -1,10 +1,10 @@
-// The round that's being played, and the clock that drives it.
+// What the player can do in a round, and the clock that drives it.
 import ./aim
+import ./current
 import ./effects
 import ./progress
 import ./rules/dish { Dish }
 import ./rules/drop { tick_seconds }
-import ./rules/round { Round }
 import ./rules/score
 import ./rules/special
 import ./rules/track { Track }
@@ -15,20 +15,19 @@ const guide_ticks = 60
 // How many times faster a shot plays when the player hurries it.
 const hurry_factor = 6.0
 
-pub var round = Round(progress.dish_to_resume())
 var is_hurried = false
 
 // The tracks of the chef's own shots, while the player has asked to see them.
 pub var hints: List<Track> = []
 
-pub live is_busy = @round.griddle.is_busy()
-pub live can_flick = @round.griddle.can_flick()
+pub live is_busy = current.round.griddle.is_busy()
+pub live can_flick = current.round.griddle.can_flick()
 pub live is_hinting = not @hints.is_empty()
-pub live review = score.review(@round)
-pub live guide = track.foresee(@round.griddle, aim.shot, guide_ticks)
+pub live review = score.review(current.round)
+pub live guide = track.foresee(current.round.griddle, aim.shot, guide_ticks)
 
 pub fn start(dish: Dish) {
-  @round = Round(dish)
+  current.start(dish)
   @hints = []
   aim.reset()
   effects.clear()
@@ -43,7 +42,7 @@ pub fn start_special() {
 }
 
 pub fn flick() {
-  if not @round.flick(aim.let_go()) { return }
+  if not current.flick(aim.let_go()) { return }
   @is_hurried = false
   effects.show_flick()
 }
@@ -55,12 +54,12 @@ pub fn flick_or_hurry() {
 }
 
 pub fn reheat() {
-  @round = @round.reheated()
+  current.reheat()
   effects.clear()
 }
 
 pub fn toggle_hint() {
-  @hints = if @is_hinting { [] } else { track.recipe_tracks(@round.dish) }
+  @hints = if @is_hinting { [] } else { track.recipe_tracks(current.round.dish) }
 }
 
 task play {
@@ -83,9 +82,9 @@ task play {
 }
 
 fn tick() {
-  news = @round.tick()
-  effects.show(news, @round.griddle)
+  news = current.tick()
+  effects.show(news, current.round.griddle)
   if news.served is not none and @review is some(review) {
-    progress.record(@round.dish, review.stars())
+    progress.record(current.round.dish, review.stars())
   }
 }

@@ -49,6 +49,8 @@ pub fn press(event: KeyEvent) {
 }
 
 fn make(move: Move, event: KeyEvent) {
+  claim if move != :reheat { game.reheat never called }
+
   if move is :turn(_) | :power(_) | :size(_) { end_tabbing() }
   match move {
     // A held Space would otherwise flick drop after drop.

@@ -2,6 +2,7 @@
 import browser
 import icons { Icon }
 import widgets/dialog
+import ./current
 import ./game
 import ./paint/frame
 import ./paint/scene
@@ -37,7 +38,7 @@ pub view MenuBoard(on.close) {
 }
 
 view Card(dish: Dish, on.choose) {
-  is_current = dish.name == game.round.dish.name
+  is_current = dish.name == current.round.dish.name
 
   <button
     class="plain dish"

@@ -1,6 +1,7 @@
 // The canvas that the griddle is drawn on, and the gestures that it takes.
 import browser
 import ./aim
+import ./current
 import ./effects
 import ./game
 import ./paint/brush { Pen }
@@ -45,7 +46,7 @@ pub view Stage() {
 }
 
 fn is_newcomer() -> Bool {
-  progress.stars_earned == 0 and game.round.track.footprints.is_empty()
+  progress.stars_earned == 0 and current.round.track.footprints.is_empty()
 }
 
 fn on_griddle(event: PointerEvent) -> Vector {
@@ -97,7 +98,7 @@ fn animate(canvas: HTMLCanvasElement) {
 fn draw(pen: Pen, seconds: F64) {
   is_calm = Window.matches_media("(prefers-reduced-motion)")
   aiming = scene.Aiming { shot: aim.shot, guide: game.guide, pull: aim.pull, hints: game.hints }
-  scene.draw(pen, game.round, aiming, if is_calm { 0.0 } else { seconds })
+  scene.draw(pen, current.round, aiming, if is_calm { 0.0 } else { seconds })
   if not is_calm { effects.air.draw(pen) }
 }
 

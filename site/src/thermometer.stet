@@ -1,4 +1,5 @@
 // The key to the heat map, with a reading from under the moving drop or the pointer.
+import ./current
 import ./game
 import ./paint/heat_map { color_of }
 import ./rules/heat { Celsius, contact_at, coolest, glide_point, hottest }
@@ -8,7 +9,7 @@ const swatch_degrees = 5
 
 pub view Thermometer(pointer: Vector?) {
   (place, position) = probe(pointer)
-  temperature = game.round.griddle.heat.under(position)
+  temperature = current.round.griddle.heat.under(position)
   verb = if contact_at(temperature) == :gliding { "glides" } else { "sizzles" }
 
   <div class="thermometer">
@@ -30,11 +31,11 @@ pub view Thermometer(pointer: Vector?) {
 }
 
 fn probe(pointer: Vector?) -> (Text, Vector) {
-  if game.is_busy and game.round.flicked_drop() is some(drop) { return ("drop", drop.position) }
+  if game.is_busy and current.round.flicked_drop() is some(drop) { return ("drop", drop.position) }
   if pointer is some(position) {
     ("pointer", position)
   } else {
-    ("dropper", game.round.dish.pan.dropper)
+    ("dropper", current.round.dish.pan.dropper)
   }
 }
 

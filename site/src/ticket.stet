@@ -1,5 +1,6 @@
 // The order ticket: what the dish needs, how much water is in play, and how each flick went.
 import ./aim
+import ./current
 import ./game
 import ./progress
 import ./rules/menu
@@ -11,7 +12,7 @@ import ./stars { StarRow }
 const attempts_shown = 3
 
 pub view Ticket() {
-  dish = game.round.dish
+  dish = current.round.dish
 
   <section class="ticket" aria-label="The order">
     <div class="heading">
@@ -37,7 +38,7 @@ pub view Ticket() {
 
 // What a phone's ticket has no room for. It only shows there.
 pub view Stub() {
-  (dish, attempts) = (game.round.dish, game.round.attempts)
+  (dish, attempts) = (current.round.dish, current.round.attempts)
 
   <section class="stub" aria-label="The rest of the order">
     <p class="tip">{dish.tip}</p>
@@ -50,7 +51,7 @@ pub view Stub() {
 
 fn water_in_play() -> Int {
   if game.can_flick { return aim.shot.size }
-  game.round.griddle.dough else game.round.flicked_drop()?.volume else 0
+  current.round.griddle.dough else current.round.flicked_drop()?.volume else 0
 }
 
 view Gauge(order: Order, water: Int) {
@@ -71,7 +72,7 @@ view Gauge(order: Order, water: Int) {
 }
 
 view Attempts() {
-  attempts = game.round.attempts
+  attempts = current.round.attempts
 
   <ol class="attempts" aria-label="Flicks" aria-live="polite">
     <AttemptRows end={attempts.size}/>
@@ -81,10 +82,10 @@ view Attempts() {
 
 // The latest few flicks, as far as the one before `end`.
 view AttemptRows(end: Int) {
-  attempts = game.round.attempts
+  attempts = current.round.attempts
 
   for index in max(0, attempts.size - attempts_shown)..end {
-    <li><b>"{index + 1}."</b> " {describe(attempts[index], game.round.dish.pan.order)}"</li>
+    <li><b>"{index + 1}."</b> " {describe(attempts[index], current.round.dish.pan.order)}"</li>
   }
 }
 

@@ -1,5 +1,6 @@
 // The card that's laid on the griddle once there's dough.
 import icons { Icon }
+import ./current
 import ./game
 import ./rules/menu
 import ./rules/score { Review }
@@ -15,7 +16,7 @@ pub view Verdict(review: Review) {
   }
 
   if @is_shown {
-    dish = game.round.dish
+    dish = current.round.dish
     <section class="verdict" aria-label="Your stars">
       <div class="award"><StarRow stars={review.stars()}/></div>
       <h2>{headline(review)}</h2>

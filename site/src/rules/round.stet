@@ -2,7 +2,7 @@
 import ./dish { Dish }
 import ./drop { Drop, Volume }
 import ./griddle { Griddle }
-import ./news { News, is_ended_by }
+import ./news { News, is_among, is_ended_by }
 import ./shot { Shot }
 import ./track { Track }
 
@@ -48,7 +48,7 @@ pub fn Round.new(dish: Dish) -> Round {
   Round { dish, griddle: Griddle(dish.pan) }
 }
 
-spec fn is_fresh(round: Round, dish: Dish) -> Bool {
+pub spec fn is_fresh(round: Round, dish: Dish) -> Bool {
   identical(round.dish, dish)
     and identical(round.griddle, Griddle(dish.pan))
     and round.attempts.is_empty()
@@ -63,6 +63,12 @@ pub fn Round.reheated(self) -> Round {
 
 // The drop that was flicked last, while it's still on the griddle.
 pub fn Round.flicked_drop(self) -> Drop? {
+  claim if result is some(drop) {
+    drop.id == @flicked_id and is_among(drop, @griddle.drops)
+  } else {
+    every drop in @griddle.drops { drop.id != @flicked_id }
+  }
+
   @griddle.drops.first_where(drop => drop.id == @flicked_id)
 }
 
@@ -89,7 +95,8 @@ pub fn Round.flick(edit self, shot: Shot) -> Bool {
   true
 }
 
-fn ticked(griddle: Griddle) -> Griddle {
+// The griddle a tick later, for claims to compare with.
+pub fn ticked(griddle: Griddle) -> Griddle {
   var next = griddle
   _ = next.tick()
   next
