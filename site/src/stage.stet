@@ -96,6 +96,9 @@ fn animate(canvas: HTMLCanvasElement) {
 
 // For someone who has asked for less motion, only the drops move.
 fn draw(pen: Pen, seconds: F64) {
+  claim before scene.draw(_, round, _, _) { identical(round, current.round) }
+  claim scene.draw called
+
   is_calm = Window.matches_media("(prefers-reduced-motion)")
   aiming = scene.Aiming { shot: aim.shot, guide: game.guide, pull: aim.pull, hints: game.hints }
   scene.draw(pen, current.round, aiming, if is_calm { 0.0 } else { seconds })

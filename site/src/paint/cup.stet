@@ -7,6 +7,18 @@ import ./brush { Pen, disc, fill, fill_lit, stroke, upright_at, write }
 const flour_radius = cup_radius - 8.0
 
 pub fn draw_cup(pen: Pen, pan: Pan, dough: Int?) {
+  // The label is the range that makes dough, until it's the amount that did.
+  claim before write(_, text, _, _) {
+    if dough is some(volume) {
+      text == "{volume}"
+    } else {
+      text == "{pan.order.ideal - pan.order.leeway}–{pan.order.ideal + pan.order.leeway}"
+    }
+  }
+
+  claim before upright_at(_, origin, _) { identical(origin, pan.cup) }
+  claim write.calls.size == 1
+
   upright_at(pen, pan.cup, () => {
     draw_china(pen)
     if dough is some(volume) { draw_dough(pen, volume) } else { draw_flour(pen, pan.order) }

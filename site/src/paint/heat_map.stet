@@ -39,6 +39,8 @@ pub fn pixels(heat: Heat) -> List<u8> {
     rgb(result[index * 4], result[index * 4 + 1], result[index * 4 + 2]) == color_of(temperature)
   }
 
+  claim every index in 0..heat.cells.size { result[index * 4 + 3] == 255 }
+
   var bytes = List.filled(heat.cells.size * 4, u8(255))
   for index, temperature in heat.cells {
     color = color_of(temperature)

@@ -1,6 +1,7 @@
 // Puts the whole picture together, from the metal up.
 import browser
 import ../rules/drop { Drop }
+import ../rules/news { is_among }
 import ../rules/pull { Pull }
 import ../rules/round { Round }
 import ../rules/shot { Shot }
@@ -9,7 +10,9 @@ import ../rules/griddle { Griddle }
 import ./brush { Pen }
 import ./cup
 import ./guides
+import ./heat_map
 import ./metal
+import ./shoreline { shoreline }
 import ./water
 
 // The shot that's being lined up, the start of its track, and any tracks that the chef has shown.
@@ -17,6 +20,31 @@ pub data Aiming { shot: Shot, guide: Track, pull: Pull?, hints: [Track] }
 
 // The aids to aiming go beneath the drops, whose numbers the player needs.
 pub fn draw(pen: Pen, round: Round, aiming: Aiming, seconds: F64) {
+  // The map is made from the round's own heat, and the cup is marked from its own order.
+  claim before heat_map.pixels(heat) { identical(heat, round.griddle.heat) }
+  claim before shoreline(heat) { identical(heat, round.griddle.heat) }
+  claim before cup.draw_cup(_, pan, dough) {
+    identical(pan, round.griddle.pan) and dough == round.griddle.dough
+  }
+
+  claim metal.draw_heat called and cup.draw_cup called
+
+  // The drops that are drawn are those on the griddle, and the one that's about to be flicked.
+  claim before water.draw_drop(_, drop, contact, _) {
+    (contact == :gliding) == (round.griddle.heat.under(drop.position) >= 200)
+      and (is_among(drop, round.griddle.drops)
+        or (round.griddle.can_flick()
+          and drop.volume == aiming.shot.size
+          and identical(drop.position, round.griddle.pan.dropper)))
+  }
+
+  claim every drop in round.griddle.drops {
+    any water.draw_drop(_, drawn, _, _) returned _ { identical(drawn, drop) }
+  }
+
+  claim water.draw_drop.calls.size
+    == round.griddle.drops.size + if round.griddle.can_flick() { 1 } else { 0 }
+
   griddle = round.griddle
   draw_pan(pen, griddle, round.track, seconds)
   if griddle.can_flick() { draw_aids(pen, aiming) }

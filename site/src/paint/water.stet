@@ -9,6 +9,10 @@ import ./brush { Pen, at, disc, fill, fill_lit, stroke, upright_at, write }
 const outline_points = 36
 
 pub fn draw_drop(pen: Pen, drop: Drop, contact: Contact, seconds: F64) {
+  claim before write(_, text, _, _) { text == "{drop.volume}" }
+  claim before upright_at(_, origin, _) { identical(origin, drop.position) }
+  claim write.calls.size == 1
+
   radius = drop.radius()
   at(pen, drop.position, () => {
     if contact == :gliding { draw_cushion(pen, radius) }
