@@ -1,10 +1,27 @@
 // What the page tests share.
-import test_tabs { BrowserTab, becomes_true, css, open_tab, wait }
+import test_tabs { BoundingBox, BrowserTab, becomes_true, css, open_blank_tab, open_tab, wait }
 import ./paint/heat_map { Color }
 import ./rules/shot { Shot }
+import ./rules/vector { Vector, point }
 
 pub fn open_game() -> BrowserTab {
   tab = open_tab("/")
+  tab.set_frame_rate(10)
+  wait(200ms)
+  tab
+}
+
+pub data Screen { width: Int, height: Int, is_touch: Bool = false, pixel_ratio: F64 = 1.0 }
+
+pub const desktop = Screen { width: 1280, height: 800 }
+pub const upright = Screen { width: 390, height: 664 }
+pub const sideways = Screen { width: 844, height: 390 }
+
+pub fn open_on(screen: Screen) -> BrowserTab {
+  tab = open_blank_tab()
+  if screen.is_touch { tab.add_touch_screen() }
+  tab.resize(screen.width, screen.height, pixel_ratio: screen.pixel_ratio)
+  tab.visit("/")
   tab.set_frame_rate(10)
   wait(200ms)
   tab
@@ -19,6 +36,41 @@ pub fn on_canvas(tab: BrowserTab, x: F64, y: F64) -> (F64, F64) {
 pub fn color_on_griddle(tab: BrowserTab, x: F64, y: F64) -> Color {
   (left, top) = on_canvas(tab, x, y)
   color = tab.color_at(css("canvas"), left, top)
+  Color { red: u8(color.r), green: u8(color.g), blue: u8(color.b) }
+}
+
+// The canvas's own pixels. This works out where the griddle is apart from `Frame`, which it checks.
+pub data Picture { tab: BrowserTab, width: F64, height: F64, box: BoundingBox }
+
+pub fn picture_in(tab: BrowserTab) -> Picture {
+  sides = ["width", "height"].map(
+    side => tab.attribute(css("canvas"), side)?.to_float() else panic("the canvas has no {side}")
+  )
+  Picture { tab, width: sides[0], height: sides[1], box: tab.bounding_box(css("canvas")) }
+}
+
+// Pixels to each of the griddle's units.
+pub fn Picture.scale(self) -> F64 { max(@width, @height) / 1000.0 }
+
+// A tall canvas has the griddle's left end at the bottom.
+pub fn Picture.pixel_of(self, place: Vector) -> Vector {
+  flat = (place + point(20, 20)) * @scale()
+  if @height > @width { point(flat.y, @height - flat.x) } else { flat }
+}
+
+// The place on the griddle that's in the very middle of the pixel that has this one.
+pub fn Picture.snapped(self, place: Vector) -> Vector {
+  pixel = @pixel_of(place)
+  shift = (point(pixel.x.floor() + 0.5, pixel.y.floor() + 0.5) - pixel) / @scale()
+  place + if @height > @width { point(-shift.y, shift.x) } else { shift }
+}
+
+pub fn Picture.color_at(self, pixel: Vector) -> Color {
+  color = @tab.color_at(
+    css("canvas"),
+    (pixel.x.floor() + 0.5) * @box.width / @width,
+    (pixel.y.floor() + 0.5) * @box.height / @height,
+  )
   Color { red: u8(color.r), green: u8(color.g), blue: u8(color.b) }
 }
 

@@ -1,6 +1,6 @@
 // What's in view, and what's clear of what, at each size of window.
-import test_tabs { BoundingBox, BrowserTab, css, open_blank_tab, wait }
-import ./helpers { choose_dish, play }
+import test_tabs { BoundingBox, BrowserTab, css, wait }
+import ./helpers { Screen, choose_dish, desktop, open_on, play, sideways, upright }
 import ./rules/drop { radius_of }
 import ./rules/menu
 import ./rules/pan { cup_radius }
@@ -9,24 +9,8 @@ import ./rules/vector { Vector, point }
 
 with test_tabs
 
-data Screen { width: Int, height: Int, is_touch: Bool = false }
-
-const desktop = Screen { width: 1280, height: 800 }
-const upright = Screen { width: 390, height: 664 }
-const sideways = Screen { width: 844, height: 390 }
-
-fn open_on(screen: Screen) -> BrowserTab {
-  tab = open_blank_tab()
-  if screen.is_touch { tab.add_touch_screen() }
-  tab.resize(screen.width, screen.height)
-  tab.visit("/")
-  tab.set_frame_rate(10)
-  wait(200ms)
-  tab
-}
-
-fn Screen.holds(self, box: BoundingBox) -> Bool {
-  0.0 <= box.x <= F64(@width) - box.width and 0.0 <= box.y <= F64(@height) - box.height
+fn holds(screen: Screen, box: BoundingBox) -> Bool {
+  0.0 <= box.x <= F64(screen.width) - box.width and 0.0 <= box.y <= F64(screen.height) - box.height
 }
 
 // Which of these are partly or wholly outside the window, with the page at its top.
@@ -34,7 +18,7 @@ fn out_of_view(tab: BrowserTab, screen: Screen, targets: [Text]) -> List<Text> {
   scrolled = -tab.bounding_box(css(".kitchen")).y
   targets.filter(target => {
     box = tab.bounding_box(target)
-    not screen.holds(BoundingBox { ..box, y: box.y + scrolled })
+    not holds(screen, BoundingBox { ..box, y: box.y + scrolled })
   })
 }
 
@@ -138,7 +122,7 @@ test "the newcomer's note is in view and off the griddle in any window, and goes
   screen = Screen { width, height, is_touch: each(false, true) }
   tab = open_on(screen)
   note = tab.bounding_box(css(".coach"))
-  expect screen.holds(note) and not tab.overflows_horizontally(css("html"))
+  expect holds(screen, note) and not tab.overflows_horizontally(css("html"))
   for target in [css("canvas"), css(".thermometer"), css(".controls"), css(".ticket")] {
     expect not note.overlaps(tab.bounding_box(target))
   }
