@@ -1,0 +1,161 @@
+// The numbers on the canvas, read from its pixels as a player would read them.
+import test_tabs { BrowserTab, wait }
+import ../helpers { Screen, choose_dish, desktop, open_on, picture_in, play, upright }
+import ../rules/drop { Drop }
+import ../rules/menu
+import ../rules/shot { Shot }
+import ../rules/vector { Vector, point }
+
+with test_tabs
+
+// The digits from 0 to 9, each stretched to five squares by seven.
+const digit_shapes: [Str] = [
+  ".###. ###.. ####. ####. ..##. ##### .#### ##### .###. .###.",
+  "##.## .##.. ...## ...## .###. ##... ##... ...## ##.## ##.##",
+  "#...# .##.. ...## ...## .#.#. ####. ####. ...#. ##.## ##.##",
+  "#...# .##.. ..##. .###. #..#. ...## ##.## ..##. .###. #####",
+  "#...# .##.. .##.. ...## ##### ...## ##.## ..##. ##.## ...##",
+  "##.## .##.. ##... ...## ...#. ...## ##.## .##.. ##.## ...##",
+  ".###. ##### ##### ####. ...#. ####. .###. .##.. .###. ####.",
+]
+
+const digit_holes = [1, 0, 0, 0, 1, 0, 1, 0, 2, 1]
+
+// Text is scanned in steps of a 24th of its size, over this many rows.
+const scan_rows = 23
+
+// Where a character has ink, a column at a time.
+type Glyph = List<List<Bool>>
+
+// Reads dark text that's upright on the screen, of about this `size`, within `reach` of a place.
+fn text_at(tab: BrowserTab, place: Vector, size: F64, reach: F64) -> Text {
+  picture = picture_in(tab)
+  (middle, step) = (picture.pixel_of(place), size / 24.0)
+  steps = (reach / step).to_int_clamped(0, 99)
+  var text = "", glyph = Glyph()
+  for right in -steps..=steps + 1 {
+    column = List.filled_by(scan_rows, row => {
+      offset = point(F64(right), F64(row - scan_rows / 2)) * step
+      offset.length() < reach and picture.color_at(middle + offset * picture.scale()).green < 125
+    })
+
+    if column.has(true) {
+      glyph.push(column)
+    } else if not glyph.is_empty() {
+      text.add(character_of(glyph))
+      glyph.clear()
+    }
+  }
+
+  text
+}
+
+fn character_of(glyph: Glyph) -> Text {
+  inked = List.filled_by(scan_rows, row => row).filter(row => glyph.any(column => column[row]))
+  (top, height) = (inked[0], inked[inked.size - 1] + 1 - inked[0])
+  if height <= 5 and glyph.size >= 8 { return "–" }
+  if height < 14 { return "?" }
+
+  // Each of the 35 squares is tried at nine points, and two thirds of those have to fit.
+  holes = holes_in(glyph)
+  fits = List
+    .filled_by(10, digit => digit)
+    .filter(digit => digit_holes[digit] == holes)
+    .map(digit => {
+      hits = List.filled_by(15 * 21, n => (n % 15, n / 15)).count(((x, y)) => {
+        is_inked = glyph[(2 * x + 1) * glyph.size / 30][top + (2 * y + 1) * height / 42]
+        is_inked == (digit_shapes[y / 3][6 * digit + x / 3] == '#')
+      })
+
+      (hits, digit)
+    })
+
+  (hits, digit) = fits.max() else return "?"
+  if hits >= 210 { "{digit}" } else { "?" }
+}
+
+// By Euler's formula, for ink that's all in one piece.
+fn holes_in(glyph: Glyph) -> Int {
+  var holes = 1
+  for x, column in glyph {
+    for y, is_inked in column {
+      if not is_inked { continue }
+      (right, below) = (has_ink(glyph, x + 1, y), has_ink(glyph, x, y + 1))
+      holes += [right, below].count(is_joined => is_joined) - 1
+      if right and below and has_ink(glyph, x + 1, y + 1) { holes -= 1 }
+    }
+  }
+
+  holes
+}
+
+fn has_ink(glyph: Glyph, x: Int, y: Int) -> Bool { glyph.get(x)?.get(y) else false }
+
+fn number_on(tab: BrowserTab, drop: Drop) -> Text {
+  text_at(tab, drop.position, max(11.0, drop.radius()), 0.9 * drop.radius())
+}
+
+fn label_on_cup(tab: BrowserTab, number: Int) -> Text {
+  text_at(tab, menu.dishes[number - 1].pan.cup, 14.0, 25.0)
+}
+
+fn open_calmly(screen: Screen) -> BrowserTab {
+  tab = open_on(screen)
+  tab.set_reduced_motion(true)
+  tab
+}
+
+const sharp_desktop = Screen { ..desktop, pixel_ratio: 2.0 }
+const phone = Screen { ..upright, pixel_ratio: 3.0 }
+
+test "the drop that's about to be flicked shows the size that's chosen" {
+  set_time_limit(120s)
+  tab = open_calmly(sharp_desktop)
+
+  // These have every digit, the least size and the greatest.
+  for size in [8, 9, 17, 25, 36, 40] {
+    tab.type("Size", "{size}")
+    wait(100ms)
+    expect number_on(tab, Drop { id: 0, position: point(150, 400), volume: size }) == "{size}"
+  }
+}
+
+test "a bead shows its water, and so does a drop that has shrunk, and then merged" {
+  set_time_limit(120s)
+  tab = open_calmly(each(sharp_desktop, phone))
+  choose_dish(tab, 5)
+  dish = menu.dishes[4]
+  expect dish.after([]).drops.map(drop => number_on(tab, drop)) == ["22"]
+
+  shots = [Shot { size: 30, angle: 0, power: 15 }, Shot { size: 37, angle: 0, power: 20 }]
+  play(tab, shots[0])
+  expect dish.after(shots[..1]).drops.map(drop => number_on(tab, drop)) == ["21", "29"]
+  play(tab, shots[1])
+  expect number_on(tab, dish.after(shots).drops[1]) == "64"
+}
+
+test "the cup is marked with the least and the most that its dish takes" {
+  set_time_limit(120s)
+  (screen, number, label) = each(
+    (sharp_desktop, 1, "10–18"),
+    (sharp_desktop, 8, "2–4"),
+    (sharp_desktop, 9, "52–58"),
+    (phone, 6, "6–10"),
+    (phone, 7, "29–31"),
+  )
+  tab = open_calmly(screen)
+  choose_dish(tab, number)
+  expect label_on_cup(tab, number) == label
+}
+
+test "the cup keeps its mark after a wrong amount, and shows dough's water until it's reheated" {
+  set_time_limit(120s)
+  tab = open_calmly(sharp_desktop)
+  play(tab, Shot { size: 40, angle: -16, power: 70 })
+  expect label_on_cup(tab, 1) == "10–18"
+  play(tab, Shot { size: 23, angle: -16, power: 70 })
+  expect text_at(tab, menu.dishes[0].pan.cup, 22.0, 22.0) == "17"
+  tab.click("Reheat")
+  wait(100ms)
+  expect label_on_cup(tab, 1) == "10–18"
+}
