@@ -32,7 +32,7 @@ pub fn flick(shot: Shot) -> Bool {
 }
 
 pub fn tick() -> News {
-  claim identical(@round.griddle, ticked(old @round.griddle))
+  claim identical((@round.griddle, result), ticked(old @round.griddle))
 
   @round.tick()
 }

@@ -30,6 +30,8 @@ pub type Round {
   // Only a tick changes the heat, and only a flick adds a record. That goes for later methods too.
   claim every method except [tick] { identical(@griddle.heat, old @griddle.heat) }
   claim every method except [flick] { @attempts.size == old @attempts.size }
+  // Nothing but a tick changes a flick's result.
+  claim every method except [tick] { @attempts[..old @attempts.size] == old @attempts[..] }
   claim every method { identical(@dish, old @dish) }
 
 // A flick's drop is on the griddle if it came to rest, and not if it ended in another way.
@@ -95,16 +97,16 @@ pub fn Round.flick(edit self, shot: Shot) -> Bool {
   true
 }
 
-// The griddle a tick later, for claims to compare with.
-pub fn ticked(griddle: Griddle) -> Griddle {
+// The griddle a tick later, and that tick's news, for claims to compare with.
+pub fn ticked(griddle: Griddle) -> (Griddle, News) {
   var next = griddle
-  _ = next.tick()
-  next
+  news = next.tick()
+  (next, news)
 }
 
 pub fn Round.tick(edit self) -> News {
   // It's one tick of the griddle, so all that `Griddle.tick` claims holds here too.
-  claim identical(@griddle, ticked(old @griddle))
+  claim identical((@griddle, result), ticked(old @griddle))
   claim @flicked_id == old @flicked_id
 
   // Only the latest flick's result changes, and only while that's under way.
