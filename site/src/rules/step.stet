@@ -44,8 +44,6 @@ pub spec fn cooled(heat: Heat, cell: Cell, steps: [Step]) -> Int {
 
 // Moves one drop on by a tick, and returns how hard it hit any rim.
 pub fn advance(edit drop: Drop, edit heat: Heat, pan: Pan) -> F64 {
-  proved require drop.volume > 0
-
   // It boils by the temperature directly beneath it, and by no other.
   spec doses = doses_per_tick(old heat.under(drop.position), old drop.speed())
   claim max(0, doses_left(drop)) == max(0, doses_left(old drop) - doses)
@@ -62,8 +60,10 @@ pub fn advance(edit drop: Drop, edit heat: Heat, pan: Pan) -> F64 {
   // It moves by that same temperature, and no other cell changes.
   spec beneath = old heat.under(drop.position)
   claim is_by_its_temperature(Step { before: old drop, after: drop, temperature: beneath }, pan)
-  claim every cell: Cell {
-    heat.of(cell) == max(coolest, old heat.of(cell) - chill_between(old drop, drop, cell))
+  claim if old drop.volume > 0 {
+    every cell: Cell {
+      heat.of(cell) == max(coolest, old heat.of(cell) - chill_between(old drop, drop, cell))
+    }
   }
 
   from = cell_under(drop.position)
