@@ -66,6 +66,11 @@ pub fn Griddle.is_busy(self) -> Bool {
           and not @pan.is_in_cup(drop.position)
       }))
 
+  // Nor is a drop ever left stranded on ridges, which would set it off during some later shot.
+  claim if @dough is none and not result {
+    every drop in @drops { @pan.push_at(drop.position) == Vector {} }
+  }
+
   @dough is none and (@drops.any(drop => @is_unsettled(drop)) or touching_pair(@drops) is not none)
 }
 

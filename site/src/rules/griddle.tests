@@ -72,6 +72,27 @@ test "drops that touch as they stop merge in the same shot" {
   expect griddle.drops.map(drop => drop.volume) == [28 + 39 + 199 + 29]
 }
 
+test "a drop that has come to rest would stay there if time went on, whichever way ridges face" {
+  heading = each(0.0, 90.0, 175.0, 180.0, 185.0)
+  pan = Pan {
+    ..lane,
+    dropper: point(300, 300),
+    ridges: [Ridges { left: 340, top: 200, right: 740, bottom: 400, heading }],
+  }
+
+  fresh = Griddle(pan)
+  for power in 10..=100 {
+    var griddle = copy fresh
+    griddle.flick(straight(30, power))
+    griddle.play_out()
+    for resting in griddle.drops {
+      var drop = copy resting, heat = copy griddle.heat
+      _ = advance(edit drop, edit heat, pan)
+      expect drop.position.distance_to(resting.position) < 0.000001
+    }
+  }
+}
+
 test "a second flick is ignored while the first is under way" {
   var griddle = Griddle(lane)
   griddle.flick(straight(20, 50))
