@@ -57,26 +57,26 @@ pub fn Griddle.contact_of(self, drop: Drop) -> Contact { contact_at(@heat.under(
 
 // Time stands still between shots, so a drop that comes to rest on its steam waits for the next.
 pub fn Griddle.is_busy(self) -> Bool {
-  // Short of dough, a shot never ends with a drop moving, sizzling, in the cup or touching another.
+  // Short of dough, a shot is over just when no drop is moving, sizzling, on ridges, in the cup or
+  // touching another.
   claim result
     == (@dough is none
       and not (are_apart(@drops) and every drop in @drops {
         not drop.speed() > 0.0
           and @heat.under(drop.position) >= 200
+          and @pan.push_at(drop.position) == Vector {}
           and not @pan.is_in_cup(drop.position)
       }))
-
-  // Nor is a drop ever left stranded on ridges, which would set it off during some later shot.
-  claim if @dough is none and not result {
-    every drop in @drops { @pan.push_at(drop.position) == Vector {} }
-  }
 
   @dough is none and (@drops.any(drop => @is_unsettled(drop)) or touching_pair(@drops) is not none)
 }
 
-// A merge can leave a drop in the cup with no speed at all.
+// A drop can have no speed at all as ridges turn it back, or as a merge leaves it in the cup.
 fn Griddle.is_unsettled(self, drop: Drop) -> Bool {
-  drop.speed() > 0.0 or @contact_of(drop) == :sizzling or @pan.is_in_cup(drop.position)
+  drop.speed() > 0.0
+    or @contact_of(drop) == :sizzling
+    or @pan.push_at(drop.position) != Vector {}
+    or @pan.is_in_cup(drop.position)
 }
 
 pub fn Griddle.can_flick(self) -> Bool { @dough is none and not @is_busy() }

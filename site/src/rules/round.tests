@@ -1,7 +1,7 @@
 import ./burner { Burner }
 import ./curve { spot }
 import ./menu
-import ./pan { Order, Pan, Ridges }
+import ./pan { Bead, Order, Pan, Ridges }
 import ./vector { point }
 
 fn played(shots: [Shot], dish: Dish = menu.dishes[0]) -> Round {
@@ -31,7 +31,7 @@ test "a flick that's refused isn't recorded, and an idle tick changes no record"
   expect round.attempts.map(attempt => attempt.ending) == [Ending.in_cup(14)]
 }
 
-// Ridges face the dropper, so a drop can stop dead on them, and the next flick sets it off again.
+// As soon as time runs, a post nudges the bead onto ridges, which send it into the cup.
 fn backwash(order: Order) -> Dish {
   pan = Pan {
     dropper: point(300, 300),
@@ -39,25 +39,25 @@ fn backwash(order: Order) -> Dish {
     order,
     burners: [Burner { curve: spot(400, 300), reach: 600 }],
     ridges: [Ridges { left: 400, top: 200, right: 800, bottom: 400, heading: 180 }],
+    rims: [spot(815, 300)],
+    beads: [Bead { position: point(805, 300), volume: 30 }],
   }
 
   Dish { name: "Backwash", tip: "", pan, recipe: [] }
 }
 
-const stalled = Shot { size: 30, angle: 0, power: 79 }
-
 test "an earlier drop that slides into the cup isn't taken for the latest flick" {
   dish = backwash(Order { ideal: 99, leeway: 0 })
-  parked = played([stalled, Shot { size: 12, angle: 90, power: 25 }], dish: dish)
-  expect parked.attempts.map(attempt => attempt.ending) == [Ending.at_rest(28), :at_rest(9)]
+  parked = played([Shot { size: 12, angle: 90, power: 25 }], dish: dish)
+  expect parked.attempts.map(attempt => attempt.ending) == [Ending.at_rest(9)]
   expect parked.griddle.drops.map(drop => drop.volume) == [9]
 }
 
 test "a flick that's stopped short by an earlier drop's dough has come to rest" {
-  dish = backwash(Order { ideal: 24, leeway: 0 })
-  round = played([stalled, Shot { size: 40, angle: -45, power: 100 }], dish: dish)
-  expect round.griddle.dough == 24
-  expect round.attempts.map(attempt => attempt.ending) == [Ending.at_rest(28), :at_rest(34)]
+  dish = backwash(Order { ideal: 25, leeway: 0 })
+  round = played([Shot { size: 40, angle: -45, power: 100 }], dish: dish)
+  expect round.griddle.dough == 25
+  expect round.attempts.map(attempt => attempt.ending) == [Ending.at_rest(33)]
 }
 
 test "every flick sets a drop moving, so none stays under way for good" {
