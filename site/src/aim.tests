@@ -74,3 +74,12 @@ test "the guide's dots lie the way that the drop is aimed" {
   wait(200ms)
   expect has_dot_below_dropper(tab)
 }
+
+test "an arrow key during a pull that's given up doesn't keep the pull's aim" {
+  tab = open_game()
+  pull_back(tab)
+  tab.press("left")
+  tab.press("escape")
+  tab.pointer_up()
+  expect dials(tab) == ["20", "-1°", "70%"]
+}
