@@ -2,6 +2,7 @@ import test_tabs { BrowserTab, css, open_blank_tab, wait }
 import ./helpers {
   attempts, color_on_griddle, dials, on_canvas, open_game, point_on_griddle, wait_for_rest,
 }
+import ./keys
 
 with test_tabs
 
@@ -82,4 +83,21 @@ test "an arrow key during a pull that's given up doesn't keep the pull's aim" {
   tab.press("escape")
   tab.pointer_up()
   expect dials(tab) == ["20", "-1°", "70%"]
+}
+
+// The dials after a key or a turn of the wheel, which may come in the middle of a pull.
+fn dials_after(input: Str, is_pulling: Bool) -> List<Text> {
+  tab = open_game()
+  if is_pulling { pull_back(tab) }
+  if input == "wheel" { tab.scroll_by(css("canvas"), 0, -100) } else { tab.press(input) }
+  tab.press("escape")
+  dials(tab)
+}
+
+test "a pull that's given up leaves no trace, whatever else was done during it" {
+  set_time_limit(120s)
+  inputs = keys.commands.filter(command => command.id != :flick).map(command => "{command.keys}")
+    + ["wheel"]
+  input = inputs[each(0..inputs.size)]
+  expect (input, dials_after(input, true)) == (input, dials_after(input, false))
 }
