@@ -19,6 +19,11 @@ pub fn set_angle(angle: Int) {
   @chosen.angle = if angle.abs() <= 180 { angle } else { (angle + 180).floor_mod(360) - 180 }
 }
 
+// These start from what was chosen, and not from `shot`, which may be a pull's.
+pub fn change_size(change: Int) { set_size(@chosen.size + change) }
+pub fn change_power(change: Int) { set_power(@chosen.power + change) }
+pub fn turn(degrees: Int) { set_angle(@chosen.angle + degrees) }
+
 pub fn reset() {
   @chosen = opening_shot
   @pull = none

@@ -55,9 +55,9 @@ fn make(move: Move, event: KeyEvent) {
   match move {
     // A held Space would otherwise flick drop after drop.
     :flick => if not event.repeat { game.flick_or_hurry() }
-    :turn(degrees) => aim.set_angle(aim.shot.angle + degrees)
-    :power(change) => aim.set_power(aim.shot.power + change)
-    :size(change) => aim.set_size(aim.shot.size + change)
+    :turn(degrees) => aim.turn(degrees)
+    :power(change) => aim.change_power(change)
+    :size(change) => aim.change_size(change)
     :abandon_pull => aim.abandon_pull()
     :reheat => game.reheat()
   }

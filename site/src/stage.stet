@@ -77,7 +77,7 @@ fn turn_wheel(event: PointerEvent) {
   event.prevent_default()
   @wheel_turned += event.dy
   if @wheel_turned.abs() < wheel_per_unit { return }
-  aim.set_size(aim.shot.size + if @wheel_turned < 0.0 { 1 } else { -1 })
+  aim.change_size(if @wheel_turned < 0.0 { 1 } else { -1 })
   @wheel_turned = 0.0
 }
 
