@@ -133,3 +133,10 @@ test "the newcomer's note is in view and off the griddle in any window, and goes
   expect not tab.is_visible(css(".coach"))
     and tab.bounding_boxes(css("canvas, .controls")) == before
 }
+
+test "on a phone, the help opens at its beginning" {
+  tab = open_on(upright)
+  tab.click("How to play")
+  wait(1s)
+  expect holds(upright, tab.bounding_box(css(".help h2")))
+}
