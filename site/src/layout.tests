@@ -140,3 +140,25 @@ test "on a phone, the help opens at its beginning" {
   wait(1s)
   expect holds(upright, tab.bounding_box(css(".help h2")))
 }
+
+// The browser brings just the button that takes the focus into view, and not what's above it.
+test "a dialog or the card of stars opens with its top and its focus in view, in any window" {
+  set_time_limit(120s)
+  (width, height) = each((320, 568), (390, 664), (667, 375), (844, 390), (1280, 800))
+  screen = Screen { width, height }
+  tab = open_on(screen)
+  for button in ["Menu", "How to play"] {
+    tab.click(button)
+    expect_top_and_focus_in_view(tab, screen, css("dialog h2"))
+    tab.press("escape")
+  }
+
+  // On a phone, this scrolls down to the sliders.
+  play(tab, menu.dishes[0].recipe[0])
+  expect_top_and_focus_in_view(tab, screen, css(".award"))
+}
+
+fn expect_top_and_focus_in_view(tab: BrowserTab, screen: Screen, top: Str) {
+  wait(1500ms)
+  expect holds(screen, tab.bounding_box(top)) and holds(screen, tab.bounding_box(css(":focus")))
+}
