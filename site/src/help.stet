@@ -6,7 +6,11 @@ import ./rules/heat { glide_point }
 
 pub view Help(on.close) {
   <dialog.Dialog class="help" aria-label="How to play" on.close={on.close()}>
-    <h2>"How to play"</h2>
+    // The button is at the top, since a dialog that's too long opens wherever its focus is.
+    <header>
+      <h2>"How to play"</h2>
+      <button class="primary" autofocus on.click={on.close()}>"Back to the griddle"</button>
+    </header>
     <p>
       "On a very hot pan, water floats on its own steam, and lasts far longer than on a merely hot one. "
       "Get one drop into the cup of flour, with the right amount of water left."
@@ -44,8 +48,5 @@ pub view Help(on.close) {
       </ul>
       <shortcuts.Sheet commands={keys.commands}/>
     </div>
-    <footer>
-      <button class="primary" autofocus on.click={on.close()}>"Back to the griddle"</button>
-    </footer>
   </dialog.Dialog>
 }

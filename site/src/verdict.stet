@@ -13,11 +13,15 @@ pub view Verdict(review: Review) {
   task appear {
     await sleep(800ms)
     @is_shown = true
+
+    // A phone may have been scrolled down to the sliders, with the card's top out of view.
+    await next_draw()
+    Window.scroll_into_view("verdict")
   }
 
   if @is_shown {
     dish = current.round.dish
-    <section class="verdict" aria-label="Your stars">
+    <section id="verdict" class="verdict" aria-label="Your stars">
       <div class="award"><StarRow stars={review.stars()}/></div>
       <h2>{headline(review)}</h2>
       <ul>
