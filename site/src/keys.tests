@@ -181,3 +181,15 @@ test "a Tab that switches tabs or windows doesn't give Space to a button" {
   tab.press(each("ctrl+tab", "alt+tab"))
   expect_space_to_flick(tab, "1. Size 20 boiled away.")
 }
+
+test "Space starts the next dish after dough that was made behind the help" {
+  tab = open_game()
+  line_up(tab, dough_on_first_flick)
+  tab.click("Flick")
+  tab.click("How to play")
+  wait(4s)
+  tab.press("escape")
+  wait(1s)
+  tab.press("space")
+  expect tab.texts(css("h2")) == ["Cold Snap"]
+}
