@@ -193,3 +193,18 @@ test "Space starts the next dish after dough that was made behind the help" {
   tab.press("space")
   expect tab.texts(css("h2")) == ["Cold Snap"]
 }
+
+test "the card of stars has the focus once a dialog closes, whenever that was opened" {
+  set_time_limit(120s)
+  tab = open_game()
+  line_up(tab, dough_on_first_flick)
+  tab.double_click("Flick")
+
+  // These come during the shot, between the dough and its card, and after the card.
+  wait(each(0ms, 800ms, 2s))
+  tab.click(each("Menu", "How to play"))
+  wait(2s)
+  tab.press("escape")
+  wait(1s)
+  expect tab.is_focused("Next dish")
+}
