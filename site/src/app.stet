@@ -66,7 +66,7 @@ view Page() {
       </button>
     </header>
     <main>
-      <Stage/>
+      <Stage is_behind_dialog={@is_menu_open or @is_help_open}/>
       <aside><Ticket/><Controls/><Stub/><Chef/></aside>
     </main>
     if @is_menu_open { <MenuBoard on.close={close_dialog()}/> }

@@ -19,7 +19,7 @@ const wheel_per_unit = 50.0
 var wheel_turned = 0.0
 var pointer: Vector? = none
 
-pub view Stage() {
+pub view Stage(is_behind_dialog: Bool) {
   <div class="stove">
     <div class="griddle">
       <canvas
@@ -34,7 +34,8 @@ pub view Stage() {
         on.contextmenu={aim.abandon_pull()}
         on.wheel={turn_wheel(event)}
       ></canvas>
-      if game.review is some(review) { <Verdict review={review}/> }
+      // The card takes the focus as it appears, which it can't do behind a dialog.
+      if not is_behind_dialog and game.review is some(review) { <Verdict review={review}/> }
     </div>
     <div class="ledge">
       if is_newcomer() {
