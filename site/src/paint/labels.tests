@@ -1,6 +1,6 @@
 // The numbers on the canvas, read from its pixels as a player would read them.
 import test_tabs { BrowserTab, wait }
-import ../helpers { Screen, choose_dish, desktop, open_on, picture_in, play, upright }
+import ../helpers { Screen, attempts, choose_dish, desktop, open_on, picture_in, play, upright }
 import ../rules/drop { Drop }
 import ../rules/menu
 import ../rules/shot { Shot }
@@ -158,4 +158,12 @@ test "the cup keeps its mark after a wrong amount, and shows dough's water until
   tab.click("Reheat")
   wait(100ms)
   expect label_on_cup(tab, 1) == "10–18"
+}
+
+test "a drop that has come to rest under the dropper still shows its water" {
+  tab = open_calmly(sharp_desktop)
+  choose_dish(tab, 9)
+  play(tab, Shot { size: 20, angle: 180, power: 30 })
+  expect attempts(tab) == ["1. Size 20 came to rest as 17."]
+  expect text_at(tab, point(140, 350), 18.0, 16.0) == "17"
 }
