@@ -167,3 +167,22 @@ test "a drop that has come to rest under the dropper still shows its water" {
   expect attempts(tab) == ["1. Size 20 came to rest as 17."]
   expect text_at(tab, point(140, 350), 18.0, 16.0) == "17"
 }
+
+test "a resting drop's water can be read, however near the waiting drop it is" {
+  set_time_limit(240s)
+  (screen, tag) = each((sharp_desktop, point(140, 350)), (phone, point(90, 300)))
+  tab = open_calmly(screen)
+  choose_dish(tab, 9)
+
+  // These rebound to places from 41 units short of the dropper to 52 beyond it.
+  for power in 26..=34 by 2 {
+    shot = Shot { size: 20, angle: 180, power }
+    tab.click("Reheat")
+    play(tab, shot)
+    tab.type("Size", "40")
+    wait(100ms)
+    drop = menu.dishes[8].after([shot]).drops[0]
+    expect number_on(tab, drop) == "{drop.volume}"
+      or text_at(tab, tag, 18.0, 16.0) == "{drop.volume}"
+  }
+}
