@@ -46,11 +46,16 @@ pub fn draw(pen: Pen, round: Round, aiming: Aiming, seconds: F64) {
     == round.griddle.drops.size + if round.griddle.can_flick() { 1 } else { 0 }
 
   griddle = round.griddle
+  waiting = Drop { id: 0, position: griddle.pan.dropper, volume: aiming.shot.size }
   draw_pan(pen, griddle, round.track, seconds)
-  if griddle.can_flick() { draw_aids(pen, aiming) }
+  if griddle.can_flick() {
+    draw_aids(pen, aiming)
+    hidden = griddle.drops.filter(drop => drop.touches(waiting)).sum(drop => drop.volume)
+    if hidden > 0 { water.draw_tag(pen, waiting.position, hidden) }
+  }
+
   draw_drops(pen, griddle, seconds)
   if griddle.can_flick() {
-    waiting = Drop { id: 0, position: griddle.pan.dropper, volume: aiming.shot.size }
     water.draw_drop(pen, waiting, griddle.contact_of(waiting), seconds)
   }
 }

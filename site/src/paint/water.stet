@@ -69,3 +69,16 @@ pub fn draw_dropper(pen: Pen, position: Vector) {
   stroke(pen, "rgb(50 8 0 / 0.45)", 5.0)
   stroke(pen, "#fff3dc", 2.0)
 }
+
+// A tag below the dropper, for resting water that the waiting drop hides.
+pub fn draw_tag(pen: Pen, dropper: Vector, volume: Int) {
+  claim any write(_, text, _, _) returned _ { text == "{volume}" }
+
+  upright_at(pen, dropper, () => {
+    pen.begin_path()
+    pen.round_rect(-42, 36, 84, 38, 8)
+    fill(pen, "#fff3dc")
+    at(pen, point(0, 50), () => write(pen, "{volume}", 18.0, "#0b2f4a"))
+    at(pen, point(0, 66), () => write(pen, "underneath", 11.0, "#0b2f4a"))
+  })
+}
