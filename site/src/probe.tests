@@ -1,5 +1,6 @@
+import random
 import test_tabs { BrowserTab, css }
-import ./helpers { open_game }
+import ./helpers { choose_dish, desktop, open_game, open_on, upright }
 import ./rules/menu
 import ./rules/vector { point }
 
@@ -12,4 +13,24 @@ test "the keyboard can read a temperature away from the dropper" {
   for _ in 0..30 { tab.press("k") }
   temperature = menu.dishes[0].after([]).heat.under(point(150, 550))
   expect reading(tab) == "{temperature}°C under the probe: water sizzles"
+}
+
+test "I, J, K and L walk the reading a cell at a time, the way that they point on the screen" {
+  set_time_limit(120s)
+  (screen, up, right) =
+    each((desktop, point(0, -5), point(5, 0)), (upright, point(5, 0), point(0, 5)))
+  moves = [("i", up), ("k", up * -1.0), ("l", right), ("j", right * -1.0)]
+  tab = open_on(screen)
+
+  // This dropper is near a corner, so the walk runs into the griddle's edges.
+  choose_dish(tab, 10)
+  heat = menu.dishes[9].after([]).heat
+  var rng = random.new(1), place = point(132.5, 532.5)
+  for (key, step) in moves.reversed() + moves {
+    for _ in 0..rng.between(28, 40) {
+      tab.press(key)
+      place = point((place.x + step.x).clamp(2.5, 957.5), (place.y + step.y).clamp(2.5, 597.5))
+      expect reading(tab).starts_with("{heat.under(place)}°C under the probe")
+    }
+  }
 }
