@@ -2,6 +2,7 @@
 import ./aim
 import ./current
 import ./effects
+import ./probe
 import ./progress
 import ./rules/dish { Dish }
 import ./rules/drop { tick_seconds }
@@ -30,6 +31,7 @@ pub fn start(dish: Dish) {
   current.start(dish)
   @hints = []
   aim.reset()
+  probe.put_away()
   effects.clear()
 }
 

@@ -3,6 +3,8 @@ import browser
 import widgets/shortcuts { Command }
 import ./aim
 import ./game
+import ./probe
+import ./rules/vector { Vector, point }
 
 pub type Move =
   | flick
@@ -11,6 +13,7 @@ pub type Move =
   | size(change: Int)
   | abandon_pull
   | reheat
+  | probe(way: Vector)
 
 pub const commands: List<Command<Move>> = [
   Command { id: :flick, label: "Flick, or hurry a shot along", keys: "space" },
@@ -22,6 +25,10 @@ pub const commands: List<Command<Move>> = [
   Command { id: :size(-1), label: "Smaller drop", keys: "s" },
   Command { id: :abandon_pull, label: "Give up a pull", keys: "escape" },
   Command { id: :reheat, label: "Reheat the griddle", keys: "r" },
+  Command { id: :probe(point(0, -1)), label: "Probe the heat further up", keys: "i" },
+  Command { id: :probe(point(-1, 0)), label: "Probe further left", keys: "j" },
+  Command { id: :probe(point(0, 1)), label: "Probe further down", keys: "k" },
+  Command { id: :probe(point(1, 0)), label: "Probe further right", keys: "l" },
 ]
 
 var listener = shortcuts.Listener()
@@ -49,7 +56,7 @@ pub fn press(event: KeyEvent) {
 }
 
 fn make(move: Move, event: KeyEvent) {
-  claim if move != :reheat { game.reheat never called }
+  claim if move is not :reheat { game.reheat never called }
 
   if move is :turn(_) | :power(_) | :size(_) { end_tabbing() }
   match move {
@@ -60,6 +67,7 @@ fn make(move: Move, event: KeyEvent) {
     :size(change) => aim.change_size(change)
     :abandon_pull => aim.abandon_pull()
     :reheat => game.reheat()
+    :probe(way) => probe.step(way)
   }
 }
 

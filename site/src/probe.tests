@@ -1,6 +1,8 @@
 import random
-import test_tabs { BrowserTab, css }
-import ./helpers { choose_dish, desktop, open_game, open_on, upright }
+import test_tabs { BrowserTab, css, wait }
+import ./helpers {
+  choose_dish, color_on_griddle, desktop, open_game, open_on, point_on_griddle, upright,
+}
 import ./rules/menu
 import ./rules/vector { point }
 
@@ -33,4 +35,14 @@ test "I, J, K and L walk the reading a cell at a time, the way that they point o
       expect reading(tab).starts_with("{heat.under(place)}°C under the probe")
     }
   }
+}
+
+test "the probe is ringed on the griddle, until the pointer takes over or the dish changes" {
+  tab = open_game()
+  for _ in 0..30 { tab.press("k") }
+  wait(200ms)
+  expect color_on_griddle(tab, 160.5, 552.5).green == 255
+  if each(false, true) { point_on_griddle(tab, 500, 300) } else { choose_dish(tab, 2) }
+  wait(200ms)
+  expect color_on_griddle(tab, 160.5, 552.5).green < 100 and not reading(tab).contains("probe")
 }

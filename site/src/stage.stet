@@ -7,8 +7,8 @@ import ./game
 import ./paint/brush { Pen }
 import ./paint/frame { Frame }
 import ./paint/scene
+import ./probe
 import ./progress
-import ./rules/heat
 import ./rules/vector { Vector, point }
 import ./thermometer { Thermometer }
 import ./verdict { Verdict }
@@ -17,7 +17,6 @@ import ./verdict { Verdict }
 const wheel_per_unit = 50.0
 
 var wheel_turned = 0.0
-var pointer: Vector? = none
 
 pub view Stage(is_behind_dialog: Bool) {
   <div class="stove">
@@ -28,7 +27,7 @@ pub view Stage(is_behind_dialog: Bool) {
         on.mount={await animate(element)}
         on.pointerdown={press(event)}
         on.pointermove={follow(event)}
-        on.pointerleave={@pointer = none}
+        on.pointerleave={probe.lose_pointer()}
         on.pointerup={release(event)}
         on.pointercancel={aim.abandon_pull()}
         on.contextmenu={aim.abandon_pull()}
@@ -42,7 +41,7 @@ pub view Stage(is_behind_dialog: Bool) {
         <p class="coach">"Pull back anywhere on the griddle, and let go."</p>
       }
     </div>
-    <Thermometer pointer={@pointer}/>
+    <Thermometer/>
   </div>
 }
 
@@ -61,8 +60,7 @@ fn press(event: PointerEvent) {
 
 fn follow(event: PointerEvent) {
   position = on_griddle(event)
-  is_over_metal = 0.0 <= position.x < heat.width and 0.0 <= position.y < heat.height
-  @pointer = if is_over_metal { position } else { none }
+  probe.follow_pointer(position)
   aim.move_pull(event.id, position)
 }
 
@@ -101,7 +99,14 @@ fn draw(pen: Pen, seconds: F64) {
   claim scene.draw called
 
   is_calm = Window.matches_media("(prefers-reduced-motion)")
-  aiming = scene.Aiming { shot: aim.shot, guide: game.guide, pull: aim.pull, hints: game.hints }
+  aiming = scene.Aiming {
+    shot: aim.shot,
+    guide: game.guide,
+    pull: aim.pull,
+    hints: game.hints,
+    probe: probe.by_keys,
+  }
+
   scene.draw(pen, current.round, aiming, if is_calm { 0.0 } else { seconds })
   if not is_calm { effects.air.draw(pen) }
 }

@@ -1,14 +1,15 @@
-// The key to the heat map, with a reading from under the moving drop or the pointer.
+// The key to the heat map, with a reading from under the moving drop, the probe or the pointer.
 import ./current
 import ./game
 import ./paint/heat_map { color_of }
+import ./probe
 import ./rules/heat { Celsius, contact_at, coolest, glide_point, hottest }
 import ./rules/vector { Vector }
 
 const swatch_degrees = 5
 
-pub view Thermometer(pointer: Vector?) {
-  (place, position) = probe(pointer)
+pub view Thermometer() {
+  (place, position) = place_to_read()
   temperature = current.round.griddle.heat.under(position)
   verb = if contact_at(temperature) == :gliding { "glides" } else { "sizzles" }
 
@@ -30,9 +31,10 @@ pub view Thermometer(pointer: Vector?) {
   </div>
 }
 
-fn probe(pointer: Vector?) -> (Text, Vector) {
+fn place_to_read() -> (Text, Vector) {
   if game.is_busy and current.round.flicked_drop() is some(drop) { return ("drop", drop.position) }
-  if pointer is some(position) {
+  if probe.by_keys is some(position) { return ("probe", position) }
+  if probe.pointer is some(position) {
     ("pointer", position)
   } else {
     ("dropper", current.round.dish.pan.dropper)

@@ -1,8 +1,9 @@
-// Draws the aids to aiming: tracks, and the band that the player pulls.
+// Draws the aids to aiming: tracks, the band that the player pulls, and the thermometer's probe.
 import browser
 import ../rules/curve { Curve }
 import ../rules/pull { Pull }
 import ../rules/track { Track }
+import ../rules/vector { Vector }
 import ./brush { Pen, disc, fill, stroke, trace }
 
 // The start of the coming shot, in dots that dwindle. They're blue where the drop would sizzle.
@@ -29,6 +30,12 @@ pub fn draw_pull(pen: Pen, pull: Pull) {
   fill(pen, "#fff3dc")
   disc(pen, pull.hand, 10.0)
   stroke(pen, "#fff3dc", 2.5)
+}
+
+pub fn draw_probe(pen: Pen, position: Vector) {
+  disc(pen, position, 8.0)
+  stroke(pen, "rgb(40 8 0 / 0.5)", 6.0)
+  stroke(pen, "#ffffff", 3.0)
 }
 
 pub fn draw_hint(pen: Pen, track: Track) {

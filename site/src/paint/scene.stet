@@ -7,6 +7,7 @@ import ../rules/round { Round }
 import ../rules/shot { Shot }
 import ../rules/track { Track }
 import ../rules/griddle { Griddle }
+import ../rules/vector { Vector }
 import ./brush { Pen }
 import ./cup
 import ./guides
@@ -15,8 +16,8 @@ import ./metal
 import ./shoreline { shoreline }
 import ./water
 
-// The shot that's being lined up, the start of its track, and any tracks that the chef has shown.
-pub data Aiming { shot: Shot, guide: Track, pull: Pull?, hints: [Track] }
+// The shot that's being lined up, the start of its track, the chef's tracks, and the keys' probe.
+pub data Aiming { shot: Shot, guide: Track, pull: Pull?, hints: [Track], probe: Vector? }
 
 // The aids to aiming go beneath the drops, whose numbers the player needs.
 pub fn draw(pen: Pen, round: Round, aiming: Aiming, seconds: F64) {
@@ -78,6 +79,7 @@ fn draw_pan(pen: Pen, griddle: Griddle, track: Track, seconds: F64) {
 fn draw_aids(pen: Pen, aiming: Aiming) {
   for hint in aiming.hints { guides.draw_hint(pen, hint) }
   guides.draw_guide(pen, aiming.guide)
+  if aiming.probe is some(position) { guides.draw_probe(pen, position) }
   if aiming.pull is some(pull) { guides.draw_pull(pen, pull) }
 }
 
