@@ -1,6 +1,6 @@
 import icons { Icon }
 import ./chef { Chef }
-import ./controls { Controls }
+import ./controls { Controls, Reheat }
 import ./current
 import ./game
 import ./help { Help }
@@ -17,7 +17,7 @@ import ./verdict { Verdict }
 // cover every handler and task, including any that's added later.
 claim never uses current.tick except [game.play]
 claim never uses current.reheat except [game.reheat]
-claim never uses game.reheat except [Controls, Verdict, keys.make]
+claim never uses game.reheat except [Reheat, Verdict, keys.make]
 claim never uses current.start except [game.start]
 claim never uses game.start except [MenuBoard, Verdict]
 

@@ -1,5 +1,5 @@
 import test_tabs { css, wait }
-import ./helpers { attempts, line_up, open_game, play, wait_for_rest }
+import ./helpers { attempts, choose_dish, line_up, open_game, play, wait_for_rest }
 import ./rules/menu
 import ./rules/shot { Shot }
 
@@ -67,6 +67,15 @@ test "muting lasts through a reload" {
   tab.click("Mute")
   tab.reload()
   expect tab.attribute("Mute", "aria-pressed") == "true"
+}
+
+// Any sound would panic in `sound.fading`.
+test "a muted game makes no sound for a flick, a rim, a merge, steam or dough" {
+  tab = open_game()
+  tab.click("Mute")
+  choose_dish(tab, 12)
+  play(tab, menu.dishes[11].recipe[0])
+  expect attempts(tab) == ["1. Size 29 arrived as 45. Dough!"]
 }
 
 test "the whole menu can be cooked in order, for every star" {

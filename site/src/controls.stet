@@ -44,9 +44,14 @@ pub view Controls() {
           <Icon name={icons.droplet}/>"Flick"
         }
       </button>
-      <button on.click={game.reheat()}><Icon name={icons.flame}/>"Reheat"</button>
+      <Reheat/>
     </div>
   </section>
+}
+
+// This is a view of its own so that app.stet can let it reheat, and none of the other controls.
+pub view Reheat() {
+  <button on.click={game.reheat()}><Icon name={icons.flame}/>"Reheat"</button>
 }
 
 view Dial(label: Str, unit: Str, low: Int, high: Int, setting: Int, on.turn: Int) {

@@ -28,6 +28,7 @@ test "a dish keeps its best stars, and a reload goes on from the first that isn'
   play(tab, exact)
   wait(1s)
   tab.click("Cook it again")
+  expect attempts(tab) == ["No flicks yet."] and dials(tab) == ["20", "-16°", "70%"]
   play(tab, miss)
   play(tab, exact)
   wait(1s)

@@ -63,7 +63,9 @@ pub fn fanfare() {
   }
 }
 
+// Every sound reaches the speakers through one of these.
 fn fading(context: AudioContext, loudness: F64, start: F64, seconds: F64) -> GainNode {
+  if @is_muted { panic("a muted page makes no sound") }
   volume = GainNode(context)
   volume.gain.set_value_at_time(loudness, start)
   volume.gain.exponential_ramp_to_value_at_time(0.001, start + seconds)

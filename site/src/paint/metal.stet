@@ -12,7 +12,7 @@ const ridge_spacing = 13.0
 
 pub fn draw_heat(pen: Pen, heat: Heat) {
   tiles = OffscreenCanvas(columns, rows)
-  tile_pen = tiles.get_context("2d") else return
+  tile_pen = tiles.get_context("2d") else panic("a new canvas has a 2D context")
   tile_pen.put_image_data(ImageData(Uint8ClampedArray(heat_map.pixels(heat)), columns, rows), 0, 0)
 
   pen.save()

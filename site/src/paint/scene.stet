@@ -28,7 +28,9 @@ pub fn draw(pen: Pen, round: Round, aiming: Aiming, seconds: F64) {
     identical(pan, round.griddle.pan) and dough == round.griddle.dough
   }
 
+  // Every frame makes them anew, so none can show an earlier frame's.
   claim metal.draw_heat called and cup.draw_cup called
+  claim heat_map.pixels called and shoreline called
 
   // The drops that are drawn are those on the griddle, and the one that's about to be flicked.
   claim before water.draw_drop(_, drop, contact, _) {

@@ -33,6 +33,7 @@ pub fn Scorebook.stars_for(self, name: Str) -> Stars { @best.get(name) else 0 }
 pub fn Scorebook.record(edit self, name: Str, stars: Stars) {
   claim @stars_for(name) == max(stars, old @stars_for(name))
   claim every other, best in old @best { @stars_for(other) >= best }
+  claim every other: Text { other == name or @stars_for(other) == old @stars_for(other) }
 
   @best[name] = max(stars, @stars_for(name))
 }
