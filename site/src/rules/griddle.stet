@@ -106,7 +106,8 @@ pub fn Griddle.tick(edit self) -> News {
   // Every drop boils and moves by the cell beneath it.
   claim if old @is_busy() { are_steps_of(result.steps, old @drops, old @heat, @pan) }
 
-  // A cell loses the chill of each drop that left it, and nothing else.
+  // A cell loses the chill of each drop that left it, and nothing else. In a merge, only the newer
+  // drop counts as leaving.
   claim every cell: Cell {
     @heat.of(cell)
       == max(coolest, cooled(old @heat, cell, result.steps) - chill_from_merge(result.merge, cell))
