@@ -65,3 +65,18 @@ test "every flick sets a drop moving, so none stays under way for good" {
     expect Shot { size: 8, angle, power: 10 }.velocity().length().is_near(70.0, 0.001)
   }
 }
+
+test "a drop that's turned back glides over its own trail, which was red when it was aimed" {
+  (number, shot, ending) = each(
+    (8, Shot { size: 11, angle: -17, power: 61 }, Ending.in_cup(2)),
+    (4, Shot { size: 31, angle: 5, power: 61 }, Ending.in_cup(19)),
+  )
+  round = played([shot], dish: menu.dishes[number - 1])
+  expect round.attempts[0].ending == ending and round.griddle.dough is not none
+}
+
+test "a drop that stops on Thin Crust's barely red metal stays there for the next flick" {
+  griddle = played([Shot { size: 20, angle: 110, power: 25 }], dish: menu.dishes[6]).griddle
+  expect griddle.drops.map(drop => (drop.volume, griddle.heat.under(drop.position))) == [(12, 208)]
+  expect griddle.can_flick()
+}
