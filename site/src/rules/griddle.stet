@@ -106,6 +106,10 @@ pub fn Griddle.tick(edit self) -> News {
   // Every drop boils and moves by the cell beneath it.
   claim if old @is_busy() { are_steps_of(result.steps, old @drops, old @heat, @pan) }
 
+  // No temperature changes until the shot is over, so drops meet the heat that was on show.
+  claim if @is_busy() { identical(@heat, old @heat) }
+  claim every step in result.steps { step.temperature == old @heat.under(step.before.position) }
+
   // A cell loses the chill of each drop that left it, and nothing else. In a merge, only the newer
   // drop counts as leaving.
   claim every cell: Cell {

@@ -145,17 +145,6 @@ test "a lane that's used often enough stops carrying drops" {
   expect after(lane, List.filled(15, straight(40, 80))).served - griddle.served < 10
 }
 
-test "until it bounces, a drop meets the temperatures that it was aimed over" (shot: Shot) {
-  var griddle = after(lane, [straight(40, 80)])
-  aimed_over = copy griddle.heat
-  griddle.flick(shot)
-  while griddle.is_busy() and griddle.tick().impact == 0.0 {
-    for drop in griddle.drops {
-      expect griddle.heat.under(drop.position) == aimed_over.under(drop.position)
-    }
-  }
-}
-
 // The wall shuts the drops into the left half, where ridges hurl them at it.
 const walled = Pan {
   ..lane,
@@ -174,6 +163,25 @@ test "no drop gets through a rim or off the griddle" (first: Shot, second: Shot)
       for drop in griddle.drops {
         expect 0.0 < drop.position.x < width / 2.0 and 0.0 < drop.position.y < height
       }
+    }
+  }
+}
+
+test "however drops bounce, merge or rest, no temperature changes until the shot is over" (
+  first: Shot,
+  second: Shot,
+) {
+  var griddle = Griddle(each(lane, walled))
+  for shot in [first, second] {
+    aimed_over = copy griddle.heat
+    griddle.flick(shot)
+    while griddle.is_busy() {
+      expect griddle.heat == aimed_over
+      _ = griddle.tick()
+    }
+
+    for drop in griddle.drops {
+      expect griddle.heat.under(drop.position) == aimed_over.under(drop.position)
     }
   }
 }
