@@ -31,7 +31,9 @@ pub view Help(on.close) {
           " when they touch. One that stops on hot metal waits for your next flick."
         </li>
         <li>
-          <b>"Every passage cools the metal,"</b> " until you reheat it and start the dish again."
+          <b>"Every passage cools the metal,"</b>
+          " but not until the shot is over, so the whole shot meets the heat that you aimed over. "
+          "Metal under a resting drop cools once the drop has gone. Reheat starts the dish again."
         </li>
         <li>
           <b>"Three stars:"</b>

@@ -1,19 +1,22 @@
 // A griddle in play: its heat, the drops on it, and what has reached the cup.
 import ./burner
+import ./cooling { Cooling, is_covered }
 import ./drop { Drop, Volume, doses_left, doses_per_unit }
-import ./heat { Cell, Contact, Heat, cell_under, contact_at, coolest }
+import ./heat { Cell, Contact, Heat, cell_under, contact_at }
 import ./news {
-  Merge, News, are_apart, are_steps_of, chill_from_merge, has_not_grown, is_among, is_ended_by,
-  is_made_by, is_part_of, is_passed, is_result_of, is_whole_of,
+  Merge, News, are_apart, are_steps_of, chill_from, chill_from_merge, has_not_grown, is_among,
+  is_ended_by, is_made_by, is_part_of, is_passed, is_result_of, is_whole_of,
 }
 import ./pan { Pan }
 import ./shot { Shot }
-import ./step { Step, advance, cooled }
+import ./step { Step, advance, chill_from_steps }
 import ./vector { Vector }
 
 pub type Griddle {
   pub readonly pan: Pan,
   pub readonly heat: Heat,
+  // Cooling waits here until a shot ends with its cell uncovered.
+  owed: Cooling = Cooling(),
   pub readonly drops: List<Drop> = [],
   pub readonly flicks: Int = 0,
   // The water that made dough, once some has.
@@ -30,13 +33,14 @@ pub type Griddle {
     every earlier in 0..later { @drops[earlier].id < @drops[later].id }
   }
   claim if @dough is some(volume) { @pan.order.judge(volume) == :dough }
-  // Only ticks change the heat or make dough, whatever methods are added later.
+  // Only ticks change the heat or what it's owed, or make dough, whatever methods are added later.
   claim every pub method except [tick, play_out] {
-    identical(@heat, old @heat) and @dough == old @dough
+    identical(@heat, old @heat) and identical(@owed, old @owed) and @dough == old @dough
   }
 
 pub fn Griddle.new(pan: Pan) -> Griddle {
   claim identical(result.heat, burner.heat_from(pan.burners))
+  claim every cell: Cell { result.owed.of(cell) == 0 }
   claim identical(result.pan, pan) and result.flicks == 0 and result.dough is none
   claim result.drops.map(drop => drop.volume) == pan.beads.map(bead => bead.volume)
 
@@ -102,6 +106,9 @@ pub fn Griddle.flick(edit self, shot: Shot) {
 // merge forget a part of a unit's heat.
 spec fn life_of(drop: Drop) -> Int { doses_left(drop) + doses_per_unit }
 
+// A cell's temperature once all that it's owed has landed.
+spec fn Griddle.cooled(self, cell: Cell) -> Int { max(100, @heat.of(cell) - @owed.of(cell)) }
+
 pub fn Griddle.tick(edit self) -> News {
   // Every drop boils and moves by the cell beneath it.
   claim if old @is_busy() { are_steps_of(result.steps, old @drops, old @heat, @pan) }
@@ -110,19 +117,23 @@ pub fn Griddle.tick(edit self) -> News {
   claim if @is_busy() { identical(@heat, old @heat) }
   claim every step in result.steps { step.temperature == old @heat.under(step.before.position) }
 
-  // A cell loses the chill of each drop that left it, and nothing else. In a merge, only the newer
-  // drop counts as leaving.
+  // A cell is owed the chill of each drop that left it, and nothing else. That lands, just once,
+  // when a shot ends with the cell uncovered. In a merge, only the newer drop counts as leaving.
   claim every cell: Cell {
-    @heat.of(cell)
-      == max(coolest, cooled(old @heat, cell, result.steps) - chill_from_merge(result.merge, cell))
+    due = old @owed.of(cell) + chill_from(result, cell)
+    if old @is_busy() and not @is_busy() and not is_covered(cell, @drops) {
+      @heat.of(cell) == max(100, old @heat.of(cell) - due) and @owed.of(cell) == 0
+    } else {
+      @heat.of(cell) == old @heat.of(cell) and @owed.of(cell) == due
+    }
   }
 
-  // So no passage is free, and no metal cools unless a drop has left it.
+  // So no passage is free, and no metal is in for any cooling unless a drop has left it.
   claim every cell: Cell {
     if is_passed(cell, result) {
-      @heat.of(cell) <= max(100, old @heat.of(cell) - 6)
+      @cooled(cell) <= max(100, old @cooled(cell) - 6)
     } else {
-      @heat.of(cell) == old @heat.of(cell)
+      @cooled(cell) == old @cooled(cell)
     }
   }
 
@@ -192,9 +203,48 @@ pub fn Griddle.tick(edit self) -> News {
 
   if not @is_busy() { return News {} }
   var news = @advance_drops()
+  spec newest = news.steps[news.steps.size - 1].after
+  prove old @drops.last()?.id == newest.id
+  prove newest.volume == 0 or is_among(newest, @drops)
+  prove newest.volume == 0 or @drops.last()?.id == newest.id
   news.served = @serve()
+  prove newest.volume == 0 or news.served?.id == newest.id or @drops.last()?.id == newest.id
   news.merge = @merge_touching()
+  prove is_ended_by(news, newest.id) or any drop in @drops { drop.id == newest.id }
+  prove if news.served is some(served) {
+    every drop in @drops { drop.id != served.id }
+  }
+
+  prove if news.merge is some(merge) {
+    is_result_of(merge.first, news.steps) and is_result_of(merge.second, news.steps)
+  }
+
+  prove every cell: Cell {
+    @owed.of(cell) == old @owed.of(cell) + chill_from(news, cell)
+  }
+
+  if not @is_busy() {
+    @land_cooling()
+    prove not @is_busy()
+    prove every cell: Cell {
+      due = old @owed.of(cell) + chill_from(news, cell)
+      if is_covered(cell, @drops) {
+        @heat.of(cell) == old @heat.of(cell) and @owed.of(cell) == due
+      } else {
+        @heat.of(cell) == max(100, old @heat.of(cell) - due) and @owed.of(cell) == 0
+      }
+    }
+  }
+
   news
+}
+
+fn Griddle.land_cooling(edit self) {
+  // The metal under each drop keeps its heat, so this can't set one sizzling.
+  claim every drop in @drops { @heat.under(drop.position) == old @heat.under(drop.position) }
+  claim @is_busy() == old @is_busy()
+
+  @owed.land(edit @heat, @drops)
 }
 
 // Ticks until nothing moves.
@@ -209,8 +259,11 @@ pub fn Griddle.play_out(edit self) {
 }
 
 fn Griddle.advance_drops(edit self) -> News {
-  claim are_steps_of(result.steps, old @drops, old @heat, @pan)
-  claim every cell: Cell { @heat.of(cell) == cooled(old @heat, cell, result.steps) }
+  claim are_steps_of(result.steps, old @drops, @heat, @pan)
+  claim every cell: Cell {
+    @owed.of(cell) == old @owed.of(cell) + chill_from_steps(result.steps, cell)
+  }
+
   claim @drops.sum(drop => drop.volume) <= old @drops.sum(drop => drop.volume)
   claim @drops.sum(life_of) + old @drops.size <= old @drops.sum(life_of)
   claim every drop in @drops {
@@ -233,15 +286,17 @@ fn Griddle.advance_drops(edit self) -> News {
     }
 
     invariant every drop in left { drop.volume > 0 and has_not_grown(drop, @drops) }
-    invariant every cell: Cell { @heat.of(cell) <= old @heat.of(cell) }
-    invariant every cell: Cell { @heat.of(cell) == cooled(old @heat, cell, news.steps) }
-    invariant are_steps_of(news.steps, @drops[..index], old @heat, @pan)
+    invariant every cell: Cell {
+      @owed.of(cell) == old @owed.of(cell) + chill_from_steps(news.steps, cell)
+    }
+
+    invariant are_steps_of(news.steps, @drops[..index], @heat, @pan)
     invariant every drop in left { is_result_of(drop, news.steps) }
     invariant every step in news.steps { step.after.volume == 0 or is_among(step.after, left) }
 
     var drop = before
     spec temperature = @heat.under(before.position)
-    news.impact += advance(edit drop, edit @heat, @pan)
+    news.impact += advance(edit drop, @heat, edit @owed, @pan)
     news.steps = proof_only(news.steps + [Step { before, after: drop, temperature }])
     steam += before.volume - drop.volume
     if drop.volume > 0 { left.push(drop) }
@@ -284,9 +339,10 @@ fn Griddle.merge_touching(edit self) -> Merge? {
     are_apart(@drops) and identical(self, old self)
   }
 
+  claim @drops.last()?.id == old @drops.last()?.id
   claim @steamed == old @steamed and @served == old @served and @poured == old @poured
   claim every cell: Cell {
-    @heat.of(cell) == max(coolest, old @heat.of(cell) - chill_from_merge(result, cell))
+    @owed.of(cell) == old @owed.of(cell) + chill_from_merge(result, cell)
   }
 
   claim every drop in @drops { is_among(drop, old @drops) or is_whole_of(drop, result) }
@@ -303,7 +359,7 @@ fn Griddle.merge_touching(edit self) -> Merge? {
   @drops[later] = merge.first.merged_with(merge.second)
 
   // The newer drop lurches forward as they join, and that's part of its passage too.
-  @heat.cool_behind(
+  @owed.add_behind(
     cell_under(merge.second.position),
     cell_under(@drops[later].position),
     merge.second.chill(),

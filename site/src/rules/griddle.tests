@@ -86,8 +86,8 @@ test "a drop that has come to rest would stay there if time went on, whichever w
     griddle.flick(straight(30, power))
     griddle.play_out()
     for resting in griddle.drops {
-      var drop = copy resting, heat = copy griddle.heat
-      _ = advance(edit drop, edit heat, pan)
+      var drop = copy resting, owed = copy griddle.owed
+      _ = advance(edit drop, griddle.heat, edit owed, pan)
       expect drop.position.distance_to(resting.position) < 0.000001
     }
   }

@@ -26,9 +26,6 @@ pub fn contact_at(temperature: Celsius) -> Contact {
 // How many degrees one passage takes from the metal.
 pub type Chill = Int where 1 <= it <= 30
 
-// A drop draws heat from the cells that are up to this many steps from its own.
-const footprint_reach = 2
-
 pub data Cell { column: Int, row: Int } where 0 <= column < columns and 0 <= row < rows
 
 // Whether a length along the griddle falls in the cell with this number, give or take rounding.
@@ -48,14 +45,9 @@ pub fn cell_under(position: Vector) -> Cell {
 
 pub fn Cell.index(self) -> Int { @row * columns + @column }
 
-fn cell_at(index: Int) -> Cell { Cell { column: index % columns, row: index / columns } }
+pub fn cell_at(index: Int) -> Cell { Cell { column: index % columns, row: index / columns } }
 
 pub fn Cell.center(self) -> Vector { point(F64(@column) + 0.5, F64(@row) + 0.5) * cell_size }
-
-// Whether a drop over this cell draws heat from the other.
-pub fn Cell.covers(self, other: Cell) -> Bool {
-  (@column - other.column).abs() <= footprint_reach and (@row - other.row).abs() <= footprint_reach
-}
 
 pub type Heat { pub readonly cells: List<Celsius> }
   claim @cells.size == columns * rows
@@ -68,28 +60,8 @@ pub fn Heat.of(self, cell: Cell) -> Celsius { @cells[cell.index()] }
 
 pub fn Heat.under(self, position: Vector) -> Celsius { @of(cell_under(position)) }
 
-// Cools the cells that a drop leaves as it goes from one cell to another, or to none if it's gone.
-// Metal cools only once it has been left, so a drop meets the temperatures that were on show when
-// it was flicked, until it crosses a trail.
-pub fn Heat.cool_behind(edit self, from: Cell, to: Cell?, chill: Chill) {
-  claim every cell: Cell {
-    @of(cell)
-      == if is_left(cell, from, to) { max(coolest, old @of(cell) - chill) } else { old @of(cell) }
-  }
+pub fn Heat.cool(edit self, cell: Cell, degrees: Int) {
+  require degrees >= 0
 
-  for row in max(0, from.row - footprint_reach)..min(rows, from.row + footprint_reach + 1) {
-    for column in max(0, from.column - footprint_reach)..min(
-      columns,
-      from.column + footprint_reach + 1,
-    ) {
-      cell = Cell { column, row }
-      if is_left(cell, from, to) {
-        @cells[cell.index()] = max(coolest, @cells[cell.index()] - chill)
-      }
-    }
-  }
-}
-
-pub fn is_left(cell: Cell, from: Cell, to: Cell?) -> Bool {
-  from.covers(cell) and not (to is some(next) and next.covers(cell))
+  @cells[cell.index()] = max(coolest, @of(cell) - degrees)
 }

@@ -1,8 +1,8 @@
 // What happens in one tick, and the terms in which `Griddle.tick` makes its claims about that.
 import ./drop { Drop }
-import ./heat { Cell, Heat, cell_under }
+import ./heat { Cell, Heat }
 import ./pan { Pan }
-import ./step { Step, cooled, is_by_its_temperature, leaves }
+import ./step { Step, chill_from_steps, is_by_its_temperature, leaves }
 
 pub data Merge { first: Drop, second: Drop }
 
@@ -30,20 +30,24 @@ pub spec fn is_made_by(drop: Drop, merge: Merge, earlier: [Drop]) -> Bool {
     and drop.volume == merge.first.volume + merge.second.volume
 }
 
-// Whether each drop took one step, by the temperature that the cell beneath it had at its turn.
+// Whether each drop took one step, by the temperature of the cell beneath it.
 pub spec fn are_steps_of(steps: [Step], drops: [Drop], heat: Heat, pan: Pan) -> Bool {
   steps.size == drops.size and every turn, step in steps {
     identical(step.before, drops[turn])
       and step.after.id == step.before.id
-      and step.temperature == cooled(heat, cell_under(step.before.position), steps[..turn])
+      and step.temperature == heat.under(step.before.position)
       and is_by_its_temperature(step, pan)
   }
 }
 
-// The degrees that a cell loses as the newer drop lurches off it into a merge.
+// The degrees that it costs a cell when the newer drop lurches off it into a merge.
 pub spec fn chill_from_merge(merge: Merge?, cell: Cell) -> Int {
   Merge { first, second } = merge else return 0
   if leaves(second, first.merged_with(second), cell) { second.chill() } else { 0 }
+}
+
+pub spec fn chill_from(news: News, cell: Cell) -> Int {
+  chill_from_steps(news.steps, cell) + chill_from_merge(news.merge, cell)
 }
 
 pub spec fn is_passed(cell: Cell, news: News) -> Bool {

@@ -80,3 +80,34 @@ test "a drop that stops on Thin Crust's barely red metal stays there for the nex
   expect griddle.drops.map(drop => (drop.volume, griddle.heat.under(drop.position))) == [(12, 208)]
   expect griddle.can_flick()
 }
+
+const onto_the_dropper = Shot { size: 20, angle: 180, power: 30 }
+
+test "cooling waits under a drop that rests over the dropper, and lands when the drop has gone" {
+  dish = menu.dishes[8]
+  parked = played([onto_the_dropper], dish: dish)
+  expect parked.attempts[0].ending == :at_rest(17)
+  expect parked.griddle.heat.under(dish.pan.dropper) == 316
+
+  merged = played([onto_the_dropper, Shot { size: 20, angle: 0, power: 100 }], dish: dish)
+  expect merged.attempts[1].ending == :at_rest(27)
+  expect merged.griddle.heat.under(dish.pan.dropper) == 293
+}
+
+test "Reheat discards cooling that hasn't landed, in mid-shot or under a drop" {
+  dish = menu.dishes[8]
+  var round = Round(dish)
+  expect round.flick(onto_the_dropper)
+  for _ in 0..each(60, 2400) { _ = round.tick() }
+  round = round.reheated()
+
+  shot = Shot { size: 20, angle: 0, power: 70 }
+  expect round.flick(shot)
+  while round.griddle.is_busy() { _ = round.tick() }
+  expect round.griddle.heat == played([shot], dish: dish).griddle.heat
+}
+
+test "a shot that makes dough cools its path too" {
+  dish = menu.dishes[0]
+  expect played(dish.recipe).griddle.heat.under(dish.pan.dropper) == 311 - 10
+}

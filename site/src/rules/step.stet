@@ -1,6 +1,7 @@
-// One drop's part in a tick: it boils, moves, and cools the metal that it leaves.
+// One drop's part in a tick: it boils, moves, and adds to the cooling that the metal is owed.
+import ./cooling { Cooling, is_covering, is_left }
 import ./drop { Drop, doses_left, doses_per_tick }
-import ./heat { Cell, Celsius, Heat, cell_under, contact_at, coolest, is_left }
+import ./heat { Cell, Celsius, Heat, cell_under, contact_at }
 import ./pan { Pan }
 
 // Only proofs keep these.
@@ -23,47 +24,39 @@ fn moved(drop: Drop, is_gliding: Bool, pan: Pan) -> Drop {
   next
 }
 
-// A drop covers five cells by five. This is said apart from `is_left`, which it checks.
-spec fn is_covering(drop: Drop, cell: Cell) -> Bool {
-  own = cell_under(drop.position)
-  drop.volume > 0 and (cell.column - own.column).abs() <= 2 and (cell.row - own.row).abs() <= 2
-}
-
 pub spec fn leaves(before: Drop, after: Drop, cell: Cell) -> Bool {
-  is_covering(before, cell) and not is_covering(after, cell)
+  is_covering(before, cell) and not (after.volume > 0 and is_covering(after, cell))
 }
 
 spec fn chill_between(before: Drop, after: Drop, cell: Cell) -> Int {
   if leaves(before, after, cell) { after.chill() } else { 0 }
 }
 
-// A cell's temperature once these steps have been taken.
-pub spec fn cooled(heat: Heat, cell: Cell, steps: [Step]) -> Int {
-  max(coolest, heat.of(cell) - steps.sum(step => chill_between(step.before, step.after, cell)))
+// The degrees that these steps cost a cell.
+pub spec fn chill_from_steps(steps: [Step], cell: Cell) -> Int {
+  steps.sum(step => chill_between(step.before, step.after, cell))
 }
 
 // Moves one drop on by a tick, and returns how hard it hit any rim.
-pub fn advance(edit drop: Drop, edit heat: Heat, pan: Pan) -> F64 {
+pub fn advance(edit drop: Drop, heat: Heat, edit owed: Cooling, pan: Pan) -> F64 {
   // It boils by the temperature directly beneath it, and by no other.
-  spec doses = doses_per_tick(old heat.under(drop.position), old drop.speed())
+  spec beneath = heat.under(old drop.position)
+  spec doses = doses_per_tick(beneath, old drop.speed())
   claim max(0, doses_left(drop)) == max(0, doses_left(old drop) - doses)
 
-  // Each cell that it leaves is cooled a little, unless that's already down to the boil.
+  // Each cell that it leaves is owed a little cooling.
   claim every cell: Cell {
     if is_left(cell, cell_under(old drop.position), cell_under(drop.position)) {
-      heat.of(cell) <= max(coolest, old heat.of(cell) - 6)
+      owed.of(cell) >= old owed.of(cell) + 6
     }
   }
 
-  claim every cell: Cell { heat.of(cell) >= old heat.of(cell) - 20 }
+  claim every cell: Cell { owed.of(cell) <= old owed.of(cell) + 20 }
 
-  // It moves by that same temperature, and no other cell changes.
-  spec beneath = old heat.under(drop.position)
+  // It moves by that same temperature, and no other cell's cooling changes.
   claim is_by_its_temperature(Step { before: old drop, after: drop, temperature: beneath }, pan)
-  claim if old drop.volume > 0 {
-    every cell: Cell {
-      heat.of(cell) == max(coolest, old heat.of(cell) - chill_between(old drop, drop, cell))
-    }
+  claim every cell: Cell {
+    owed.of(cell) == old owed.of(cell) + chill_between(old drop, drop, cell)
   }
 
   from = cell_under(drop.position)
@@ -72,6 +65,6 @@ pub fn advance(edit drop: Drop, edit heat: Heat, pan: Pan) -> F64 {
   drop.slide(contact_at(temperature), pan.push_at(drop.position))
   impact = pan.turn_at_rims(edit drop)
   to = if drop.volume > 0 { some(cell_under(drop.position)) } else { none }
-  heat.cool_behind(from, to, drop.chill())
+  owed.add_behind(from, to, drop.chill())
   impact
 }
