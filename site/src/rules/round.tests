@@ -111,3 +111,11 @@ test "a shot that makes dough cools its path too" {
   dish = menu.dishes[0]
   expect played(dish.recipe).griddle.heat.under(dish.pan.dropper) == 311 - 10
 }
+
+test "a bead cools the place that a merge pulls it from" {
+  dish = menu.dishes[4]
+  place = dish.pan.beads[0].position
+  expect played([], dish: dish).griddle.heat.under(place) == 292
+  expect played([Shot { size: 40, angle: 18, power: 80 }], dish: dish).griddle.heat.under(place)
+    == 282
+}
