@@ -1,6 +1,6 @@
 // A griddle in play: its heat, the drops on it, and what has reached the cup.
 import ./burner
-import ./cooling { Cooling, is_covered }
+import ./cooling { Cooling, is_covered, is_covering }
 import ./drop { Drop, Volume, doses_left, doses_per_unit }
 import ./heat { Cell, Contact, Heat, cell_under, contact_at }
 import ./news {
@@ -118,7 +118,7 @@ pub fn Griddle.tick(edit self) -> News {
   claim every step in result.steps { step.temperature == old @heat.under(step.before.position) }
 
   // A cell is owed the chill of each drop that left it, and nothing else. That lands, just once,
-  // when a shot ends with the cell uncovered. In a merge, only the newer drop counts as leaving.
+  // when a shot ends with the cell uncovered.
   claim every cell: Cell {
     due = old @owed.of(cell) + chill_from(result, cell)
     if old @is_busy() and not @is_busy() and not is_covered(cell, @drops) {
@@ -134,6 +134,14 @@ pub fn Griddle.tick(edit self) -> News {
       @cooled(cell) <= max(100, old @cooled(cell) - 6)
     } else {
       @cooled(cell) == old @cooled(cell)
+    }
+  }
+
+  // However a cell comes to be uncovered, it pays for that, unless the cup took the drop.
+  claim every cell: Cell {
+    if is_covered(cell, old @drops) and not is_covered(cell, @drops) {
+      @cooled(cell) <= max(100, old @cooled(cell) - 6)
+        or (result.served is some(drop) and is_covering(drop, cell))
     }
   }
 

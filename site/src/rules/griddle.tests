@@ -1,9 +1,9 @@
 import ./burner { Burner }
 import ./curve { arc, line, spot }
 import ./drop { radius_of }
-import ./heat { height, width }
+import ./heat { cell_under, height, width }
 import ./pan { Bead, Order, Ridges }
-import ./vector { point }
+import ./vector { point, toward }
 
 // It's hot from the dropper to the cup, and cool along the top and the bottom.
 const lane = Pan {
@@ -183,5 +183,80 @@ test "however drops bounce, merge or rest, no temperature changes until the shot
     for drop in griddle.drops {
       expect griddle.heat.under(drop.position) == aimed_over.under(drop.position)
     }
+  }
+}
+
+// The cooling rule, played slowly from the ticket's words. It lists each passage as a cell's column
+// and row, and the degrees that it costs.
+data Ledger {
+  fresh: Heat,
+  landed: Map<(Int, Int), Int> = Map(),
+  waiting: List<(Int, Int, Int)> = [],
+}
+
+fn patch_of(drop: Drop) -> List<(Int, Int)> {
+  if drop.volume == 0 { return [] }
+  own = cell_under(drop.position)
+  List.filled_by(25, n => (own.column + n % 5 - 2, own.row + n / 5 - 2))
+}
+
+fn Ledger.pass(edit self, from: Drop, to: Drop, volume: Int) {
+  kept = patch_of(to)
+  for (column, row) in patch_of(from) {
+    if not kept.has((column, row)) { @waiting.push((column, row, min(20, 6 + volume / 5))) }
+  }
+}
+
+// Only the drops and the merges are taken from the griddle. The ledger moves each drop for itself.
+fn Ledger.play(edit self, edit griddle: Griddle, shot: Shot) {
+  griddle.flick(shot)
+  while griddle.is_busy() {
+    for before in griddle.drops {
+      temperature = @temperature(cell_under(before.position))
+      var drop = copy before
+      drop.boil(temperature)
+      drop.slide(contact_at(temperature), griddle.pan.push_at(drop.position))
+      _ = griddle.pan.turn_at_rims(edit drop)
+      @pass(before, drop, drop.volume)
+    }
+
+    if griddle.tick().merge is some(Merge { first, second }) {
+      for part in [first, second] { @pass(part, first.merged_with(second), part.volume) }
+    }
+  }
+
+  covered = griddle.drops.flat_map(patch_of)
+  for (column, row, degrees) in @waiting {
+    if not covered.has((column, row)) { @landed.get_or_insert((column, row), 0) += degrees }
+  }
+
+  @waiting.retain(((column, row, _)) => covered.has((column, row)))
+}
+
+fn Ledger.temperature(self, cell: Cell) -> Int {
+  max(100, @fresh.of(cell) - (@landed.get((cell.column, cell.row)) else 0))
+}
+
+// Beads stand all round the dropper, so most shots merge, and many come to rest.
+const crowded = Pan {
+  ..walled,
+  dropper: point(120, 300),
+  cup: point(400, 520),
+  ridges: [],
+  beads: List.filled_by(5, n => Bead {
+    position: point(120, 300) + toward(72.0 * F64(n)) * 65.0,
+    volume: 4 + 9 * n,
+  }),
+}
+
+test "after every shot, each cell has lost just what a ledger of the passages says" (
+  shots: [Shot; 3],
+) {
+  set_time_limit(120s)
+  var griddle = Griddle(each(walled, crowded))
+  var ledger = Ledger { fresh: griddle.heat }
+  for shot in shots {
+    ledger.play(edit griddle, shot)
+    expect griddle.heat == Heat(at => ledger.temperature(cell_under(at)))
   }
 }

@@ -40,10 +40,12 @@ pub spec fn are_steps_of(steps: [Step], drops: [Drop], heat: Heat, pan: Pan) -> 
   }
 }
 
-// The degrees that it costs a cell when the newer drop lurches off it into a merge.
+// The degrees that it costs a cell when either drop, or both, lurch off it into a merge.
 pub spec fn chill_from_merge(merge: Merge?, cell: Cell) -> Int {
   Merge { first, second } = merge else return 0
-  if leaves(second, first.merged_with(second), cell) { second.chill() } else { 0 }
+  whole = first.merged_with(second)
+  (if leaves(first, whole, cell) { first.chill() } else { 0 })
+    + (if leaves(second, whole, cell) { second.chill() } else { 0 })
 }
 
 pub spec fn chill_from(news: News, cell: Cell) -> Int {
@@ -52,8 +54,9 @@ pub spec fn chill_from(news: News, cell: Cell) -> Int {
 
 pub spec fn is_passed(cell: Cell, news: News) -> Bool {
   (any step in news.steps { leaves(step.before, step.after, cell) })
-    or (news.merge is some(merge)
-      and leaves(merge.second, merge.first.merged_with(merge.second), cell))
+    or (news.merge is some(Merge { first, second })
+      and (leaves(first, first.merged_with(second), cell)
+        or leaves(second, first.merged_with(second), cell)))
 }
 
 // Whether one of these steps left a drop just like this one.
