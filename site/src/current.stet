@@ -2,8 +2,9 @@
 // Keep sound and saving out of those, since a proof can't tell that they leave a var alone.
 import ./progress
 import ./rules/dish { Dish }
+import ./rules/griddle { ticked }
 import ./rules/news { News }
-import ./rules/round { Round, is_fresh, ticked }
+import ./rules/round { Round, is_fresh }
 import ./rules/shot { Shot }
 
 pub var round = first_round()

@@ -137,14 +137,6 @@ pub fn Griddle.tick(edit self) -> News {
     }
   }
 
-  // However a cell comes to be uncovered, it pays for that, unless the cup took the drop.
-  claim every cell: Cell {
-    if is_covered(cell, old @drops) and not is_covered(cell, @drops) {
-      @cooled(cell) <= max(100, old @cooled(cell) - 6)
-        or (result.served is some(drop) and is_covering(drop, cell))
-    }
-  }
-
   // A drop never grows, except that two which touch become one with the water of both.
   claim every drop in @drops {
     has_not_grown(drop, old @drops)
@@ -231,28 +223,29 @@ pub fn Griddle.tick(edit self) -> News {
     @owed.of(cell) == old @owed.of(cell) + chill_from(news, cell)
   }
 
-  if not @is_busy() {
-    @land_cooling()
-    prove not @is_busy()
-    prove every cell: Cell {
-      due = old @owed.of(cell) + chill_from(news, cell)
-      if is_covered(cell, @drops) {
-        @heat.of(cell) == old @heat.of(cell) and @owed.of(cell) == due
-      } else {
-        @heat.of(cell) == max(100, old @heat.of(cell) - due) and @owed.of(cell) == 0
-      }
-    }
-  }
-
+  @land_if_over()
   news
 }
 
-fn Griddle.land_cooling(edit self) {
-  // The metal under each drop keeps its heat, so this can't set one sizzling.
-  claim every drop in @drops { @heat.under(drop.position) == old @heat.under(drop.position) }
-  claim @is_busy() == old @is_busy()
+// The griddle a tick later, and that tick's news, for claims to compare with.
+pub fn ticked(griddle: Griddle) -> (Griddle, News) {
+  var next = griddle
+  news = next.tick()
+  (next, news)
+}
 
-  @owed.land(edit @heat, @drops)
+// However a cell comes to be uncovered, it pays for that, unless the cup took the drop.
+pub proof fn uncovering_is_never_free(griddle: Griddle, cell: Cell) {
+  spec next = ticked(griddle).0
+  spec news = ticked(griddle).1
+
+  require is_covered(cell, griddle.drops) and not is_covered(cell, next.drops)
+
+  claim next.cooled(cell) <= max(100, griddle.cooled(cell) - 6)
+    or (news.served is some(drop) and is_covering(drop, cell))
+
+  prove any step in news.steps { is_covering(step.before, cell) }
+  prove is_passed(cell, news) or (news.served is some(drop) and is_covering(drop, cell))
 }
 
 // Ticks until nothing moves.
@@ -364,16 +357,31 @@ fn Griddle.merge_touching(edit self) -> Merge? {
 
   (earlier, later) = try touching_pair(@drops)
   merge = Merge { first: @drops[earlier], second: @drops[later] }
-  @drops[later] = merge.first.merged_with(merge.second)
+  whole = merge.first.merged_with(merge.second)
 
-  // The newer drop lurches forward as they join, and that's part of its passage too.
-  @owed.add_behind(
-    cell_under(merge.second.position),
-    cell_under(@drops[later].position),
-    merge.second.chill(),
-  )
+  // Both drops lurch as they join, and that's part of their passage too.
+  to = cell_under(whole.position)
+  @owed.add_behind(cell_under(merge.first.position), to, merge.first.chill())
+  @owed.add_behind(cell_under(merge.second.position), to, merge.second.chill())
+  @drops[later] = whole
   _ = @drops.remove(earlier)
   merge
+}
+
+fn Griddle.land_if_over(edit self) {
+  // The metal under each drop keeps its heat, so this can't set one sizzling.
+  claim every drop in @drops { @heat.under(drop.position) == old @heat.under(drop.position) }
+  claim @is_busy() == old @is_busy()
+  claim if @is_busy() { identical(self, old self) }
+  claim every cell: Cell {
+    if @is_busy() or is_covered(cell, @drops) {
+      @heat.of(cell) == old @heat.of(cell) and @owed.of(cell) == old @owed.of(cell)
+    } else {
+      @heat.of(cell) == max(100, old @heat.of(cell) - old @owed.of(cell)) and @owed.of(cell) == 0
+    }
+  }
+
+  if not @is_busy() { @owed.land(edit @heat, @drops) }
 }
 
 fn touching_pair(drops: [Drop]) -> (Int, Int)? {

@@ -135,7 +135,9 @@ test "a trail has no gap where the drop lurched into a merge" {
   beaded = Pan { ..lane, beads: [Bead { position: point(400, 300), volume: 15 }] }
   (fresh, used) = (Griddle(beaded).heat, after(beaded, [straight(20, 100)]).heat)
   for x in 100..740 by 5 {
-    expect 6 <= fresh.under(point(F64(x), 300)) - used.under(point(F64(x), 300)) <= 20
+    // The bead is pulled back off three cells, which the merged drop then passes as well.
+    from_bead = if 400 <= x <= 410 { 6 + 15 / 5 } else { 0 }
+    expect 6 <= fresh.under(point(F64(x), 300)) - used.under(point(F64(x), 300)) - from_bead <= 20
   }
 }
 

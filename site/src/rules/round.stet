@@ -1,7 +1,7 @@
 // One go at a dish, from a fresh griddle until there's dough, with a record of its flicks.
 import ./dish { Dish }
 import ./drop { Drop, Volume }
-import ./griddle { Griddle }
+import ./griddle { Griddle, ticked }
 import ./news { News, is_among, is_ended_by }
 import ./shot { Shot }
 import ./track { Track }
@@ -95,13 +95,6 @@ pub fn Round.flick(edit self, shot: Shot) -> Bool {
   @attempts.push(Attempt { shot })
   @track = Track {}
   true
-}
-
-// The griddle a tick later, and that tick's news, for claims to compare with.
-pub fn ticked(griddle: Griddle) -> (Griddle, News) {
-  var next = griddle
-  news = next.tick()
-  (next, news)
 }
 
 pub fn Round.tick(edit self) -> News {
