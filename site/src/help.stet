@@ -33,7 +33,8 @@ pub view Help(on.close) {
         <li>
           <b>"Every passage cools the metal,"</b>
           " but not until the shot is over, so the whole shot meets the heat that you aimed over. "
-          "Metal under a resting drop cools once the drop has gone. Reheat starts the dish again."
+          "Till then, a wet streak marks its path. Metal under a resting drop cools once the drop "
+          "has gone, and it all stays cool until you reheat it and start the dish again."
         </li>
         <li>
           <b>"Three stars:"</b>

@@ -5,6 +5,7 @@ import ./helpers {
 import ./paint/heat_map { Color, color_of }
 import ./rules/menu
 import ./rules/shot { Shot }
+import ./rules/track { foresee }
 import ./rules/vector { point }
 
 with test_tabs
@@ -32,6 +33,36 @@ test "the heat map shows a trail's cooling until the griddle is reheated" {
   tab.click("Reheat")
   wait(200ms)
   expect looks_like(color_on_griddle(tab, at.x, at.y), color_of(fresh))
+}
+
+test "a running shot's path is wet but keeps its heat, and then it cools as the mark goes" {
+  tab = open_game()
+  tab.set_reduced_motion(true)
+  shot = Shot { size: 20, angle: 0, power: 70 }
+  (fresh, used) = (menu.dishes[0].after([]).heat, menu.dishes[0].after([shot]).heat)
+  expect (fresh.under(point(150, 400)), used.under(point(150, 400))) == (311, 301)
+
+  // The path is read midway between two of the track's dots, and the trail just beside it.
+  dots = foresee(menu.dishes[0].after([]), shot, 60).footprints
+  on_path = (dots[7].position + dots[8].position) / 2.0
+  beside = point(252.5, 407.5)
+  expect fresh.under(beside) - used.under(beside) == 9
+
+  tab.press("space")
+  wait(500ms)
+  wet = color_on_griddle(tab, on_path.x, on_path.y)
+  expect wet.blue > 200 and every temperature in 100..=350 { color_of(temperature).blue < 140 }
+  expect looks_like(color_on_griddle(tab, beside.x, beside.y), color_of(fresh.under(beside)))
+
+  ending = each("boils away", "Reheat")
+  if ending == "Reheat" { tab.click("Reheat") } else { wait_for_rest(tab) }
+  tab.type("Aim", "180")
+  wait(200ms)
+  heat = if ending == "Reheat" { fresh } else { used }
+  expect color_on_griddle(tab, on_path.x, on_path.y).blue < 60
+  expect looks_like(color_on_griddle(tab, beside.x, beside.y), color_of(heat.under(beside)))
+  expect tab.texts(css(".reading"))
+    == ["{heat.under(point(150, 400))}°C under the dropper: water glides"]
 }
 
 test "the thermometer reads the metal under the pointer, or under a drop that's moving" {

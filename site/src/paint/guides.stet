@@ -23,6 +23,14 @@ pub fn draw_last_track(pen: Pen, track: Track) {
   }
 }
 
+// The wet path of a shot that's running. It has water's color, which no temperature has, and it's
+// far narrower than the trail that will cool, so the heat shows on both sides.
+pub fn draw_streak(pen: Pen, track: Track) {
+  trace_track(pen, track)
+  stroke(pen, "rgb(120 205 255 / 0.45)", 8.0)
+  stroke(pen, "rgb(190 235 255 / 0.7)", 3.0)
+}
+
 pub fn draw_pull(pen: Pen, pull: Pull) {
   trace(pen, Curve.line(pull.anchor, pull.hand))
   stroke(pen, "rgb(255 243 220 / {if pull.is_taut() { 0.7 } else { 0.25 }})", 3.0)
@@ -39,8 +47,12 @@ pub fn draw_probe(pen: Pen, position: Vector) {
 }
 
 pub fn draw_hint(pen: Pen, track: Track) {
-  pen.begin_path()
-  for footprint in track.footprints { pen.line_to(footprint.position.x, footprint.position.y) }
+  trace_track(pen, track)
   stroke(pen, "rgb(4 40 24 / 0.55)", 6.0)
   stroke(pen, "#a6f5c8", 3.0)
+}
+
+fn trace_track(pen: Pen, track: Track) {
+  pen.begin_path()
+  for footprint in track.footprints { pen.line_to(footprint.position.x, footprint.position.y) }
 }

@@ -32,6 +32,10 @@ pub fn draw(pen: Pen, round: Round, aiming: Aiming, seconds: F64) {
   claim metal.draw_heat called and cup.draw_cup called
   claim heat_map.pixels called and shoreline called
 
+  // A shot's path is marked until its cooling lands.
+  claim guides.draw_streak.calls.size == if round.griddle.is_busy() { 1 } else { 0 }
+  claim before guides.draw_streak(_, track) { identical(track, round.track) }
+
   // The drops that are drawn are those on the griddle, and the one that's about to be flicked.
   claim before water.draw_drop(_, drop, contact, _) {
     (contact == :gliding) == (round.griddle.heat.under(drop.position) >= 200)
@@ -71,6 +75,7 @@ pub fn draw_griddle(pen: Pen, griddle: Griddle, seconds: F64) {
 fn draw_pan(pen: Pen, griddle: Griddle, track: Track, seconds: F64) {
   metal.draw_heat(pen, griddle.heat)
   for ridges in griddle.pan.ridges { metal.draw_ridges(pen, ridges, seconds) }
+  if griddle.is_busy() { guides.draw_streak(pen, track) }
   guides.draw_last_track(pen, track)
   metal.draw_rims(pen, griddle.pan.rims)
   metal.draw_edge(pen)
