@@ -1,10 +1,13 @@
 // The numbers on the canvas, read from its pixels as a player would read them.
 import test_tabs { BrowserTab, wait }
-import ../helpers { Screen, attempts, choose_dish, desktop, open_on, picture_in, play, upright }
+import ../helpers {
+  Screen, attempts, choose_dish, desktop, open_on, picture_in, play, sideways, upright,
+}
 import ../rules/drop { Drop }
 import ../rules/menu
 import ../rules/shot { Shot }
 import ../rules/vector { Vector, point }
+import ./heat_map { Color }
 
 with test_tabs
 
@@ -117,6 +120,22 @@ test "the drop that's about to be flicked shows the size that's chosen" {
     tab.type("Size", "{size}")
     wait(100ms)
     expect number_on(tab, Drop { id: 0, position: point(150, 400), volume: size }) == "{size}"
+  }
+}
+
+test "the digits on Full Breakfast's beads stand 8 pixels high on a phone, as in 11 pixel type" {
+  set_time_limit(120s)
+  tab = open_calmly(Screen { ..each(upright, sideways), pixel_ratio: 3.0 })
+  choose_dish(tab, 12)
+  picture = picture_in(tab)
+  for bead in menu.dishes[11].pan.beads {
+    middle = picture.pixel_of(bead.position)
+    inked_rows = List.filled_by(33, row => F64(row - 16)).count(down => any right in 0..24 {
+      picture.color_at(middle + point(F64(right), down)) == Color { red: 11, green: 47, blue: 74 }
+    })
+
+    // The top row and the bottom one may be only partly inked.
+    expect inked_rows + 2 >= 8 * 3
   }
 }
 
