@@ -30,17 +30,44 @@ const scan_rows = 23
 // Where a character has ink, a column at a time.
 type Glyph = List<List<Bool>>
 
-// Reads dark text that's upright on the screen, of about this `size`, within `reach` of a place.
-fn text_at(tab: BrowserTab, place: Vector, size: F64, reach: F64) -> Text {
+const white = Color { red: 255, green: 255, blue: 255 }
+
+// Those of a drop's number, of the flour's range, and of dough's amount.
+const inks = [
+  Color { red: 11, green: 47, blue: 74 },
+  Color { red: 74, green: 52, blue: 32 },
+  Color { red: 107, green: 66, blue: 18 },
+]
+
+// Whether this is one of the inks, white, or between the two. No metal or water is.
+fn is_print(color: Color) -> Bool {
+  inks.any(ink => {
+    share = F64(Int(color.green) - ink.green) / F64(white.green - ink.green)
+    share > -0.02
+      and [(color.red, ink.red), (color.blue, ink.blue)].all(
+        ((seen, dark)) => F64(seen).is_near(F64(dark) + share * F64(255 - dark), 4.0)
+      )
+  })
+}
+
+// Reads about this many `characters` that are upright on the screen, and centered on a place. They
+// have to be in type of at least this `size`, and at least 11 CSS pixels. All their ink has to be
+// edged with white, so that it would stand out on any metal.
+fn text_at(tab: BrowserTab, place: Vector, size: F64, characters: Int) -> Text {
   picture = picture_in(tab)
-  (middle, step) = (picture.pixel_of(place), size / 24.0)
-  steps = (reach / step).to_int_clamped(0, 99)
+  step = max(size * picture.scale(), 11.0 * picture.width / picture.box.width) / 24.0
+  steps = 17 * characters / 2 + 4
+  colors = List.filled_by(2 * steps + 1, x => List.filled_by(scan_rows, y => {
+    offset = point(F64(x - steps), F64(y - scan_rows / 2)) * step
+    picture.color_at(picture.pixel_of(place) + offset)
+  }))
+
   var text = "", glyph = Glyph()
-  for right in -steps..=steps + 1 {
-    column = List.filled_by(scan_rows, row => {
-      offset = point(F64(right), F64(row - scan_rows / 2)) * step
-      offset.length() < reach and picture.color_at(middle + offset * picture.scale()).green < 125
-    })
+  for x in 0..colors.size {
+    column = colors[x].map(color => color.green < 135 and is_print(color))
+    for y, is_inked in column {
+      if is_inked and not is_edged(colors, x, y) { return "(ink without a white edge)" }
+    }
 
     if column.has(true) {
       glyph.push(column)
@@ -53,11 +80,19 @@ fn text_at(tab: BrowserTab, place: Vector, size: F64, reach: F64) -> Text {
   text
 }
 
+fn is_edged(colors: [List<Color>], x: Int, y: Int) -> Bool {
+  [(-1, 0), (1, 0), (0, -1), (0, 1)].all(
+    ((right, down)) => colors.get(x + right)?.get(y + down) is some(color) and is_print(color)
+  )
+}
+
 fn character_of(glyph: Glyph) -> Text {
   inked = List.filled_by(scan_rows, row => row).filter(row => glyph.any(column => column[row]))
   (top, height) = (inked[0], inked[inked.size - 1] + 1 - inked[0])
   if height <= 5 and glyph.size >= 8 { return "–" }
-  if height < 14 { return "?" }
+
+  // A digit is 17 and a half rows high.
+  if height < 17 { return "?" }
 
   // Each of the 35 squares is tried at nine points, and two thirds of those have to fit.
   holes = holes_in(glyph)
@@ -95,11 +130,12 @@ fn holes_in(glyph: Glyph) -> Int {
 fn has_ink(glyph: Glyph, x: Int, y: Int) -> Bool { glyph.get(x)?.get(y) else false }
 
 fn number_on(tab: BrowserTab, drop: Drop) -> Text {
-  text_at(tab, drop.position, max(11.0, drop.radius()), 0.9 * drop.radius())
+  text_at(tab, drop.position, max(11.0, 1.05 * drop.radius()), "{drop.volume}".size)
 }
 
 fn label_on_cup(tab: BrowserTab, number: Int) -> Text {
-  text_at(tab, menu.dishes[number - 1].pan.cup, 14.0, 25.0)
+  pan = menu.dishes[number - 1].pan
+  text_at(tab, pan.cup, 14.0, pan.order.label().char_count())
 }
 
 fn open_calmly(screen: Screen) -> BrowserTab {
@@ -139,6 +175,17 @@ test "the digits on Full Breakfast's beads stand 8 pixels high on a phone, as in
   }
 }
 
+test "all of Full Breakfast's numbers can be read, on a phone either way up or a larger screen" {
+  set_time_limit(120s)
+  screen = each(upright, sideways, Screen { width: 768, height: 1024 }, desktop)
+  tab = open_calmly(Screen { ..screen, pixel_ratio: 3.0 })
+  choose_dish(tab, 12)
+  dish = menu.dishes[11]
+  drops = dish.after([]).drops + [Drop { id: 0, position: dish.pan.dropper, volume: 20 }]
+  expect drops.map(drop => number_on(tab, drop)) == ["10", "12", "14", "20"]
+  expect label_on_cup(tab, 12) == "42–48"
+}
+
 test "a bead shows its water, and so does a drop that has shrunk, and then merged" {
   set_time_limit(120s)
   tab = open_calmly(each(sharp_desktop, phone))
@@ -169,11 +216,11 @@ test "the cup is marked with the least and the most that its dish takes" {
 
 test "the cup keeps its mark after a wrong amount, and shows dough's water until it's reheated" {
   set_time_limit(120s)
-  tab = open_calmly(sharp_desktop)
+  tab = open_calmly(each(sharp_desktop, phone))
   play(tab, Shot { size: 40, angle: -16, power: 70 })
   expect label_on_cup(tab, 1) == "10–18"
   play(tab, Shot { size: 23, angle: -16, power: 70 })
-  expect text_at(tab, menu.dishes[0].pan.cup, 22.0, 22.0) == "17"
+  expect text_at(tab, menu.dishes[0].pan.cup, 22.0, 2) == "17"
   tab.click("Reheat")
   wait(100ms)
   expect label_on_cup(tab, 1) == "10–18"
@@ -184,7 +231,7 @@ test "a drop that has come to rest under the dropper still shows its water" {
   choose_dish(tab, 9)
   play(tab, Shot { size: 20, angle: 180, power: 30 })
   expect attempts(tab) == ["1. Size 20 came to rest as 17."]
-  expect text_at(tab, point(140, 350), 18.0, 16.0) == "17"
+  expect text_at(tab, point(140, 350), 18.0, 2) == "17"
 }
 
 test "a resting drop's water can be read, however near the waiting drop it is" {
@@ -201,7 +248,6 @@ test "a resting drop's water can be read, however near the waiting drop it is" {
     tab.type("Size", "40")
     wait(100ms)
     drop = menu.dishes[8].after([shot]).drops[0]
-    expect number_on(tab, drop) == "{drop.volume}"
-      or text_at(tab, tag, 18.0, 16.0) == "{drop.volume}"
+    expect number_on(tab, drop) == "{drop.volume}" or text_at(tab, tag, 18.0, 2) == "{drop.volume}"
   }
 }
