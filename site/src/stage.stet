@@ -89,13 +89,16 @@ fn animate(canvas: HTMLCanvasElement) {
     last_frame = now
     fit_to_screen(canvas)
     frame.prepare(pen)
-    draw(pen, now / 1000.0)
+    draw(pen, now / 1000.0, Frame {
+      width: F64(canvas.client_width),
+      height: F64(canvas.client_height),
+    })
   }
 }
 
 // For someone who has asked for less motion, only the drops move.
-fn draw(pen: Pen, seconds: F64) {
-  claim before scene.draw(_, round, _, _) { identical(round, current.round) }
+fn draw(pen: Pen, seconds: F64, on_screen: Frame) {
+  claim before scene.draw(_, round, _, _, _) { identical(round, current.round) }
   claim scene.draw called
 
   is_calm = Window.matches_media("(prefers-reduced-motion)")
@@ -107,7 +110,7 @@ fn draw(pen: Pen, seconds: F64) {
     probe: probe.by_keys,
   }
 
-  scene.draw(pen, current.round, aiming, if is_calm { 0.0 } else { seconds })
+  scene.draw(pen, current.round, aiming, if is_calm { 0.0 } else { seconds }, on_screen)
   if not is_calm { effects.air.draw(pen) }
 }
 

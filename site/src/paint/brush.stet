@@ -6,6 +6,12 @@ import ../rules/vector { Vector }
 
 pub type Pen = CanvasRenderingContext2D
 
+// How far a number's outline stands out from its ink, as a share of the type's size.
+pub const outline_width = 0.12
+
+// How far a digit's foot is below its middle, in the same terms. The canvas's own middle is lower.
+const baseline = 0.36
+
 pub fn disc(pen: Pen, center: Vector, radius: F64) {
   pen.begin_path()
   pen.arc(center.x, center.y, radius, 0, tau)
@@ -66,9 +72,28 @@ pub fn upright_at(pen: Pen, origin: Vector, draw: fn()) {
 
 // Writes text that's centered on the origin.
 pub fn write(pen: Pen, text: Str, size: F64, color: Str) {
+  set_type(pen, size)
+  pen.fill_style = color
+  pen.fill_text(text, 0, size * baseline)
+}
+
+// The same, but with a pale `outline`, since a number may spill onto metal of any color.
+pub fn write_outlined(pen: Pen, text: Str, size: F64, color: Str, outline: Str) {
+  set_type(pen, size)
+  pen.stroke_style = outline
+  pen.line_join = :round
+
+  // The wide stroke alone leaves a pinhole in the loop of an 8.
+  for width in [2.0 * outline_width, outline_width] {
+    pen.line_width = width * size
+    pen.stroke_text(text, 0, size * baseline)
+  }
+
+  write(pen, text, size, color)
+}
+
+fn set_type(pen: Pen, size: F64) {
   pen.font = "700 {size}px system-ui, sans-serif"
   pen.text_align = :center
-  pen.text_baseline = :middle
-  pen.fill_style = color
-  pen.fill_text(text, 0, size * 0.05)
+  pen.text_baseline = :alphabetic
 }

@@ -2,11 +2,13 @@
 import browser
 import ../rules/pan { Order, Pan, cup_radius }
 import ../rules/vector { Vector, point, toward }
-import ./brush { Pen, disc, fill, fill_lit, stroke, upright_at, write }
+import ./brush { Pen, disc, fill, fill_lit, stroke, upright_at, write, write_outlined }
+import ./frame { Frame }
+import ./lettering { order_size }
 
 const flour_radius = cup_radius - 8.0
 
-pub fn draw_cup(pen: Pen, pan: Pan, dough: Int?) {
+pub fn draw_cup(pen: Pen, pan: Pan, dough: Int?, frame: Frame) {
   // The label is the range that makes dough, until it's the amount that did.
   claim before write(_, text, _, _) {
     if dough is some(volume) {
@@ -21,7 +23,11 @@ pub fn draw_cup(pen: Pen, pan: Pan, dough: Int?) {
 
   upright_at(pen, pan.cup, () => {
     draw_china(pen)
-    if dough is some(volume) { draw_dough(pen, volume) } else { draw_flour(pen, pan.order) }
+    if dough is some(volume) {
+      draw_dough(pen, volume, frame)
+    } else {
+      draw_flour(pen, pan.order, frame)
+    }
   })
 }
 
@@ -36,14 +42,14 @@ fn draw_china(pen: Pen) {
   fill(pen, "#246a69")
 }
 
-fn draw_flour(pen: Pen, order: Order) {
+fn draw_flour(pen: Pen, order: Order, frame: Frame) {
   disc(pen, Vector {}, flour_radius)
   fill_lit(pen, flour_radius, "#ffffff", "#f8f2e4", "#d9ccb0")
-  write(pen, order.label(), 14.0, "#4a3420")
+  write_outlined(pen, order.label(), order_size(frame), "#4a3420", "#fffaf0")
 }
 
-fn draw_dough(pen: Pen, volume: Int) {
+fn draw_dough(pen: Pen, volume: Int, frame: Frame) {
   disc(pen, Vector {}, flour_radius + 1.0)
   fill_lit(pen, flour_radius, "#fff3cf", "#f3cf86", "#b9823a")
-  write(pen, "{volume}", 22.0, "#6b4212")
+  write_outlined(pen, "{volume}", frame.legible(22.0), "#6b4212", "#f8dfa6")
 }

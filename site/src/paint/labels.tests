@@ -4,10 +4,13 @@ import ../helpers {
   Screen, attempts, choose_dish, desktop, open_on, picture_in, play, sideways, upright,
 }
 import ../rules/drop { Drop }
+import ../rules/griddle { Griddle }
 import ../rules/menu
 import ../rules/shot { Shot }
 import ../rules/vector { Vector, point }
+import ./frame { Frame }
 import ./heat_map { Color }
+import ./tag { tag_box }
 
 with test_tabs
 
@@ -30,30 +33,28 @@ const scan_rows = 23
 // Where a character has ink, a column at a time.
 type Glyph = List<List<Bool>>
 
-const white = Color { red: 255, green: 255, blue: 255 }
+data Print { ink: Color, edge: Color }
 
-// Those of a drop's number, of the flour's range, and of dough's amount.
-const inks = [
-  Color { red: 11, green: 47, blue: 74 },
-  Color { red: 74, green: 52, blue: 32 },
-  Color { red: 107, green: 66, blue: 18 },
-]
+fn rgb(red: u8, green: u8, blue: u8) -> Color { Color { red, green, blue } }
 
-// Whether this is one of the inks, white, or between the two. No metal or water is.
-fn is_print(color: Color) -> Bool {
-  inks.any(ink => {
-    share = F64(Int(color.green) - ink.green) / F64(white.green - ink.green)
-    share > -0.02
-      and [(color.red, ink.red), (color.blue, ink.blue)].all(
-        ((seen, dark)) => F64(seen).is_near(F64(dark) + share * F64(255 - dark), 4.0)
-      )
-  })
+const on_drop = Print { ink: rgb(11, 47, 74), edge: rgb(191, 232, 255) }
+const on_tag = Print { ..on_drop, edge: rgb(255, 243, 220) }
+const on_flour = Print { ink: rgb(74, 52, 32), edge: rgb(255, 250, 240) }
+const on_dough = Print { ink: rgb(107, 66, 18), edge: rgb(248, 223, 166) }
+
+// Whether this is the ink, its pale edge, or a blend of the two. No metal is.
+fn Print.has(self, color: Color) -> Bool {
+  share = F64(Int(color.green) - @ink.green) / F64(@edge.green - @ink.green)
+  share > -0.02
+    and [(color.red, @ink.red, @edge.red), (color.blue, @ink.blue, @edge.blue)].all(
+      ((seen, dark, pale)) => F64(seen).is_near(F64(dark) + share * F64(pale - dark), 4.0)
+    )
 }
 
 // Reads about this many `characters` that are upright on the screen, and centered on a place. They
-// have to be in type of at least this `size`, and at least 11 CSS pixels. All their ink has to be
-// edged with white, so that it would stand out on any metal.
-fn text_at(tab: BrowserTab, place: Vector, size: F64, characters: Int) -> Text {
+// have to be in type of at least this `size`, and at least 11 CSS pixels. All their ink has to
+// have a pale edge, so that it would stand out on any metal.
+fn text_at(tab: BrowserTab, place: Vector, size: F64, characters: Int, print: Print) -> Text {
   picture = picture_in(tab)
   step = max(size * picture.scale(), 11.0 * picture.width / picture.box.width) / 24.0
   steps = 17 * characters / 2 + 4
@@ -64,9 +65,11 @@ fn text_at(tab: BrowserTab, place: Vector, size: F64, characters: Int) -> Text {
 
   var text = "", glyph = Glyph()
   for x in 0..colors.size {
-    column = colors[x].map(color => color.green < 135 and is_print(color))
+    column = List.filled_by(scan_rows, y => is_ink(colors, x, y, print))
     for y, is_inked in column {
-      if is_inked and not is_edged(colors, x, y) { return "(ink without a white edge)" }
+      if is_inked and around(colors, x, y).count(color => print.has(color)) < 5 {
+        return "(ink without a pale edge)"
+      }
     }
 
     if column.has(true) {
@@ -80,10 +83,18 @@ fn text_at(tab: BrowserTab, place: Vector, size: F64, characters: Int) -> Text {
   text
 }
 
-fn is_edged(colors: [List<Color>], x: Int, y: Int) -> Bool {
-  [(-1, 0), (1, 0), (0, -1), (0, 1)].all(
-    ((right, down)) => colors.get(x + right)?.get(y + down) is some(color) and is_print(color)
+// The color here, and those of the four beside it that were scanned.
+fn around(colors: [List<Color>], x: Int, y: Int) -> List<Color> {
+  [(0, 0), (-1, 0), (1, 0), (0, -1), (0, 1)].filter_map(
+    ((right, down)) => colors.get(x + right)?.get(y + down)
   )
+}
+
+// A drop's shaded rim can have the color of thin ink, but it has no solid ink beside it.
+fn is_ink(colors: [List<Color>], x: Int, y: Int, print: Print) -> Bool {
+  colors[x][y].green < 130
+    and print.has(colors[x][y])
+    and around(colors, x, y).any(color => color.green < print.ink.green + 30 and print.has(color))
 }
 
 fn character_of(glyph: Glyph) -> Text {
@@ -130,12 +141,21 @@ fn holes_in(glyph: Glyph) -> Int {
 fn has_ink(glyph: Glyph, x: Int, y: Int) -> Bool { glyph.get(x)?.get(y) else false }
 
 fn number_on(tab: BrowserTab, drop: Drop) -> Text {
-  text_at(tab, drop.position, max(11.0, 1.05 * drop.radius()), "{drop.volume}".size)
+  text_at(tab, drop.position, max(11.0, 1.05 * drop.radius()), "{drop.volume}".size, on_drop)
 }
 
 fn label_on_cup(tab: BrowserTab, number: Int) -> Text {
   pan = menu.dishes[number - 1].pan
-  text_at(tab, pan.cup, 14.0, pan.order.label().char_count())
+  text_at(tab, pan.cup, 14.0, pan.order.label().char_count(), on_flour)
+}
+
+// The number is a little above the tag's middle.
+fn number_on_tag(tab: BrowserTab, griddle: Griddle) -> Text {
+  canvas = picture_in(tab).box
+  box = tag_box(griddle, Frame { width: canvas.width, height: canvas.height })
+  middle = box.center - point(0, box.half.y * 5.0 / 19.0)
+  place = if canvas.height > canvas.width { point(1000.0 - middle.y, middle.x) } else { middle }
+  text_at(tab, place - point(20, 20), 18.0, 2, on_tag)
 }
 
 fn open_calmly(screen: Screen) -> BrowserTab {
@@ -167,7 +187,7 @@ test "the digits on Full Breakfast's beads stand 8 pixels high on a phone, as in
   for bead in menu.dishes[11].pan.beads {
     middle = picture.pixel_of(bead.position)
     inked_rows = List.filled_by(33, row => F64(row - 16)).count(down => any right in 0..24 {
-      picture.color_at(middle + point(F64(right), down)) == Color { red: 11, green: 47, blue: 74 }
+      picture.color_at(middle + point(F64(right), down)) == on_drop.ink
     })
 
     // The top row and the bottom one may be only partly inked.
@@ -220,7 +240,7 @@ test "the cup keeps its mark after a wrong amount, and shows dough's water until
   play(tab, Shot { size: 40, angle: -16, power: 70 })
   expect label_on_cup(tab, 1) == "10–18"
   play(tab, Shot { size: 23, angle: -16, power: 70 })
-  expect text_at(tab, menu.dishes[0].pan.cup, 22.0, 2) == "17"
+  expect text_at(tab, menu.dishes[0].pan.cup, 22.0, 2, on_dough) == "17"
   tab.click("Reheat")
   wait(100ms)
   expect label_on_cup(tab, 1) == "10–18"
@@ -231,13 +251,12 @@ test "a drop that has come to rest under the dropper still shows its water" {
   choose_dish(tab, 9)
   play(tab, Shot { size: 20, angle: 180, power: 30 })
   expect attempts(tab) == ["1. Size 20 came to rest as 17."]
-  expect text_at(tab, point(140, 350), 18.0, 2) == "17"
+  expect text_at(tab, point(140, 350), 18.0, 2, on_tag) == "17"
 }
 
 test "a resting drop's water can be read, however near the waiting drop it is" {
   set_time_limit(240s)
-  (screen, tag) = each((sharp_desktop, point(140, 350)), (phone, point(90, 300)))
-  tab = open_calmly(screen)
+  tab = open_calmly(each(sharp_desktop, phone, Screen { ..sideways, pixel_ratio: 3.0 }))
   choose_dish(tab, 9)
 
   // These rebound to places from 41 units short of the dropper to 52 beyond it.
@@ -247,7 +266,8 @@ test "a resting drop's water can be read, however near the waiting drop it is" {
     play(tab, shot)
     tab.type("Size", "40")
     wait(100ms)
-    drop = menu.dishes[8].after([shot]).drops[0]
-    expect number_on(tab, drop) == "{drop.volume}" or text_at(tab, tag, 18.0, 2) == "{drop.volume}"
+    griddle = menu.dishes[8].after([shot])
+    drop = griddle.drops[0]
+    expect number_on(tab, drop) == "{drop.volume}" or number_on_tag(tab, griddle) == "{drop.volume}"
   }
 }

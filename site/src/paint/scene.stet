@@ -8,23 +8,26 @@ import ../rules/shot { Shot }
 import ../rules/track { Track }
 import ../rules/griddle { Griddle }
 import ../rules/vector { Vector }
-import ./brush { Pen }
+import ./brush { Pen, write }
 import ./cup
+import ./frame { Frame, life_size }
 import ./guides
 import ./heat_map
 import ./metal
 import ./shoreline { shoreline }
+import ./tag
 import ./water
 
 // The shot that's being lined up, the start of its track, the chef's tracks, and the keys' probe.
 pub data Aiming { shot: Shot, guide: Track, pull: Pull?, hints: [Track], probe: Vector? }
 
-// The aids to aiming go beneath the drops, whose numbers the player needs.
-pub fn draw(pen: Pen, round: Round, aiming: Aiming, seconds: F64) {
+// The aids to aiming go beneath the drops, whose numbers the player needs. The frame is in CSS
+// pixels.
+pub fn draw(pen: Pen, round: Round, aiming: Aiming, seconds: F64, frame: Frame) {
   // The map is made from the round's own heat, and the cup is marked from its own order.
   claim before heat_map.pixels(heat) { identical(heat, round.griddle.heat) }
   claim before shoreline(heat) { identical(heat, round.griddle.heat) }
-  claim before cup.draw_cup(_, pan, dough) {
+  claim before cup.draw_cup(_, pan, dough, _) {
     identical(pan, round.griddle.pan) and dough == round.griddle.dough
   }
 
@@ -37,7 +40,7 @@ pub fn draw(pen: Pen, round: Round, aiming: Aiming, seconds: F64) {
   claim before guides.draw_streak(_, track) { identical(track, round.track) }
 
   // The drops that are drawn are those on the griddle, and the one that's about to be flicked.
-  claim before water.draw_drop(_, drop, contact, _) {
+  claim before water.draw_drop(_, drop, contact, _, _) {
     (contact == :gliding) == (round.griddle.heat.under(drop.position) >= 200)
       and (is_among(drop, round.griddle.drops)
         or (round.griddle.can_flick()
@@ -46,40 +49,41 @@ pub fn draw(pen: Pen, round: Round, aiming: Aiming, seconds: F64) {
   }
 
   claim every drop in round.griddle.drops {
-    any water.draw_drop(_, drawn, _, _) returned _ { identical(drawn, drop) }
+    any water.draw_drop(_, drawn, _, _, _) returned _ { identical(drawn, drop) }
   }
 
   claim water.draw_drop.calls.size
     == round.griddle.drops.size + if round.griddle.can_flick() { 1 } else { 0 }
 
+  // No number is too small to read.
+  claim before write(_, text, size, _) { text == "underneath" or not size < frame.least_size() }
+
   griddle = round.griddle
-  waiting = Drop { id: 0, position: griddle.pan.dropper, volume: aiming.shot.size }
-  draw_pan(pen, griddle, round.track, seconds)
+  draw_pan(pen, griddle, round.track, seconds, frame)
+  if griddle.can_flick() { draw_aids(pen, aiming) }
+  draw_drops(pen, griddle, seconds, frame)
   if griddle.can_flick() {
-    draw_aids(pen, aiming)
-    hidden = griddle.drops.filter(drop => drop.touches(waiting)).sum(drop => drop.volume)
-    if hidden > 0 { water.draw_tag(pen, waiting.position, hidden) }
-  }
-
-  draw_drops(pen, griddle, seconds)
-  if griddle.can_flick() {
-    water.draw_drop(pen, waiting, griddle.contact_of(waiting), seconds)
+    waiting = Drop { id: 0, position: griddle.pan.dropper, volume: aiming.shot.size }
+    water.draw_drop(pen, waiting, griddle.contact_of(waiting), seconds, frame)
+    hidden = tag.hidden_water(griddle, waiting, frame)
+    if hidden > 0 { tag.draw_tag(pen, griddle, hidden, frame) }
   }
 }
 
+// A thumbnail is the whole picture made small, numbers and all.
 pub fn draw_griddle(pen: Pen, griddle: Griddle, seconds: F64) {
-  draw_pan(pen, griddle, Track {}, seconds)
-  draw_drops(pen, griddle, seconds)
+  draw_pan(pen, griddle, Track {}, seconds, life_size)
+  draw_drops(pen, griddle, seconds, life_size)
 }
 
-fn draw_pan(pen: Pen, griddle: Griddle, track: Track, seconds: F64) {
+fn draw_pan(pen: Pen, griddle: Griddle, track: Track, seconds: F64, frame: Frame) {
   metal.draw_heat(pen, griddle.heat)
   for ridges in griddle.pan.ridges { metal.draw_ridges(pen, ridges, seconds) }
   if griddle.is_busy() { guides.draw_streak(pen, track) }
   guides.draw_last_track(pen, track)
   metal.draw_rims(pen, griddle.pan.rims)
   metal.draw_edge(pen)
-  cup.draw_cup(pen, griddle.pan, griddle.dough)
+  cup.draw_cup(pen, griddle.pan, griddle.dough, frame)
   water.draw_dropper(pen, griddle.pan.dropper)
 }
 
@@ -90,8 +94,8 @@ fn draw_aids(pen: Pen, aiming: Aiming) {
   if aiming.pull is some(pull) { guides.draw_pull(pen, pull) }
 }
 
-fn draw_drops(pen: Pen, griddle: Griddle, seconds: F64) {
+fn draw_drops(pen: Pen, griddle: Griddle, seconds: F64, frame: Frame) {
   for drop in griddle.drops {
-    water.draw_drop(pen, drop, griddle.contact_of(drop), seconds)
+    water.draw_drop(pen, drop, griddle.contact_of(drop), seconds, frame)
   }
 }

@@ -4,11 +4,13 @@ import math { tau }
 import ../rules/drop { Drop }
 import ../rules/heat { Contact }
 import ../rules/vector { Vector, point, toward }
-import ./brush { Pen, at, disc, fill, fill_lit, stroke, upright_at, write }
+import ./brush { Pen, at, disc, fill, fill_lit, stroke, upright_at, write, write_outlined }
+import ./frame { Frame }
+import ./lettering { number_size }
 
 const outline_points = 36
 
-pub fn draw_drop(pen: Pen, drop: Drop, contact: Contact, seconds: F64) {
+pub fn draw_drop(pen: Pen, drop: Drop, contact: Contact, seconds: F64, frame: Frame) {
   claim before write(_, text, _, _) { text == "{drop.volume}" }
   claim before upright_at(_, origin, _) { identical(origin, drop.position) }
   claim write.calls.size == 1
@@ -28,7 +30,7 @@ pub fn draw_drop(pen: Pen, drop: Drop, contact: Contact, seconds: F64) {
   upright_at(
     pen,
     drop.position,
-    () => write(pen, "{drop.volume}", max(11.0, radius * 1.05), "#0b2f4a"),
+    () => write_outlined(pen, "{drop.volume}", number_size(drop, frame), "#0b2f4a", "#bfe8ff"),
   )
 }
 
@@ -63,22 +65,14 @@ fn trace_outline(pen: Pen, drop: Drop, contact: Contact, seconds: F64) {
   pen.close_path()
 }
 
+// How far the outline of a drop that's standing still can get from its middle.
+pub fn reach_of(drop: Drop, contact: Contact) -> F64 {
+  drop.radius() * if contact == :gliding { 1.06 } else { 1.24 }
+}
+
 // The mark that drops are flicked from.
 pub fn draw_dropper(pen: Pen, position: Vector) {
   disc(pen, position, 29.0)
   stroke(pen, "rgb(50 8 0 / 0.45)", 5.0)
   stroke(pen, "#fff3dc", 2.0)
-}
-
-// A tag below the dropper, for resting water that the waiting drop hides.
-pub fn draw_tag(pen: Pen, dropper: Vector, volume: Int) {
-  claim any write(_, text, _, _) returned _ { text == "{volume}" }
-
-  upright_at(pen, dropper, () => {
-    pen.begin_path()
-    pen.round_rect(-42, 36, 84, 38, 8)
-    fill(pen, "#fff3dc")
-    at(pen, point(0, 50), () => write(pen, "{volume}", 18.0, "#0b2f4a"))
-    at(pen, point(0, 66), () => write(pen, "underneath", 11.0, "#0b2f4a"))
-  })
 }
