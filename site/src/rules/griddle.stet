@@ -278,20 +278,18 @@ fn Griddle.advance_drops(edit self) -> News {
     invariant left.sum(drop => drop.volume) + steam == @drops[..index].sum(drop => drop.volume)
     invariant steam >= 0
     invariant left.sum(life_of) + index <= @drops[..index].sum(life_of)
-    invariant every later in 0..left.size {
-      every earlier in 0..later { left[earlier].id < left[later].id }
-    }
 
     invariant every drop in left {
       every later in index..@drops.size { drop.id < @drops[later].id }
     }
 
     invariant every drop in left { drop.volume > 0 and has_not_grown(drop, @drops) }
-    invariant every cell: Cell {
+
+    // The steps so far were all taken over the same heat, and have only added to what's owed.
+    invariant are_steps_of(news.steps, @drops[..index], @heat, @pan) and every cell: Cell {
       @owed.of(cell) == old @owed.of(cell) + chill_from_steps(news.steps, cell)
     }
 
-    invariant are_steps_of(news.steps, @drops[..index], @heat, @pan)
     invariant every drop in left { is_result_of(drop, news.steps) }
     invariant every step in news.steps { step.after.volume == 0 or is_among(step.after, left) }
 
