@@ -3,7 +3,7 @@ import ./paint/steam { Air }
 import ./rules/drop { Drop }
 import ./rules/griddle { Griddle }
 import ./rules/news { Merge, News }
-import ./rules/pan { Pan }
+import ./rules/pan { Cup }
 import ./sound
 
 // A drop that's following a curved rim presses on it more softly than this.
@@ -31,7 +31,7 @@ pub fn show(news: News, griddle: Griddle) {
   }
 
   if news.merge is some(merge) { show_merge(merge) }
-  if news.served is some(drop) { show_serving(drop, griddle.pan) }
+  for serving in news.served { show_serving(serving.drop, griddle.pan.cups[serving.cup]) }
 }
 
 fn show_merge(merge: Merge) {
@@ -40,9 +40,9 @@ fn show_merge(merge: Merge) {
   sound.note(240.0, 620.0, loudness: 0.25)
 }
 
-fn show_serving(drop: Drop, pan: Pan) {
-  verdict = pan.order.judge(drop.volume)
-  @air.say(verdict.cry, pan.cup)
-  @air.throw_flour(pan.cup, if verdict == :dough { 60 } else { 12 })
+fn show_serving(drop: Drop, cup: Cup) {
+  verdict = cup.order.judge(drop.volume)
+  @air.say(verdict.cry, cup.position)
+  @air.throw_flour(cup.position, if verdict == :dough { 60 } else { 12 })
   if verdict == :dough { sound.fanfare() } else { sound.note(260.0, 140.0, seconds: 0.35) }
 }

@@ -86,7 +86,7 @@ task play {
 fn tick() {
   news = current.tick()
   effects.show(news, current.round.griddle)
-  if news.served is not none and @review is some(review) {
+  if not news.served.is_empty() and @review is some(review) {
     progress.record(current.round.dish, review.stars())
   }
 }

@@ -44,7 +44,7 @@ fn Model.uncovered(self, places: [Vector]) -> List<Vector> {
   places.filter(place => {
     (across, down) = ((place.x - 480.0).abs(), (place.y - 300.0).abs())
     point(max(0.0, across - 410.0), max(0.0, down - 230.0)).length() < 58.0
-      and place.distance_to(pan.cup) > 54.0
+      and pan.cups.all(cup => place.distance_to(cup.position) > 54.0)
       and place.distance_to(pan.dropper) > 34.0
       and pan.rims.all(rim => rim.distance_to(place) > 14.0)
       and not pan.ridges.any(
@@ -123,7 +123,7 @@ test "every dish shows its own fresh heat, and then what a miss has left of it" 
     miss = Shot { ..dish.recipe[0], size: if dish.recipe[0].size > 24 { 16 } else { 40 } }
     play(tab, miss)
     model.play(miss)
-    expect model.round.griddle.dough is none
+    expect model.round.griddle.is_open(0)
     expect_on_show(tab, model)
   }
 }

@@ -98,7 +98,10 @@ test "the newcomer's note is clear of the cup, the dropper and the beads on ever
   for index, dish in menu.dishes {
     choose_dish(tab, index + 1)
     (canvas, note) = (tab.bounding_box(css("canvas")), tab.bounding_box(css(".coach")))
-    expect not note.overlaps(box_round(canvas, dish.pan.cup, cup_radius))
+    for cup in dish.pan.cups {
+      expect not note.overlaps(box_round(canvas, cup.position, cup_radius))
+    }
+
     expect not note.overlaps(box_round(canvas, dish.pan.dropper, 30.0))
     for bead in dish.pan.beads {
       expect not note.overlaps(box_round(canvas, bead.position, radius_of(bead.volume)))

@@ -4,7 +4,7 @@ import ./current
 import ./game
 import ./progress
 import ./rules/menu
-import ./rules/pan { Order }
+import ./rules/pan { Order, Pan }
 import ./rules/round { Attempt }
 import ./rules/shot { largest_size }
 import ./stars { StarRow }
@@ -27,11 +27,11 @@ pub view Ticket() {
     <p class="tip">{dish.tip}</p>
     <p class="order">
       "The flour needs "
-      <b>"{dish.pan.order.least()} to {dish.pan.order.most()}"</b>
+      <b>"{dish.pan.cups[0].order.least()} to {dish.pan.cups[0].order.most()}"</b>
       " units, ideally "
-      <b>"{dish.pan.order.ideal}"</b> "."
+      <b>"{dish.pan.cups[0].order.ideal}"</b> "."
     </p>
-    <Gauge order={dish.pan.order} water={water_in_play()}/>
+    <Gauge order={dish.pan.cups[0].order} water={water_in_play()}/>
     <Attempts/>
   </section>
 }
@@ -42,7 +42,7 @@ pub view Stub() {
 
   <section class="stub" aria-label="The rest of the order">
     <p class="tip">{dish.tip}</p>
-    <Gauge order={dish.pan.order} water={water_in_play()}/>
+    <Gauge order={dish.pan.cups[0].order} water={water_in_play()}/>
     if attempts.size > 1 {
       <ol aria-label="Earlier flicks"><AttemptRows end={attempts.size - 1}/></ol>
     }
@@ -51,7 +51,7 @@ pub view Stub() {
 
 fn water_in_play() -> Int {
   if game.can_flick { return aim.shot.size }
-  current.round.griddle.dough else current.round.flicked_drop()?.volume else 0
+  current.round.griddle.doughs[0] else current.round.flicked_drop()?.volume else 0
 }
 
 view Gauge(order: Order, water: Int) {
@@ -85,16 +85,16 @@ view AttemptRows(end: Int) {
   attempts = current.round.attempts
 
   for index in max(0, attempts.size - attempts_shown)..end {
-    <li><b>"{index + 1}."</b> " {describe(attempts[index], current.round.dish.pan.order)}"</li>
+    <li><b>"{index + 1}."</b> " {describe(attempts[index], current.round.dish.pan)}"</li>
   }
 }
 
-fn describe(attempt: Attempt, order: Order) -> Text {
+fn describe(attempt: Attempt, pan: Pan) -> Text {
   ending = match attempt.ending {
     :under_way => "is under way…"
     :boiled_away => "boiled away."
     :at_rest(volume) => "came to rest as {volume}."
-    :in_cup(volume) => "arrived as {volume}. {order.judge(volume).cry}"
+    :in_cup(cup, volume) => "arrived as {volume}. {pan.cups[cup].order.judge(volume).cry}"
   }
 
   "Size {attempt.shot.size} {ending}"

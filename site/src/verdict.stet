@@ -27,7 +27,7 @@ pub view Verdict(review: Review) {
       <ul>
         <Goal is_met={true}>"Make dough"</Goal>
         <Goal is_met={review.is_on_par}>"Take no more than {dish.par().with_noun("flick")}"</Goal>
-        <Goal is_met={review.is_exact}>"Arrive with exactly {dish.pan.order.ideal}"</Goal>
+        <Goal is_met={review.is_exact}>"Arrive with exactly {dish.pan.cups[0].order.ideal}"</Goal>
       </ul>
       <div class="row">
         <button on.click={game.reheat()}>"Cook it again"</button>

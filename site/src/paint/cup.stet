@@ -1,6 +1,6 @@
 // Draws the cup of flour, marked with the water that it needs.
 import browser
-import ../rules/pan { Order, Pan, cup_radius }
+import ../rules/pan { Cup, Order, cup_radius }
 import ../rules/vector { Vector, point, toward }
 import ./brush { Pen, disc, fill, fill_lit, stroke, upright_at, write, write_outlined }
 import ./frame { Frame }
@@ -8,25 +8,25 @@ import ./lettering { order_size }
 
 const flour_radius = cup_radius - 8.0
 
-pub fn draw_cup(pen: Pen, pan: Pan, dough: Int?, frame: Frame) {
+pub fn draw_cup(pen: Pen, cup: Cup, dough: Int?, frame: Frame) {
   // The label is the range that makes dough, until it's the amount that did.
   claim before write(_, text, _, _) {
     if dough is some(volume) {
       text == "{volume}"
     } else {
-      text == "{pan.order.ideal - pan.order.leeway}–{pan.order.ideal + pan.order.leeway}"
+      text == "{cup.order.ideal - cup.order.leeway}–{cup.order.ideal + cup.order.leeway}"
     }
   }
 
-  claim before upright_at(_, origin, _) { identical(origin, pan.cup) }
+  claim before upright_at(_, origin, _) { identical(origin, cup.position) }
   claim write.calls.size == 1
 
-  upright_at(pen, pan.cup, () => {
+  upright_at(pen, cup.position, () => {
     draw_china(pen)
     if dough is some(volume) {
       draw_dough(pen, volume, frame)
     } else {
-      draw_flour(pen, pan.order, frame)
+      draw_flour(pen, cup.order, frame)
     }
   })
 }

@@ -145,8 +145,8 @@ fn number_on(tab: BrowserTab, drop: Drop) -> Text {
 }
 
 fn label_on_cup(tab: BrowserTab, number: Int) -> Text {
-  pan = menu.dishes[number - 1].pan
-  text_at(tab, pan.cup, 14.0, pan.order.label().char_count(), on_flour)
+  cup = menu.dishes[number - 1].pan.cups[0]
+  text_at(tab, cup.position, 14.0, cup.order.label().char_count(), on_flour)
 }
 
 // The number is a little above the tag's middle.
@@ -240,7 +240,7 @@ test "the cup keeps its mark after a wrong amount, and shows dough's water until
   play(tab, Shot { size: 40, angle: -16, power: 70 })
   expect label_on_cup(tab, 1) == "10–18"
   play(tab, Shot { size: 23, angle: -16, power: 70 })
-  expect text_at(tab, menu.dishes[0].pan.cup, 22.0, 2, on_dough) == "17"
+  expect text_at(tab, menu.dishes[0].pan.cups[0].position, 22.0, 2, on_dough) == "17"
   tab.click("Reheat")
   wait(100ms)
   expect label_on_cup(tab, 1) == "10–18"

@@ -1,6 +1,6 @@
 // How large the numbers on the griddle are set, and the room that they take on the screen.
 import ../rules/drop { Drop }
-import ../rules/pan { Pan }
+import ../rules/pan { Cup }
 import ../rules/vector { Vector, point }
 import ./brush { outline_width }
 import ./frame { Frame }
@@ -61,6 +61,6 @@ pub fn number_box(drop: Drop, frame: Frame) -> Box {
 
 pub fn order_size(frame: Frame) -> F64 { frame.legible(14.0) }
 
-pub fn order_box(pan: Pan, frame: Frame) -> Box {
-  box_round(pan.order.label(), order_size(frame), pan.cup, frame)
+pub fn order_box(cup: Cup, frame: Frame) -> Box {
+  box_round(cup.order.label(), order_size(frame), cup.position, frame)
 }

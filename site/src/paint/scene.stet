@@ -24,11 +24,13 @@ pub data Aiming { shot: Shot, guide: Track, pull: Pull?, hints: [Track], probe: 
 // The aids to aiming go beneath the drops, whose numbers the player needs. The frame is in CSS
 // pixels.
 pub fn draw(pen: Pen, round: Round, aiming: Aiming, seconds: F64, frame: Frame) {
-  // The map is made from the round's own heat, and the cup is marked from its own order.
+  // The map is made from the round's own heat, and each cup is marked from its own order.
   claim before heat_map.pixels(heat) { identical(heat, round.griddle.heat) }
   claim before shoreline(heat) { identical(heat, round.griddle.heat) }
-  claim before cup.draw_cup(_, pan, dough, _) {
-    identical(pan, round.griddle.pan) and dough == round.griddle.dough
+  claim before cup.draw_cup(_, drawn, dough, _) {
+    any index, own in round.griddle.pan.cups {
+      identical(drawn, own) and dough == round.griddle.doughs[index]
+    }
   }
 
   // Every frame makes them anew, so none can show an earlier frame's.
@@ -83,7 +85,7 @@ fn draw_pan(pen: Pen, griddle: Griddle, track: Track, seconds: F64, frame: Frame
   guides.draw_last_track(pen, track)
   metal.draw_rims(pen, griddle.pan.rims)
   metal.draw_edge(pen)
-  cup.draw_cup(pen, griddle.pan, griddle.dough, frame)
+  for index, dough in griddle.doughs { cup.draw_cup(pen, griddle.pan.cups[index], dough, frame) }
   water.draw_dropper(pen, griddle.pan.dropper)
 }
 

@@ -30,10 +30,9 @@ pub fn hidden_water(griddle: Griddle, waiting: Drop, frame: Frame) -> Int {
 pub fn tag_box(griddle: Griddle, frame: Frame) -> Box {
   dropper = frame.to_upright(griddle.pan.dropper)
   half = half_of_tag * (frame.legible(usual_size) / usual_size)
-  taken = griddle.drops.map(drop => number_box(drop, frame)) + [
-    Box { center: dropper, half: point(dropper_room, dropper_room) },
-    order_box(griddle.pan, frame),
-  ]
+  taken = griddle.drops.map(drop => number_box(drop, frame))
+    + [Box { center: dropper, half: point(dropper_room, dropper_room) }]
+    + griddle.pan.cups.map(cup => order_box(cup, frame))
   Box { center: dropper + point(0, dropper_room + half.y), half }.clear_of(taken, frame)
 }
 

@@ -3,7 +3,7 @@ import ./griddle { Griddle }
 import ./pan { Pan }
 import ./shot { Shot }
 
-// The recipe is the chef's own solution, which makes dough with the ideal amount of water.
+// The recipe is the chef's own solution, which gives every cup its ideal amount of water.
 pub data Dish { name: Text, tip: Text, pan: Pan, recipe: List<Shot> }
 
 // How many flicks the dish should take.

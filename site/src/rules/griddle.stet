@@ -1,13 +1,14 @@
-// A griddle in play: its heat, the drops on it, and what has reached the cup.
+// A griddle in play: its heat, the drops on it, and what has reached the cups.
 import ./burner
 import ./cooling { Cooling, is_covered, is_covering }
 import ./drop { Drop, Volume, doses_left, doses_per_unit }
 import ./heat { Cell, Contact, Heat, cell_under, contact_at }
 import ./news {
-  Merge, News, are_apart, are_steps_of, chill_from, chill_from_merge, has_not_grown, is_among,
-  is_ended_by, is_made_by, is_part_of, is_passed, is_result_of, is_whole_of,
+  Merge, News, Serving, are_apart, are_separate, are_steps_of, chill_from, chill_from_merge,
+  has_not_grown, is_among, is_ended_by, is_made_by, is_part_of, is_passed, is_result_of, is_served,
+  is_serving_to, is_whole_of,
 }
-import ./pan { Pan }
+import ./pan { Cup, Pan }
 import ./shot { Shot }
 import ./step { Step, advance, chill_from_steps }
 import ./vector { Vector }
@@ -19,32 +20,41 @@ pub type Griddle {
   owed: Cooling = Cooling(),
   pub readonly drops: List<Drop> = [],
   pub readonly flicks: Int = 0,
-  // The water that made dough, once some has.
-  pub readonly dough: Volume? = none,
+  // For each cup, the water that made its dough. A cup is open until some has.
+  pub readonly doughs: List<Volume?>,
   next_id: Int = 0,
   poured: Int = 0,
   steamed: Int = 0,
   served: Int = 0,
 }
-  // Every unit that was poured is in a drop, in the air or in the cup.
+  // Every unit that was poured is in a drop, in the air or in a cup.
   claim @poured == @drops.sum(drop => drop.volume) + @steamed + @served
   claim every drop in @drops { drop.volume > 0 and drop.id < @next_id }
   claim every later in 0..@drops.size {
     every earlier in 0..later { @drops[earlier].id < @drops[later].id }
   }
-  claim if @dough is some(volume) { @pan.order.judge(volume) == :dough }
+  claim @doughs.size == @pan.cups.size
+  claim every cup, dough in @doughs {
+    if dough is some(volume) { @pan.cups[cup].order.judge(volume) == :dough }
+  }
   // Only ticks change the heat or what it's owed, or make dough, whatever methods are added later.
   claim every pub method except [tick, play_out] {
-    identical(@heat, old @heat) and identical(@owed, old @owed) and @dough == old @dough
+    identical(@heat, old @heat) and identical(@owed, old @owed) and @doughs == old @doughs
   }
 
 pub fn Griddle.new(pan: Pan) -> Griddle {
   claim identical(result.heat, burner.heat_from(pan.burners))
   claim every cell: Cell { result.owed.of(cell) == 0 }
-  claim identical(result.pan, pan) and result.flicks == 0 and result.dough is none
+  claim identical(result.pan, pan) and result.flicks == 0
+  claim every dough in result.doughs { dough is none }
   claim result.drops.map(drop => drop.volume) == pan.beads.map(bead => bead.volume)
 
-  var griddle = Griddle { pan, heat: burner.heat_from(pan.burners) }
+  var griddle = Griddle {
+    pan,
+    heat: burner.heat_from(pan.burners),
+    doughs: List.filled(pan.cups.size, none),
+  }
+
   for bead in pan.beads { griddle.pour(bead.volume, bead.position, Vector {}) }
   griddle
 }
@@ -59,31 +69,50 @@ fn Griddle.pour(edit self, volume: Volume, position: Vector, velocity: Vector) {
 
 pub fn Griddle.contact_of(self, drop: Drop) -> Contact { contact_at(@heat.under(drop.position)) }
 
+pub fn Griddle.is_open(self, cup: Int) -> Bool { @doughs[cup] is none }
+
+pub fn Griddle.is_won(self) -> Bool {
+  claim result == every cup in 0..@pan.cups.size { @doughs[cup] is not none }
+
+  @doughs.all(dough => dough is not none)
+}
+
+// Whether every cup has made dough with its ideal amount.
+pub fn Griddle.is_ideal(self) -> Bool {
+  every index, cup in @pan.cups { @doughs[index] == cup.order.ideal }
+}
+
+fn Griddle.is_in_open_cup(self, position: Vector) -> Bool {
+  any index, cup in @pan.cups { @is_open(index) and cup.holds(position) }
+}
+
 // Time stands still between shots, so a drop that comes to rest on its steam waits for the next.
 pub fn Griddle.is_busy(self) -> Bool {
-  // Short of dough, a shot is over just when no drop is moving, sizzling, on ridges, in the cup or
-  // touching another.
+  // Short of the last cup's dough, a shot is over just when no drop is moving, sizzling, on ridges,
+  // in an open cup or touching another.
   claim result
-    == (@dough is none
+    == (not @is_won()
       and not (are_apart(@drops) and every drop in @drops {
         not drop.speed() > 0.0
           and @heat.under(drop.position) >= 200
           and @pan.push_at(drop.position) == Vector {}
-          and not @pan.is_in_cup(drop.position)
+          and every index, cup in @pan.cups {
+            @doughs[index] is not none or not cup.holds(drop.position)
+          }
       }))
 
-  @dough is none and (@drops.any(drop => @is_unsettled(drop)) or touching_pair(@drops) is not none)
+  not @is_won() and (@drops.any(drop => @is_unsettled(drop)) or touching_pair(@drops) is not none)
 }
 
-// A drop can have no speed at all as ridges turn it back, or as a merge leaves it in the cup.
+// A drop can have no speed at all as ridges turn it back, or as a merge leaves it in a cup.
 fn Griddle.is_unsettled(self, drop: Drop) -> Bool {
   drop.speed() > 0.0
     or @contact_of(drop) == :sizzling
     or @pan.push_at(drop.position) != Vector {}
-    or @pan.is_in_cup(drop.position)
+    or @is_in_open_cup(drop.position)
 }
 
-pub fn Griddle.can_flick(self) -> Bool { @dough is none and not @is_busy() }
+pub fn Griddle.can_flick(self) -> Bool { not @is_won() and not @is_busy() }
 
 pub fn Griddle.flick(edit self, shot: Shot) {
   // The shot meets the very temperatures that were there while it was aimed.
@@ -108,6 +137,10 @@ spec fn life_of(drop: Drop) -> Int { doses_left(drop) + doses_per_unit }
 
 // A cell's temperature once all that it's owed has landed.
 spec fn Griddle.cooled(self, cell: Cell) -> Int { max(100, @heat.of(cell) - @owed.of(cell)) }
+
+spec fn dough_from(drop: Drop, cup: Cup) -> Int? {
+  if (drop.volume - cup.order.ideal).abs() <= cup.order.leeway { drop.volume } else { none }
+}
 
 pub fn Griddle.tick(edit self) -> News {
   // Every drop boils and moves by the cell beneath it.
@@ -152,22 +185,38 @@ pub fn Griddle.tick(edit self) -> News {
   claim if not old @is_busy() { identical(self, old self) }
   claim every cell: Cell { @heat.of(cell) <= old @heat.of(cell) }
 
-  // Dough is made just when a drop is in the cup with the right amount of water.
-  claim if result.served is some(drop) {
-    @pan.is_in_cup(drop.position)
+  // A cup takes a drop only while it's open, and makes dough just when that drop is in its own
+  // range.
+  claim every serving in result.served {
+    (cup, drop) = (serving.cup, serving.drop)
+    0 <= cup < @pan.cups.size
+      and old @doughs[cup] is none
+      and @pan.cups[cup].holds(drop.position)
       and has_not_grown(drop, old @drops)
-      and @dough == if @pan.order.judge(drop.volume) == :dough { some(drop.volume) } else { none }
-  } else {
-    @dough == old @dough
+      and @doughs[cup] == dough_from(drop, @pan.cups[cup])
   }
 
-  // The cup takes a drop whenever a step ends in it, and takes it off the griddle.
-  claim (result.served is not none) == any step in result.steps {
-    step.after.volume > 0 and @pan.is_in_cup(step.after.position)
+  claim are_separate(result.served)
+  claim every cup, dough in old @doughs {
+    is_serving_to(cup, result.served) or @doughs[cup] == dough
   }
 
-  claim if result.served is some(served) {
-    is_result_of(served, result.steps) and every drop in @drops { drop.id != served.id }
+  // Dough that has been made is never lost or made again.
+  claim every cup, dough in old @doughs {
+    if dough is not none { @doughs[cup] == dough }
+  }
+
+  // An open cup takes a drop whenever a step ends in it, and takes it off the griddle.
+  claim every step in result.steps {
+    every index, cup in @pan.cups {
+      if old @doughs[index] is none and step.after.volume > 0 and cup.holds(step.after.position) {
+        is_serving_to(index, result.served) or is_served(step.after, result.served)
+      }
+    }
+  }
+
+  claim every serving in result.served {
+    is_result_of(serving.drop, result.steps) and every drop in @drops { drop.id != serving.drop.id }
   }
 
   // Two drops merge whenever any touch, and the one that they make takes the place of both.
@@ -192,7 +241,7 @@ pub fn Griddle.tick(edit self) -> News {
   claim every step in result.steps {
     step.after.volume == 0
       or is_among(step.after, @drops)
-      or identical(result.served, some(step.after))
+      or is_served(step.after, result.served)
       or is_part_of(step.after, result.merge)
   }
 
@@ -207,12 +256,12 @@ pub fn Griddle.tick(edit self) -> News {
   prove old @drops.last()?.id == newest.id
   prove newest.volume == 0 or is_among(newest, @drops)
   prove newest.volume == 0 or @drops.last()?.id == newest.id
-  news.served = @serve()
-  prove newest.volume == 0 or news.served?.id == newest.id or @drops.last()?.id == newest.id
+  news.served = @serve_all()
+  prove newest.volume == 0 or is_served(newest, news.served) or @drops.last()?.id == newest.id
   news.merge = @merge_touching()
   prove is_ended_by(news, newest.id) or any drop in @drops { drop.id == newest.id }
-  prove if news.served is some(served) {
-    every drop in @drops { drop.id != served.id }
+  prove every serving in news.served {
+    every drop in @drops { drop.id != serving.drop.id }
   }
 
   prove if news.merge is some(merge) {
@@ -234,7 +283,7 @@ pub fn ticked(griddle: Griddle) -> (Griddle, News) {
   (next, news)
 }
 
-// However a cell comes to be uncovered, it pays for that, unless the cup took the drop.
+// However a cell comes to be uncovered, it pays for that, unless a cup took the drop.
 pub proof fn uncovering_is_never_free(griddle: Griddle, cell: Cell) {
   spec next = ticked(griddle).0
   spec news = ticked(griddle).1
@@ -242,10 +291,10 @@ pub proof fn uncovering_is_never_free(griddle: Griddle, cell: Cell) {
   require is_covered(cell, griddle.drops) and not is_covered(cell, next.drops)
 
   claim next.cooled(cell) <= max(100, griddle.cooled(cell) - 6)
-    or (news.served is some(drop) and is_covering(drop, cell))
+    or any serving in news.served { is_covering(serving.drop, cell) }
 
   prove any step in news.steps { is_covering(step.before, cell) }
-  prove is_passed(cell, news) or (news.served is some(drop) and is_covering(drop, cell))
+  prove is_passed(cell, news) or any serving in news.served { is_covering(serving.drop, cell) }
 }
 
 // Ticks until nothing moves.
@@ -307,21 +356,21 @@ fn Griddle.advance_drops(edit self) -> News {
   news
 }
 
-// Takes a drop that has reached the cup. After a wrong amount, the cup gets fresh flour.
-fn Griddle.serve(edit self) -> Drop? {
-  claim (result is none) == not old @drops.any(drop => @pan.is_in_cup(drop.position))
-  claim if result is some(served) {
-    is_among(served, old @drops) and every drop in @drops { drop.id != served.id }
+fn Griddle.serve_all(edit self) -> List<Serving> {
+  var servings = List<Serving>()
+  for cup in 0..@pan.cups.size {
+    if @is_open(cup) and @serve(cup) is some(drop) { servings.push(Serving { cup, drop }) }
   }
 
-  claim every drop in @drops { is_among(drop, old @drops) }
-  claim every drop in old @drops { is_among(drop, @drops) or identical(result, some(drop)) }
-  claim @drops.sum(life_of) <= old @drops.sum(life_of)
+  servings
+}
 
-  index = try @drops.find_where(drop => @pan.is_in_cup(drop.position))
+// Takes a drop that has reached this cup. After a wrong amount, the cup gets fresh flour.
+fn Griddle.serve(edit self, cup: Int) -> Drop? {
+  index = try @drops.find_where(drop => @pan.cups[cup].holds(drop.position))
   drop = @drops.remove(index)
   @served += drop.volume
-  if @pan.order.judge(drop.volume) == :dough { @dough = drop.volume }
+  if @pan.cups[cup].order.judge(drop.volume) == :dough { @doughs[cup] = drop.volume }
   drop
 }
 

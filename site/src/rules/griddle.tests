@@ -8,8 +8,7 @@ import ./vector { point, toward }
 // It's hot from the dropper to the cup, and cool along the top and the bottom.
 const lane = Pan {
   dropper: point(100, 300),
-  cup: point(800, 300),
-  order: Order { ideal: 15, leeway: 2 },
+  cups: [Cup { position: point(800, 300), order: Order { ideal: 15, leeway: 2 } }],
   burners: [Burner { curve: line(0, 300, 960, 300), reach: 120 }],
 }
 
@@ -27,12 +26,45 @@ fn straight(size: Int, power: Int) -> Shot { Shot { size, angle: 0, power } }
 
 test "a drop that reaches the cup with the right water makes dough, and that ends the round" {
   griddle = after(lane, [straight(21, 80), straight(30, 80)])
-  expect griddle.dough == 15 and griddle.flicks == 1 and griddle.drops.is_empty()
+  expect griddle.doughs[0] == 15 and griddle.flicks == 1 and griddle.drops.is_empty()
 }
 
 test "too much water or too little makes no dough, and doesn't add up in the cup" {
   griddle = after(lane, [straight(40, 80), straight(13, 80), straight(14, 80)])
-  expect griddle.dough is none and griddle.can_flick() and griddle.served == 34 + 7 + 8
+  expect griddle.is_open(0) and griddle.can_flick() and griddle.served == 34 + 7 + 8
+}
+
+// The lane, with a second cup on the way to its own.
+const two_cups = Pan {
+  ..lane,
+  cups: [Cup { position: point(500, 300), order: Order { ideal: 30, leeway: 1 } }, lane.cups[0]],
+}
+
+test "a cup that has made dough lets the next drop by, and the round goes on until the last cup" {
+  first = after(two_cups, [straight(33, 80)])
+  expect first.doughs == [30, none] and first.can_flick() and not first.is_won()
+  both = after(two_cups, [straight(33, 80), straight(21, 80)])
+  expect both.doughs == [30, 15] and both.is_won() and not both.can_flick()
+}
+
+test "a cup refuses an amount that only another cup wants" {
+  griddle = after(two_cups, [straight(18, 80)])
+  expect griddle.served == 15 and griddle.doughs == [none, none]
+}
+
+test "two cups can each take a drop in the same tick" {
+  beads = two_cups.cups.map(cup => Bead { position: cup.position, volume: cup.order.ideal })
+  var griddle = Griddle(Pan { ..two_cups, beads })
+  expect griddle.tick().served.map(serving => serving.cup) == [0, 1] and griddle.is_ideal()
+}
+
+test "a drop that's still moving when another fills a cup goes on to its own end" {
+  var griddle = Griddle(two_cups)
+  griddle.pour(30, point(480, 300), Vector {})
+  griddle.pour(16, point(600, 300), point(500, 0))
+  expect griddle.tick().served.size == 1 and griddle.is_busy()
+  griddle.play_out()
+  expect griddle.doughs == [30, 15]
 }
 
 test "a drop that strays onto cool metal boils away" {
@@ -61,7 +93,10 @@ fn nudged_beads() -> (List<Bead>, Vector) {
 
 test "a drop that merges its way into the cup as it stops is taken in the same shot" {
   (beads, end) = nudged_beads()
-  griddle = after(Pan { ..lane, beads, cup: end + point(33.9, 0) }, [straight(30, 20)])
+  griddle = after(
+    Pan { ..lane, beads, cups: [Cup { ..lane.cups[0], position: end + point(33.9, 0) }] },
+    [straight(30, 20)],
+  )
   expect griddle.drops.is_empty() and griddle.served == 28 + 39 + 199
 }
 
@@ -106,7 +141,7 @@ fn after_one_tick_on(temperature: Int) -> Drop {
   pan = Pan { ..lane, ridges: [Ridges { left: 0, top: 0, right: 200, bottom: 600, heading: 0 }] }
   others = if temperature < 200 { 300 } else { 120 }
   heat = Heat(at => if at == point(102.5, 302.5) { temperature } else { others })
-  var griddle = Griddle { pan, heat }
+  var griddle = Griddle { ..Griddle(pan), heat }
   griddle.flick(straight(20, 60))
   _ = griddle.tick()
   griddle.drops[0]
@@ -243,7 +278,7 @@ fn Ledger.temperature(self, cell: Cell) -> Int {
 const crowded = Pan {
   ..walled,
   dropper: point(120, 300),
-  cup: point(400, 520),
+  cups: [Cup { ..lane.cups[0], position: point(400, 520) }],
   ridges: [],
   beads: List.filled_by(5, n => Bead {
     position: point(120, 300) + toward(72.0 * F64(n)) * 65.0,

@@ -2,7 +2,7 @@
 import ./burner { Burner }
 import ./curve { arc, line, spot }
 import ./dish { Dish }
-import ./pan { Bead, Order, Pan, Ridges }
+import ./pan { Bead, Cup, Order, Pan, Ridges }
 import ./shot { Shot }
 import ./vector { point }
 
@@ -20,8 +20,7 @@ const thin_crust = Dish {
   tip: "This bridge is barely hot enough, and every passage cools it. Reheat if you wear it through.",
   pan: Pan {
     dropper: point(110, 480),
-    cup: point(850, 130),
-    order: Order { ideal: 30, leeway: 1 },
+    cups: [Cup { position: point(850, 130), order: Order { ideal: 30, leeway: 1 } }],
     burners: [
       Burner { curve: spot(110, 480), reach: 95, peak: 330 },
       Burner { curve: line(150, 461, 810, 149), reach: 36, peak: 214 },
@@ -37,8 +36,7 @@ const just_a_pinch = Dish {
   tip: "Even the smallest drop is too much by the short way. Go the long way, and boil some off.",
   pan: Pan {
     dropper: point(380, 380),
-    cup: point(560, 380),
-    order: Order { ideal: 3, leeway: 1 },
+    cups: [Cup { position: point(560, 380), order: Order { ideal: 3, leeway: 1 } }],
     burners: [
       Burner { curve: line(360, 380, 580, 380), reach: 150, peak: 330 },
       Burner { curve: arc(470, 380, 250, start: 215, sweep: 110), reach: 50, peak: 260 },
@@ -53,8 +51,7 @@ const second_helping = Dish {
   tip: "No beads here, so make your own. Park one drop on hot metal, and hit it with the next.",
   pan: Pan {
     dropper: point(140, 300),
-    cup: point(820, 300),
-    order: Order { ideal: 55, leeway: 3 },
+    cups: [Cup { position: point(820, 300), order: Order { ideal: 55, leeway: 3 } }],
     burners: [
       Burner { curve: spot(170, 300), reach: 160, peak: 320 },
       Burner { curve: spot(440, 300), reach: 70, peak: 240 },
@@ -70,8 +67,7 @@ const cinnamon_swirl = Dish {
   tip: "Ridges can take a drop further than any flick. It's a long way in, so pack plenty of water.",
   pan: Pan {
     dropper: point(130, 530),
-    cup: point(470, 325),
-    order: Order { ideal: 12, leeway: 2 },
+    cups: [Cup { position: point(470, 325), order: Order { ideal: 12, leeway: 2 } }],
     burners: [
       Burner { curve: line(130, 530, 480, 550), reach: 60, peak: 320 },
       Burner { curve: arc(480, 310, 262, start: -90, sweep: 180), reach: 48, peak: 300 },
@@ -99,8 +95,7 @@ const back_burner = Dish {
   tip: "The cup faces the wall. Let the ridges bring the drop back in.",
   pan: Pan {
     dropper: point(130, 300),
-    cup: point(590, 300),
-    order: Order { ideal: 14, leeway: 2 },
+    cups: [Cup { position: point(590, 300), order: Order { ideal: 14, leeway: 2 } }],
     burners: [
       Burner { curve: spot(150, 300), reach: 130, peak: 320 },
       Burner { curve: line(230, 250, 480, 110), reach: 60, peak: 250 },
@@ -118,8 +113,7 @@ const full_breakfast = Dish {
   tip: "Gather every bead on the way round. Each one slows the drop, and the ridges make it up.",
   pan: Pan {
     dropper: point(130, 110),
-    cup: point(190, 505),
-    order: Order { ideal: 45, leeway: 3 },
+    cups: [Cup { position: point(190, 505), order: Order { ideal: 45, leeway: 3 } }],
     burners: [
       Burner { curve: line(130, 110, 680, 105), reach: 75, peak: 320 },
       Burner { curve: arc(680, 300, 195, start: -90, sweep: 180), reach: 80, peak: 300 },

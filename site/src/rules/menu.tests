@@ -5,7 +5,10 @@ import ./shot { Shot }
 test "each dish's recipe makes dough with the ideal amount of water" {
   dish = dishes[each(0..dishes.size)]
   griddle = dish.after(dish.recipe)
-  expect (dish.name, griddle.dough) == (dish.name, some(dish.pan.order.ideal))
+  for index, cup in dish.pan.cups {
+    expect (dish.name, griddle.doughs[index]) == (dish.name, some(cup.order.ideal))
+  }
+
   expect griddle.flicks == dish.par()
 }
 
@@ -19,7 +22,7 @@ test "each dish forgives a hand that's a degree out" {
   dish = dishes[each(0..dishes.size)]
   var shots = copy dish.recipe
   shots[shots.size - 1].angle += each(-1, 1)
-  expect (dish.name, dish.after(shots).dough is not none) == (dish.name, true)
+  expect (dish.name, dish.after(shots).is_won()) == (dish.name, true)
 }
 
 // Stars are saved under the names.

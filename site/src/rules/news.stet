@@ -6,13 +6,16 @@ import ./step { Step, chill_from_steps, is_by_its_temperature, leaves }
 
 pub data Merge { first: Drop, second: Drop }
 
+// A drop, and the index of the cup that took it.
+pub data Serving { cup: Int, drop: Drop }
+
 // What happened in one tick, for the page to show and sound.
 pub data News {
   impact: F64 = 0.0,
   // The drops that lost a unit, including any that lost its last.
   shrunk: List<Drop> = [],
   merge: Merge? = none,
-  served: Drop? = none,
+  served: List<Serving> = [],
   // Each drop's step, from the oldest drop to the newest.
   steps: ProofOnly<List<Step>> = proof_only([]),
 }
@@ -82,8 +85,26 @@ pub spec fn are_apart(drops: [Drop]) -> Bool {
   }
 }
 
-// Whether the drop with this id went into the cup, or boiled dry.
+pub spec fn is_served(drop: Drop, servings: [Serving]) -> Bool {
+  any serving in servings { identical(serving.drop, drop) }
+}
+
+pub spec fn is_serving_to(cup: Int, servings: [Serving]) -> Bool {
+  any serving in servings { serving.cup == cup }
+}
+
+// Whether no cup takes two drops, and no drop goes into two cups.
+pub spec fn are_separate(servings: [Serving]) -> Bool {
+  every later in 0..servings.size {
+    every earlier in 0..later {
+      servings[earlier].cup < servings[later].cup
+        and servings[earlier].drop.id != servings[later].drop.id
+    }
+  }
+}
+
+// Whether the drop with this id went into a cup, or boiled dry.
 pub spec fn is_ended_by(news: News, id: Int?) -> Bool {
-  (news.served is some(drop) and drop.id == id)
+  (any serving in news.served { serving.drop.id == id })
     or any step in news.steps { step.after.id == id and step.after.volume == 0 }
 }

@@ -1,4 +1,4 @@
-// What's fixed to a griddle: its burners, ridges and rims, the dropper and the cup.
+// What's fixed to a griddle: its burners, ridges and rims, the dropper and the cups.
 import ./burner { Burner }
 import ./curve { Curve, arc, line }
 import ./drop { Drop, Volume }
@@ -42,15 +42,19 @@ pub fn Order.judge(self, volume: Volume) -> Verdict {
   if volume < @least() { :too_dry } else if volume > @most() { :too_wet } else { :dough }
 }
 
+pub data Cup { position: Vector, order: Order }
+
+pub fn Cup.holds(self, position: Vector) -> Bool { position.distance_to(@position) < cup_radius }
+
+// A cup is known by its index in `cups`.
 pub data Pan {
   dropper: Vector,
-  cup: Vector,
-  order: Order,
+  cups: List<Cup>,
   burners: List<Burner>,
   ridges: List<Ridges> = [],
   rims: List<Curve> = [],
   beads: List<Bead> = [],
-}
+} where 1 <= cups.size <= 4
 
 // The rim round the whole griddle.
 const outer_rim: List<Curve> = [
@@ -90,5 +94,3 @@ pub fn Pan.turn_at_rims(self, edit drop: Drop) -> F64 {
 
   impact
 }
-
-pub fn Pan.is_in_cup(self, position: Vector) -> Bool { position.distance_to(@cup) < cup_radius }

@@ -9,8 +9,7 @@ expect order.label() == "10–14"
 
 const pan = Pan {
   dropper: point(100, 300),
-  cup: point(800, 300),
-  order,
+  cups: [Cup { position: point(800, 300), order }],
   burners: [],
   ridges: [Ridges { left: 200, top: 100, right: 300, bottom: 150, heading: 90 }],
   rims: [line(500, 0, 500, 200)],
@@ -30,7 +29,7 @@ test "a pan's own rims turn a drop, and so does its edge" {
   }
 }
 
-expect pan.is_in_cup(point(767, 300)) and not pan.is_in_cup(point(766, 300))
+expect pan.cups[0].holds(point(767, 300)) and not pan.cups[0].holds(point(766, 300))
 
 // The cup is round: these are 33.5 and 34.5 from its middle, on a slant.
-expect pan.is_in_cup(point(820.1, 326.8)) and not pan.is_in_cup(point(820.7, 327.6))
+expect pan.cups[0].holds(point(820.1, 326.8)) and not pan.cups[0].holds(point(820.7, 327.6))

@@ -1,4 +1,4 @@
-// One go at a dish, from a fresh griddle until there's dough, with a record of its flicks.
+// One go at a dish, from a fresh griddle until every cup has dough, with a record of its flicks.
 import ./dish { Dish }
 import ./drop { Drop, Volume }
 import ./griddle { Griddle, ticked }
@@ -6,7 +6,11 @@ import ./news { News, is_among, is_ended_by }
 import ./shot { Shot }
 import ./track { Track }
 
-pub type Ending = under_way | in_cup(volume: Volume) | at_rest(volume: Volume) | boiled_away
+pub type Ending =
+  | under_way
+  | in_cup(cup: Int, volume: Volume)
+  | at_rest(volume: Volume)
+  | boiled_away
 
 pub data Attempt { shot: Shot, ending: Ending = :under_way }
 
@@ -40,7 +44,7 @@ spec fn agrees_with(ending: Ending, griddle: Griddle, id: Int?) -> Bool {
     :under_way => true
     :at_rest(volume) => not griddle.is_busy()
       and any drop in griddle.drops { drop.id == id and drop.volume == volume }
-    :in_cup(_) | :boiled_away => every drop in griddle.drops { drop.id != id }
+    :in_cup(_, _) | :boiled_away => every drop in griddle.drops { drop.id != id }
   }
 }
 
@@ -74,7 +78,7 @@ pub fn Round.flicked_drop(self) -> Drop? {
   @griddle.drops.first_where(drop => drop.id == @flicked_id)
 }
 
-// Returns false, and does nothing, if a drop is under way or the dough is made.
+// Returns false, and does nothing, if a drop is under way or every cup is made.
 pub fn Round.flick(edit self, shot: Shot) -> Bool {
   claim result == old @griddle.can_flick()
   claim if not result { identical(self, old self) }
@@ -109,24 +113,27 @@ pub fn Round.tick(edit self) -> News {
         or (index == @attempts.size - 1 and was.ending == :under_way))
   }
 
-  // It arrives just when the cup takes its own drop. Failing that, it ends when the shot does.
+  // It arrives just when a cup takes its own drop. Failing that, it ends when the shot does.
   claim if old @attempts.last()?.ending == :under_way and @attempts.last() is some(latest) {
-    if result.served is some(drop) and drop.id == @flicked_id {
-      latest.ending == :in_cup(drop.volume)
+    if any serving in result.served { serving.drop.id == @flicked_id } {
+      any serving in result.served {
+        serving.drop.id == @flicked_id
+          and latest.ending == :in_cup(serving.cup, serving.drop.volume)
+      }
     } else {
-      latest.ending is not :in_cup(_) and (latest.ending == :under_way) == @griddle.is_busy()
+      latest.ending is not :in_cup(_, _) and (latest.ending == :under_way) == @griddle.is_busy()
     }
   }
 
-  // Its drop can only leave the griddle by the cup or by boiling dry, and never by a merge.
+  // Its drop can only leave the griddle by a cup or by boiling dry, and never by a merge.
   claim if old @flicked_drop() is not none and @flicked_drop() is none {
     is_ended_by(result, @flicked_id)
   }
 
   @track.follow(@griddle, @flicked_id)
   news = @griddle.tick()
-  if news.served is some(drop) and drop.id == @flicked_id {
-    end_latest(edit @attempts, :in_cup(drop.volume))
+  if news.served.first_where(serving => serving.drop.id == @flicked_id) is some(serving) {
+    end_latest(edit @attempts, :in_cup(serving.cup, serving.drop.volume))
   } else if not @griddle.is_busy() {
     ending: Ending = if @flicked_drop() is some(drop) {
       :at_rest(drop.volume)

@@ -1,7 +1,7 @@
 import ./burner { Burner }
 import ./curve { spot }
 import ./menu
-import ./pan { Bead, Order, Pan, Ridges }
+import ./pan { Bead, Cup, Order, Pan, Ridges }
 import ./vector { point }
 
 fn played(shots: [Shot], dish: Dish = menu.dishes[0]) -> Round {
@@ -21,22 +21,21 @@ test "each flick is recorded with how it ended" {
     Shot { size: 40, angle: -16, power: 100 },
   ])
   expect round.attempts.map(attempt => attempt.ending)
-    == [Ending.boiled_away, :at_rest(29), :in_cup(63)]
+    == [Ending.boiled_away, :at_rest(29), :in_cup(0, 63)]
 }
 
 test "a flick that's refused isn't recorded, and an idle tick changes no record" {
   var round = played(menu.dishes[0].recipe)
   expect not round.flick(Shot { size: 10, angle: 0, power: 50 })
   _ = round.tick()
-  expect round.attempts.map(attempt => attempt.ending) == [Ending.in_cup(14)]
+  expect round.attempts.map(attempt => attempt.ending) == [Ending.in_cup(0, 14)]
 }
 
 // As soon as time runs, a post nudges the bead onto ridges, which send it into the cup.
 fn backwash(order: Order) -> Dish {
   pan = Pan {
     dropper: point(300, 300),
-    cup: point(150, 300),
-    order,
+    cups: [Cup { position: point(150, 300), order }],
     burners: [Burner { curve: spot(400, 300), reach: 600 }],
     ridges: [Ridges { left: 400, top: 200, right: 800, bottom: 400, heading: 180 }],
     rims: [spot(815, 300)],
@@ -56,7 +55,7 @@ test "an earlier drop that slides into the cup isn't taken for the latest flick"
 test "a flick that's stopped short by an earlier drop's dough has come to rest" {
   dish = backwash(Order { ideal: 25, leeway: 0 })
   round = played([Shot { size: 40, angle: -45, power: 100 }], dish: dish)
-  expect round.griddle.dough == 25
+  expect round.griddle.doughs[0] == 25
   expect round.attempts.map(attempt => attempt.ending) == [Ending.at_rest(33)]
 }
 
@@ -68,11 +67,11 @@ test "every flick sets a drop moving, so none stays under way for good" {
 
 test "a drop that's turned back glides over its own trail, which was red when it was aimed" {
   (number, shot, ending) = each(
-    (8, Shot { size: 11, angle: -17, power: 61 }, Ending.in_cup(2)),
-    (4, Shot { size: 31, angle: 5, power: 61 }, Ending.in_cup(19)),
+    (8, Shot { size: 11, angle: -17, power: 61 }, Ending.in_cup(0, 2)),
+    (4, Shot { size: 31, angle: 5, power: 61 }, Ending.in_cup(0, 19)),
   )
   round = played([shot], dish: menu.dishes[number - 1])
-  expect round.attempts[0].ending == ending and round.griddle.dough is not none
+  expect round.attempts[0].ending == ending and round.griddle.is_won()
 }
 
 test "a drop that stops on Thin Crust's barely red metal stays there for the next flick" {

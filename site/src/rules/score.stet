@@ -5,7 +5,7 @@ import ./round { Round }
 pub const most_stars = 3
 pub type Stars = Int where 0 <= it <= most_stars
 
-// Dough earns one star, and each of these earns another.
+// Dough in every cup earns one star, and each of these earns another.
 pub data Review { is_on_par: Bool, is_exact: Bool }
 
 pub fn Review.stars(self) -> Stars {
@@ -13,13 +13,16 @@ pub fn Review.stars(self) -> Stars {
 }
 
 pub fn review(round: Round) -> Review? {
-  claim (result is none) == (round.griddle.dough is none)
-
-  volume = try round.griddle.dough
-  Review {
-    is_on_par: round.griddle.flicks <= round.dish.par(),
-    is_exact: volume == round.griddle.pan.order.ideal,
+  spec griddle = round.griddle
+  claim (result is none) == any dough in griddle.doughs { dough is none }
+  claim if result is some(review) {
+    review.is_on_par == (round.attempts.size <= round.dish.recipe.size)
+      and review.is_exact
+        == every index, cup in round.dish.pan.cups { griddle.doughs[index] == cup.order.ideal }
   }
+
+  if not round.griddle.is_won() { return none }
+  Review { is_on_par: round.griddle.flicks <= round.dish.par(), is_exact: round.griddle.is_ideal() }
 }
 
 // It's kept by each dish's name, so that the menu can be put in another order.

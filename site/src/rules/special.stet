@@ -6,7 +6,7 @@ import ./curve { Curve }
 import ./dish { Dish }
 import ./griddle { Griddle }
 import ./heat { height, width }
-import ./pan { Order, Pan, Ridges, cup_radius }
+import ./pan { Cup, Order, Pan, Ridges, cup_radius }
 import ./shot { Shot, angle_of }
 import ./track { Footprint, foresee }
 import ./vector { Vector, point, toward }
@@ -23,7 +23,7 @@ const hot_all_over = Burner { curve: :spot(point(width, height) / 2.0), reach: 2
 
 // Returns none if no draft turns out well.
 pub fn invent(number: Int) -> Dish? {
-  claim if result is some(dish) { dish.after(dish.recipe).dough == dish.pan.order.ideal }
+  claim if result is some(dish) { dish.after(dish.recipe).is_ideal() }
 
   var rng = random.new(number)
   for _ in 0..most_drafts {
@@ -35,7 +35,7 @@ pub fn invent(number: Int) -> Dish? {
       recipe: [shot],
     }
 
-    if is_forgiving(dish) and dish.after(dish.recipe).dough == dish.pan.order.ideal { return dish }
+    if is_forgiving(dish) and dish.after(dish.recipe).is_ideal() { return dish }
   }
 
   none
@@ -43,7 +43,7 @@ pub fn invent(number: Int) -> Dish? {
 
 fn is_forgiving(dish: Dish) -> Bool {
   shot = dish.recipe[0]
-  [-1, 1].all(error => dish.after([Shot { ..shot, angle: shot.angle + error }]).dough is not none)
+  [-1, 1].all(error => dish.after([Shot { ..shot, angle: shot.angle + error }]).is_won())
 }
 
 fn draft(edit rng: Rng) -> (Pan, Shot)? {
@@ -56,9 +56,9 @@ fn draft(edit rng: Rng) -> (Pan, Shot)? {
     footprint => suits_cup(footprint.position, pan, shot)
   )
   route = footprints[..end + 1]
-  pan.cup = route[end].position
+  pan.cups[0].position = route[end].position
   pan.burners = burners_along(route, edit rng)
-  pan.order = Order { ideal: try arriving_volume(pan, shot), leeway: 2 }
+  pan.cups[0].order = Order { ideal: try arriving_volume(pan, shot), leeway: 2 }
   (pan, shot)
 }
 
@@ -94,8 +94,7 @@ fn furnish(edit rng: Rng) -> Pan? {
 
   Pan {
     dropper,
-    cup: nowhere,
-    order: Order { ideal: 1, leeway: 0 },
+    cups: [Cup { position: nowhere, order: Order { ideal: 1, leeway: 0 } }],
     burners: [hot_all_over],
     ridges: [ridges],
     rims,
@@ -151,7 +150,7 @@ fn arriving_volume(pan: Pan, shot: Shot) -> Int? {
   var griddle = Griddle(pan)
   griddle.flick(shot)
   while griddle.is_busy() {
-    if griddle.tick().served is some(drop) and drop.volume >= 5 { return drop.volume }
+    if griddle.tick().served.first()?.drop is some(drop) and drop.volume >= 5 { return drop.volume }
   }
 
   none

@@ -2,7 +2,7 @@ test "a number gives a dish that its recipe solves, with a dropper on hot metal"
   set_time_limit(120s)
   for number in 1..=40 {
     dish = invent(number) else panic("there's no special for {number}")
-    expect dish.after(dish.recipe).dough == dish.pan.order.ideal
+    expect dish.after(dish.recipe).doughs[0] == dish.pan.cups[0].order.ideal
     expect dish.after([]).heat.under(dish.pan.dropper) >= 230
   }
 }

@@ -2,7 +2,7 @@
 import ./burner { Burner }
 import ./curve { arc, line, spot }
 import ./dish { Dish }
-import ./pan { Bead, Order, Pan, Ridges }
+import ./pan { Bead, Cup, Order, Pan, Ridges }
 import ./shot { Shot }
 import ./vector { point }
 
@@ -20,8 +20,7 @@ const first_flick = Dish {
   tip: "Get the drop into the cup of flour. It glides over glowing metal, and shrinks as it goes.",
   pan: Pan {
     dropper: point(150, 400),
-    cup: point(800, 210),
-    order: Order { ideal: 14, leeway: 4 },
+    cups: [Cup { position: point(800, 210), order: Order { ideal: 14, leeway: 4 } }],
     burners: [
       Burner { curve: arc(250, 360, 85), reach: 105, peak: 320 },
       Burner { curve: arc(690, 250, 85), reach: 105, peak: 300 },
@@ -36,8 +35,7 @@ const cold_snap = Dish {
   tip: "On blue metal a drop sizzles away fast. Cross it quickly, with water to spare.",
   pan: Pan {
     dropper: point(130, 220),
-    cup: point(830, 390),
-    order: Order { ideal: 14, leeway: 3 },
+    cups: [Cup { position: point(830, 390), order: Order { ideal: 14, leeway: 3 } }],
     burners: [
       Burner { curve: arc(220, 260, 80), reach: 95, peak: 330 },
       Burner { curve: arc(750, 350, 80), reach: 95, peak: 310 },
@@ -51,8 +49,7 @@ const bank_shot = Dish {
   tip: "Rims turn a drop. Follow the heat, and bounce off the far edge.",
   pan: Pan {
     dropper: point(170, 470),
-    cup: point(770, 440),
-    order: Order { ideal: 16, leeway: 3 },
+    cups: [Cup { position: point(770, 440), order: Order { ideal: 16, leeway: 3 } }],
     burners: [
       Burner { curve: line(170, 470, 480, 40), reach: 95, peak: 315 },
       Burner { curve: line(480, 40, 770, 440), reach: 95, peak: 290 },
@@ -67,8 +64,7 @@ const crinkle_cut = Dish {
   tip: "Ridges push a gliding drop the way that they point. A slow or small drop turns more.",
   pan: Pan {
     dropper: point(140, 470),
-    cup: point(800, 120),
-    order: Order { ideal: 22, leeway: 3 },
+    cups: [Cup { position: point(800, 120), order: Order { ideal: 22, leeway: 3 } }],
     burners: [
       Burner { curve: line(150, 470, 600, 470), reach: 85, peak: 310 },
       Burner { curve: spot(640, 440), reach: 150, peak: 335 },
@@ -85,8 +81,7 @@ const two_peas = Dish {
   tip: "The flour needs more than the dropper holds. Drops that touch merge, and share their speed.",
   pan: Pan {
     dropper: point(140, 170),
-    cup: point(790, 430),
-    order: Order { ideal: 48, leeway: 3 },
+    cups: [Cup { position: point(790, 430), order: Order { ideal: 48, leeway: 3 } }],
     burners: [
       Burner { curve: spot(190, 190), reach: 150, peak: 320 },
       Burner { curve: arc(470, 300, 70), reach: 100, peak: 300 },
@@ -102,8 +97,7 @@ const round_the_wok = Dish {
   tip: "Meet a curved rim at a glance, and it carries the drop round with hardly a bump.",
   pan: Pan {
     dropper: point(330, 130),
-    cup: point(400, 465),
-    order: Order { ideal: 8, leeway: 2 },
+    cups: [Cup { position: point(400, 465), order: Order { ideal: 8, leeway: 2 } }],
     burners: [
       Burner { curve: line(300, 125, 620, 115), reach: 80, peak: 320 },
       Burner { curve: arc(620, 300, 175, start: -90, sweep: 180), reach: 80, peak: 300 },
