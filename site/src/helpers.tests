@@ -115,10 +115,10 @@ pub fn point_on_griddle(tab: BrowserTab, x: F64, y: F64) {
 
 pub fn dials(tab: BrowserTab) -> List<Text> { tab.texts(css(".dial b")) }
 
-// Dishes are numbered from 1, as on their tickets.
+// Dishes are numbered from 1, and the banquets go on from 13.
 pub fn choose_dish(tab: BrowserTab, number: Int) {
   tab.click("Menu")
-  tab.click(css(".dish:nth-child({number})"))
+  tab.click(css(".dish:nth-of-type({number})"))
   wait(200ms)
 }
 

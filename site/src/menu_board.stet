@@ -7,6 +7,7 @@ import ./game
 import ./paint/frame
 import ./paint/scene
 import ./progress
+import ./rules/banquets
 import ./rules/dish { Dish }
 import ./rules/griddle { Griddle }
 import ./rules/menu
@@ -32,7 +33,9 @@ pub view MenuBoard(on.close) {
       </button>
     </header>
     <div class="dishes">
-      for dish in menu.dishes key dish.name { <Card dish={dish} on.choose={choose(dish)}/> }
+      for dish in menu.singles key dish.name { <Card dish={dish} on.choose={choose(dish)}/> }
+      <h3>"Banquets"</h3>
+      for dish in banquets.dishes key dish.name { <Card dish={dish} on.choose={choose(dish)}/> }
     </div>
   </dialog.Dialog>
 }

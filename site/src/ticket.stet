@@ -3,8 +3,9 @@ import ./aim
 import ./current
 import ./game
 import ./progress
+import ./rules/banquets
 import ./rules/menu
-import ./rules/pan { Order, Pan }
+import ./rules/pan { Order, Pan, letter_of }
 import ./rules/round { Attempt }
 import ./rules/shot { largest_size }
 import ./stars { StarRow }
@@ -17,7 +18,7 @@ pub view Ticket() {
   <section class="ticket" aria-label="The order">
     <div class="heading">
       if menu.position_of(dish) is some(index) {
-        <span>"Order {index + 1} of {menu.dishes.size} · Par {dish.par()}"</span>
+        <span>"{place_on_menu(index)} · Par {dish.par()}"</span>
         <StarRow stars={progress.stars_for(dish)}/>
       } else {
         <span>"Off the menu · Par {dish.par()}"</span>
@@ -34,6 +35,11 @@ pub view Ticket() {
     <Gauge order={dish.pan.cups[0].order} water={water_in_play()}/>
     <Attempts/>
   </section>
+}
+
+fn place_on_menu(index: Int) -> Text {
+  if index < menu.singles.size { return "Order {index + 1} of {menu.singles.size}" }
+  "Banquet {index + 1 - menu.singles.size} of {banquets.dishes.size}"
 }
 
 // What a phone's ticket has no room for. It only shows there.
@@ -94,7 +100,10 @@ fn describe(attempt: Attempt, pan: Pan) -> Text {
     :under_way => "is under way…"
     :boiled_away => "boiled away."
     :at_rest(volume) => "came to rest as {volume}."
-    :in_cup(cup, volume) => "arrived as {volume}. {pan.cups[cup].order.judge(volume).cry}"
+    :in_cup(cup, volume) => {
+      place = if pan.is_banquet() { " in {letter_of(cup)}" } else { "" }
+      "arrived{place} as {volume}. {pan.cups[cup].order.judge(volume).cry}"
+    }
   }
 
   "Size {attempt.shot.size} {ending}"

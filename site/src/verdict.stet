@@ -1,4 +1,4 @@
-// The card that's laid on the griddle once there's dough.
+// The card that's laid on the griddle once every cup has dough.
 import icons { Icon }
 import ./current
 import ./game
@@ -21,13 +21,19 @@ pub view Verdict(review: Review) {
 
   if @is_shown {
     dish = current.round.dish
+    (dough, ideal) = if dish.pan.is_banquet() {
+      ("Fill every cup", "Give every cup its ideal")
+    } else {
+      ("Make dough", "Arrive with exactly {dish.pan.cups[0].order.ideal}")
+    }
+
     <section id="verdict" class="verdict" aria-label="Your stars">
       <div class="award"><StarRow stars={review.stars()}/></div>
       <h2>{headline(review)}</h2>
       <ul>
-        <Goal is_met={true}>"Make dough"</Goal>
+        <Goal is_met={true}>{dough}</Goal>
         <Goal is_met={review.is_on_par}>"Take no more than {dish.par().with_noun("flick")}"</Goal>
-        <Goal is_met={review.is_exact}>"Arrive with exactly {dish.pan.cups[0].order.ideal}"</Goal>
+        <Goal is_met={review.is_exact}>{ideal}</Goal>
       </ul>
       <div class="row">
         <button on.click={game.reheat()}>"Cook it again"</button>

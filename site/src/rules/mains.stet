@@ -15,7 +15,7 @@ pub const dishes: List<Dish> = [
   full_breakfast,
 ]
 
-const thin_crust = Dish {
+pub const thin_crust = Dish {
   name: "Thin Crust",
   tip: "This bridge is barely hot enough, and every passage cools it. Reheat if you wear it through.",
   pan: Pan {

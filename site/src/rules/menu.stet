@@ -1,9 +1,11 @@
 // The dishes, in the order that they're served.
+import ./banquets
 import ./dish { Dish }
 import ./mains
 import ./starters
 
-pub const dishes: List<Dish> = starters.dishes + mains.dishes
+pub const singles: List<Dish> = starters.dishes + mains.dishes
+pub const dishes: List<Dish> = singles + banquets.dishes
 
 pub fn position_of(dish: Dish) -> Int? { dishes.find_where(other => other.name == dish.name) }
 

@@ -68,6 +68,10 @@ const outer_rim: List<Curve> = [
   arc(width - corner_radius, corner_radius, corner_radius, start: 270, sweep: 90),
 ]
 
+pub fn letter_of(cup: Int) -> Text { ["A", "B", "C", "D"][cup] }
+
+pub fn Pan.is_banquet(self) -> Bool { @cups.size > 1 }
+
 pub fn Ridges.center(self) -> Vector { point(@left + @right, @top + @bottom) / 2.0 }
 
 fn Ridges.has(self, position: Vector) -> Bool {

@@ -21,5 +21,6 @@ test "a recipe's last track ends at the cup" {
   dish = menu.dishes[each(0..menu.dishes.size)]
   tracks = recipe_tracks(dish)
   end = tracks.last()?.footprints.last() else panic("the recipe has no track")
-  expect tracks.size == dish.par() and end.position.distance_to(dish.pan.cups[0].position) < 55.0
+  expect tracks.size == dish.par()
+    and end.position.distance_to(dish.pan.cups[dish.pan.cups.size - 1].position) < 55.0
 }
