@@ -1,4 +1,5 @@
 // Turns what happens on the griddle into steam and sound.
+import ./paint/cup { Lift }
 import ./paint/steam { Air }
 import ./rules/drop { Drop }
 import ./rules/griddle { Griddle }
@@ -10,11 +11,22 @@ import ./sound
 const least_audible_impact = 60.0
 
 pub var air = Air()
+pub var lifts: List<Lift> = []
 
-pub fn clear() { @air = Air() }
-pub fn drift(seconds: F64) { @air.drift(seconds) }
+pub fn clear() {
+  @air = Air()
+  @lifts = []
+}
+
+pub fn drift(seconds: F64) {
+  @air.drift(seconds)
+  for edit lift in @lifts { lift.age += seconds }
+  @lifts.retain(lift => not lift.is_over())
+}
 
 pub fn show_flick() {
+  // A cup that lingered would seem to be in the new drop's way.
+  @lifts = []
   sound.wake()
   sound.note(420.0, 980.0)
 }
@@ -31,7 +43,10 @@ pub fn show(news: News, griddle: Griddle) {
   }
 
   if news.merge is some(merge) { show_merge(merge) }
-  for serving in news.served { show_serving(serving.drop, griddle.pan.cups[serving.cup]) }
+  for serving in news.served {
+    show_serving(serving.drop, griddle.pan.cups[serving.cup])
+    if not griddle.is_open(serving.cup) { @lifts.push(Lift { cup: serving.cup }) }
+  }
 }
 
 fn show_merge(merge: Merge) {

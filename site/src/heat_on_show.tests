@@ -11,7 +11,7 @@ import ./rules/menu
 import ./rules/round { Round }
 import ./rules/shot { Shot }
 import ./rules/track { foresee }
-import ./rules/vector { Vector, point }
+import ./rules/vector { Vector, point, toward }
 
 with test_tabs
 
@@ -216,4 +216,35 @@ test "nothing else that the player does changes the heat on show, nor does turni
   tab.resize(844, 390, pixel_ratio: 2.0)
   wait(100ms)
   expect_on_show(tab, model)
+}
+
+test "a banquet's cup is lifted off, and leaves a faint ring with the heat on show inside it" {
+  set_time_limit(120s)
+  tab = open_on(desktop)
+  tab.set_reduced_motion(each(false, true))
+  choose_dish(tab, 13)
+  var model = Model(13)
+  (shot, middle) = (model.round.dish.recipe[0], model.round.dish.pan.cups[0].position)
+  play(tab, shot)
+  model.play(shot)
+  wait(2s)
+  expect_on_show(tab, model)
+
+  (picture, heat) = (picture_in(tab), model.round.griddle.heat)
+  for place in [middle, middle + point(10, -5), middle + point(-8, 6)] {
+    expect looks_like(
+      picture.color_at(picture.pixel_of(place)),
+      blended(heat, picture.snapped(place)),
+    )
+  }
+
+  ring = List.filled_by(
+    24,
+    step => picture.color_at(picture.pixel_of(middle + toward(F64(step)) * 34.0)),
+  )
+  expect ring.any(color => color.blue > 110) and ring.all(color => color.blue < 200)
+
+  tab.click("Reheat")
+  wait(100ms)
+  expect picture.color_at(picture.pixel_of(middle + point(-16, -12))).blue > 220
 }

@@ -5,6 +5,7 @@ import ./current
 import ./effects
 import ./game
 import ./paint/brush { Pen }
+import ./paint/cup { Lift }
 import ./paint/frame { Frame }
 import ./paint/scene
 import ./probe
@@ -98,7 +99,7 @@ fn animate(canvas: HTMLCanvasElement) {
 
 // For someone who has asked for less motion, only the drops move.
 fn draw(pen: Pen, seconds: F64, on_screen: Frame) {
-  claim before scene.draw(_, round, _, _, _) { identical(round, current.round) }
+  claim before scene.draw(_, round, _, _, _, _) { identical(round, current.round) }
   claim scene.draw called
 
   is_calm = Window.matches_media("(prefers-reduced-motion)")
@@ -110,7 +111,8 @@ fn draw(pen: Pen, seconds: F64, on_screen: Frame) {
     probe: probe.by_keys,
   }
 
-  scene.draw(pen, current.round, aiming, if is_calm { 0.0 } else { seconds }, on_screen)
+  lifts = effects.lifts.map(lift => if is_calm { Lift { cup: lift.cup } } else { lift })
+  scene.draw(pen, current.round, aiming, lifts, if is_calm { 0.0 } else { seconds }, on_screen)
   if not is_calm { effects.air.draw(pen) }
 }
 

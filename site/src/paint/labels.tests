@@ -6,6 +6,7 @@ import ../helpers {
 import ../rules/drop { Drop }
 import ../rules/griddle { Griddle }
 import ../rules/menu
+import ../rules/pan { Cup }
 import ../rules/shot { Shot }
 import ../rules/vector { Vector, point }
 import ./frame { Frame }
@@ -14,8 +15,10 @@ import ./tag { tag_box }
 
 with test_tabs
 
-// The digits from 0 to 9, each stretched to five squares by seven.
-const digit_shapes: [Str] = [
+// Characters, the holes in each, and their shapes, each stretched to five squares by seven.
+data Alphabet { names: Text, holes: List<Int>, shapes: List<Text> }
+
+const digit_shapes: List<Text> = [
   ".###. ###.. ####. ####. ..##. ##### .#### ##### .###. .###.",
   "##.## .##.. ...## ...## .###. ##... ##... ...## ##.## ##.##",
   "#...# .##.. ...## ...## .#.#. ####. ####. ...#. ##.## ##.##",
@@ -25,7 +28,23 @@ const digit_shapes: [Str] = [
   ".###. ##### ##### ####. ...#. ####. .###. .##.. .###. ####.",
 ]
 
-const digit_holes = [1, 0, 0, 0, 1, 0, 1, 0, 2, 1]
+const letter_shapes: List<Text> = [
+  "..#.. ####. .#### ####.",
+  ".###. ##.## ##... ##.##",
+  ".#.#. ##.## ##... #...#",
+  ".#.#. ####. #.... #...#",
+  ".###. ##.## ##... #...#",
+  "##.## ##.## ##... ##.##",
+  "#...# ####. .#### ####.",
+]
+
+const digits = Alphabet {
+  names: "0123456789",
+  holes: [1, 0, 0, 0, 1, 0, 1, 0, 2, 1],
+  shapes: digit_shapes,
+}
+
+const letters = Alphabet { names: "ABCD", holes: [1, 2, 0, 1], shapes: letter_shapes }
 
 // Text is scanned in steps of a 24th of its size, over this many rows.
 const scan_rows = 23
@@ -33,7 +52,7 @@ const scan_rows = 23
 // Where a character has ink, a column at a time.
 type Glyph = List<List<Bool>>
 
-data Print { ink: Color, edge: Color }
+data Print { ink: Color, edge: Color, alphabet: Alphabet = digits }
 
 fn rgb(red: u8, green: u8, blue: u8) -> Color { Color { red, green, blue } }
 
@@ -75,7 +94,7 @@ fn text_at(tab: BrowserTab, place: Vector, size: F64, characters: Int, print: Pr
     if column.has(true) {
       glyph.push(column)
     } else if not glyph.is_empty() {
-      text.add(character_of(glyph))
+      text.add(character_of(glyph, print.alphabet))
       glyph.clear()
     }
   }
@@ -97,7 +116,7 @@ fn is_ink(colors: [List<Color>], x: Int, y: Int, print: Print) -> Bool {
     and around(colors, x, y).any(color => color.green < print.ink.green + 30 and print.has(color))
 }
 
-fn character_of(glyph: Glyph) -> Text {
+fn character_of(glyph: Glyph, alphabet: Alphabet) -> Text {
   inked = List.filled_by(scan_rows, row => row).filter(row => glyph.any(column => column[row]))
   (top, height) = (inked[0], inked[inked.size - 1] + 1 - inked[0])
   if height <= 5 and glyph.size >= 8 { return "–" }
@@ -108,19 +127,19 @@ fn character_of(glyph: Glyph) -> Text {
   // Each of the 35 squares is tried at nine points, and two thirds of those have to fit.
   holes = holes_in(glyph)
   fits = List
-    .filled_by(10, digit => digit)
-    .filter(digit => digit_holes[digit] == holes)
-    .map(digit => {
+    .filled_by(alphabet.names.size, index => index)
+    .filter(index => alphabet.holes[index] == holes)
+    .map(index => {
       hits = List.filled_by(15 * 21, n => (n % 15, n / 15)).count(((x, y)) => {
         is_inked = glyph[(2 * x + 1) * glyph.size / 30][top + (2 * y + 1) * height / 42]
-        is_inked == (digit_shapes[y / 3][6 * digit + x / 3] == '#')
+        is_inked == (alphabet.shapes[y / 3][6 * index + x / 3] == '#')
       })
 
-      (hits, digit)
+      (hits, index)
     })
 
-  (hits, digit) = fits.max() else return "?"
-  if hits >= 210 { "{digit}" } else { "?" }
+  (hits, index) = fits.max() else return "?"
+  if hits >= 210 { "{Char(alphabet.names[index])}" } else { "?" }
 }
 
 // By Euler's formula, for ink that's all in one piece.
@@ -147,6 +166,15 @@ fn number_on(tab: BrowserTab, drop: Drop) -> Text {
 fn label_on_cup(tab: BrowserTab, number: Int) -> Text {
   cup = menu.dishes[number - 1].pan.cups[0]
   text_at(tab, cup.position, 14.0, cup.order.label().char_count(), on_flour)
+}
+
+// The letter and the range of a banquet's cup, which are on two lines about its middle.
+fn label_on_banquet_cup(tab: BrowserTab, cup: Cup) -> Text {
+  canvas = picture_in(tab).box
+  size = max(14.0, 11.1 * 1000.0 / max(canvas.width, canvas.height))
+  down = (if canvas.height > canvas.width { point(-0.55, 0) } else { point(0, 0.55) }) * size
+  letter = text_at(tab, cup.position - down, 14.0, 1, Print { ..on_flour, alphabet: letters })
+  "{letter} {text_at(tab, cup.position + down, 14.0, 5, on_flour)}"
 }
 
 // The number is a little above the tag's middle.
@@ -270,4 +298,29 @@ test "a resting drop's water can be read, however near the waiting drop it is" {
     drop = griddle.drops[0]
     expect number_on(tab, drop) == "{drop.volume}" or number_on_tag(tab, griddle) == "{drop.volume}"
   }
+}
+
+test "a banquet's open cups show their letters and ranges, even where the chef's line ends" {
+  set_time_limit(120s)
+  tab = open_calmly(each(sharp_desktop, phone))
+  choose_dish(tab, 13)
+  tab.click("Ask the chef")
+  wait(100ms)
+  expect menu.dishes[12].pan.cups.map(cup => label_on_banquet_cup(tab, cup))
+    == ["A 10–14", "B 29–31"]
+}
+
+test "case 5: a cup shows its dough and goes, and a drop that rests in its place can be read" {
+  set_time_limit(120s)
+  tab = open_calmly(each(sharp_desktop, phone))
+  choose_dish(tab, 13)
+  dish = menu.dishes[12]
+  shots = [dish.recipe[0], Shot { size: 20, angle: -23, power: 50 }]
+  play(tab, shots[0])
+  expect text_at(tab, dish.pan.cups[0].position, 22.0, 2, on_dough) == "12"
+
+  play(tab, shots[1])
+  expect attempts(tab).last() == "2. Size 20 came to rest as 13." and not tab.is_disabled("Flick")
+  expect dish.after(shots).drops.map(drop => number_on(tab, drop)) == ["13"]
+  expect label_on_banquet_cup(tab, dish.pan.cups[1]) == "B 29–31"
 }

@@ -1,6 +1,6 @@
 // How large the numbers on the griddle are set, and the room that they take on the screen.
 import ../rules/drop { Drop }
-import ../rules/pan { Cup }
+import ../rules/pan { Pan }
 import ../rules/vector { Vector, point }
 import ./brush { outline_width }
 import ./frame { Frame }
@@ -61,6 +61,11 @@ pub fn number_box(drop: Drop, frame: Frame) -> Box {
 
 pub fn order_size(frame: Frame) -> F64 { frame.legible(14.0) }
 
-pub fn order_box(cup: Cup, frame: Frame) -> Box {
-  box_round(cup.order.label(), order_size(frame), cup.position, frame)
+// In a banquet, a cup's range is this far below its middle, and its letter as far above.
+pub fn label_offset(frame: Frame) -> Vector { point(0.0, 0.55 * order_size(frame)) }
+
+pub fn order_box(pan: Pan, index: Int, frame: Frame) -> Box {
+  cup = pan.cups[index]
+  box = box_round(cup.order.label(), order_size(frame), cup.position, frame)
+  if pan.is_banquet() { Box { ..box, half: box.half + label_offset(frame) } } else { box }
 }

@@ -9,7 +9,7 @@ import ../rules/track { Track }
 import ../rules/griddle { Griddle }
 import ../rules/vector { Vector }
 import ./brush { Pen, write }
-import ./cup
+import ./cup { Lift }
 import ./frame { Frame, life_size }
 import ./guides
 import ./heat_map
@@ -21,9 +21,9 @@ import ./water
 // The shot that's being lined up, the start of its track, the chef's tracks, and the keys' probe.
 pub data Aiming { shot: Shot, guide: Track, pull: Pull?, hints: [Track], probe: Vector? }
 
-// The aids to aiming go beneath the drops, whose numbers the player needs. The frame is in CSS
-// pixels.
-pub fn draw(pen: Pen, round: Round, aiming: Aiming, seconds: F64, frame: Frame) {
+// The aids to aiming go beneath the drops and a banquet's labels, whose numbers the player needs.
+// The frame is in CSS pixels.
+pub fn draw(pen: Pen, round: Round, aiming: Aiming, lifts: [Lift], seconds: F64, frame: Frame) {
   // The map is made from the round's own heat, and each cup is marked from its own order.
   claim before heat_map.pixels(heat) { identical(heat, round.griddle.heat) }
   claim before shoreline(heat) { identical(heat, round.griddle.heat) }
@@ -33,8 +33,19 @@ pub fn draw(pen: Pen, round: Round, aiming: Aiming, seconds: F64, frame: Frame) 
     }
   }
 
+  // A banquet's cup has a label just while it's open.
+  claim before cup.draw_label(_, index, drawn, _) {
+    round.griddle.doughs[index] is none and identical(drawn, round.griddle.pan.cups[index])
+  }
+
+  claim every index, dough in round.griddle.doughs {
+    if round.griddle.pan.is_banquet() and dough is none {
+      any cup.draw_label(_, drawn, _, _) returned _ { drawn == index }
+    }
+  }
+
   // Every frame makes them anew, so none can show an earlier frame's.
-  claim metal.draw_heat called and cup.draw_cup called
+  claim metal.draw_heat called and (round.griddle.pan.is_banquet() or cup.draw_cup called)
   claim heat_map.pixels called and shoreline called
 
   // A shot's path is marked until its cooling lands.
@@ -61,8 +72,9 @@ pub fn draw(pen: Pen, round: Round, aiming: Aiming, seconds: F64, frame: Frame) 
   claim before write(_, text, size, _) { text == "underneath" or not size < frame.least_size() }
 
   griddle = round.griddle
-  draw_pan(pen, griddle, round.track, seconds, frame)
+  draw_pan(pen, griddle, round.track, lifts, seconds, frame)
   if griddle.can_flick() { draw_aids(pen, aiming) }
+  draw_labels(pen, griddle, frame)
   draw_drops(pen, griddle, seconds, frame)
   if griddle.can_flick() {
     waiting = Drop { id: 0, position: griddle.pan.dropper, volume: aiming.shot.size }
@@ -74,19 +86,45 @@ pub fn draw(pen: Pen, round: Round, aiming: Aiming, seconds: F64, frame: Frame) 
 
 // A thumbnail is the whole picture made small, numbers and all.
 pub fn draw_griddle(pen: Pen, griddle: Griddle, seconds: F64) {
-  draw_pan(pen, griddle, Track {}, seconds, life_size)
+  draw_pan(pen, griddle, Track {}, [], seconds, life_size)
+  draw_labels(pen, griddle, life_size)
   draw_drops(pen, griddle, seconds, life_size)
 }
 
-fn draw_pan(pen: Pen, griddle: Griddle, track: Track, seconds: F64, frame: Frame) {
+fn draw_pan(pen: Pen, griddle: Griddle, track: Track, lifts: [Lift], seconds: F64, frame: Frame) {
   metal.draw_heat(pen, griddle.heat)
   for ridges in griddle.pan.ridges { metal.draw_ridges(pen, ridges, seconds) }
   if griddle.is_busy() { guides.draw_streak(pen, track) }
   guides.draw_last_track(pen, track)
   metal.draw_rims(pen, griddle.pan.rims)
   metal.draw_edge(pen)
-  for index, dough in griddle.doughs { cup.draw_cup(pen, griddle.pan.cups[index], dough, frame) }
+  if griddle.pan.is_banquet() {
+    draw_banquet(pen, griddle, lifts, frame)
+  } else {
+    cup.draw_cup(pen, griddle.pan.cups[0], griddle.doughs[0], frame)
+  }
+
   water.draw_dropper(pen, griddle.pan.dropper)
+}
+
+fn draw_banquet(pen: Pen, griddle: Griddle, lifts: [Lift], frame: Frame) {
+  for index, own in griddle.pan.cups {
+    if griddle.doughs[index] is some(dough) {
+      cup.draw_mark(pen, own)
+      if lifts.first_where(lift => lift.cup == index) is some(lift) {
+        cup.draw_lift(pen, own, dough, lift, frame)
+      }
+    } else {
+      cup.draw_open_cup(pen, own)
+    }
+  }
+}
+
+fn draw_labels(pen: Pen, griddle: Griddle, frame: Frame) {
+  if not griddle.pan.is_banquet() { return }
+  for index, own in griddle.pan.cups {
+    if griddle.is_open(index) { cup.draw_label(pen, index, own, frame) }
+  }
 }
 
 fn draw_aids(pen: Pen, aiming: Aiming) {

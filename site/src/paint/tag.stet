@@ -32,7 +32,7 @@ pub fn tag_box(griddle: Griddle, frame: Frame) -> Box {
   half = half_of_tag * (frame.legible(usual_size) / usual_size)
   taken = griddle.drops.map(drop => number_box(drop, frame))
     + [Box { center: dropper, half: point(dropper_room, dropper_room) }]
-    + griddle.pan.cups.map(cup => order_box(cup, frame))
+    + griddle.open_cups().map(cup => order_box(griddle.pan, cup, frame))
   Box { center: dropper + point(0, dropper_room + half.y), half }.clear_of(taken, frame)
 }
 

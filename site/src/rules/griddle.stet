@@ -71,6 +71,14 @@ pub fn Griddle.contact_of(self, drop: Drop) -> Contact { contact_at(@heat.under(
 
 pub fn Griddle.is_open(self, cup: Int) -> Bool { @doughs[cup] is none }
 
+pub fn Griddle.open_cups(self) -> List<Int> {
+  claim every cup: Int {
+    result.has(cup) == (0 <= cup < @pan.cups.size and @doughs[cup] is none)
+  }
+
+  List.filled_by(@doughs.size, cup => cup).filter(cup => @is_open(cup))
+}
+
 pub fn Griddle.is_won(self) -> Bool {
   claim result == every cup in 0..@pan.cups.size { @doughs[cup] is not none }
 
