@@ -24,10 +24,12 @@ pub fn change_size(change: Int) { set_size(@chosen.size + change) }
 pub fn change_power(change: Int) { set_power(@chosen.power + change) }
 pub fn turn(degrees: Int) { set_angle(@chosen.angle + degrees) }
 
-pub fn reset() {
-  @chosen = opening_shot
+pub fn set_shot(next: Shot) {
+  @chosen = next
   @pull = none
 }
+
+pub fn reset() { set_shot(opening_shot) }
 
 // A second finger leaves the first one's pull alone.
 pub fn start_pull(pointer_id: Int, at: Vector) {

@@ -1,6 +1,8 @@
 // A banquet on the page, from the menu to its card of stars.
 import test_tabs { BrowserTab, css, wait }
-import ./helpers { attempts, choose_dish, dials, open_game, play }
+import ./helpers {
+  attempts, choose_dish, desktop, dials, line_up, open_game, open_on, play, upright, wait_for_rest,
+}
 import ./rules/shot { Shot }
 
 with test_tabs
@@ -12,6 +14,10 @@ fn table_for_two() -> BrowserTab {
   tab = open_game()
   choose_dish(tab, 13)
   tab
+}
+
+fn rows(tab: BrowserTab) -> List<Text> {
+  tab.texts(css(".cups tbody tr > *")).chunks(5).map(cells => cells.join(" | ").trim())
 }
 
 test "case 1: only the last cup's dough brings the card, and saves stars" {
@@ -52,4 +58,77 @@ test "the banquets follow Full Breakfast in the menu, under their own heading" {
   tab.click("Menu")
   expect tab.texts(css(".dishes h3, .dishes .name"))[11..]
     == ["Full Breakfast", "Banquets", "Table for Two"]
+}
+
+test "case 6: a cup's row keeps its shot through Reheat, and its button only sets the dials" {
+  set_time_limit(120s)
+  tab = open_on(each(desktop, upright))
+  choose_dish(tab, 13)
+  fresh: List<Text> = ["A | 10–14 | 12 | open |", "B | 29–31 | 30 | open |"]
+  expect rows(tab) == fresh
+  play(tab, fill_a)
+  expect rows(tab) == ["A | 10–14 | 12 | 12 | 17, -23°, 70%", fresh[1]]
+
+  line_up(tab, Shot { size: 30, angle: 45, power: 20 })
+  tab.click("Reheat")
+  expect rows(tab) == ["A | 10–14 | 12 | open | 17, -23°, 70%", fresh[1]]
+  expect tab.texts(css(".reading")) == ["325°C under the dropper: water glides"]
+  tab.click("Set the dials for A to 17, -23°, 70%")
+  wait(1s)
+  expect dials(tab) == ["17", "-23°", "70%"] and attempts(tab) == ["No flicks yet."]
+  tab.press("space")
+  wait_for_rest(tab)
+  expect attempts(tab) == ["1. Size 17 arrived in A as 12. Dough!"]
+
+  choose_dish(tab, 7)
+  choose_dish(tab, 13)
+  expect rows(tab) == fresh
+}
+
+test "a row keeps the shot that was flicked, though the dials are turned while it runs" {
+  tab = table_for_two()
+  line_up(tab, Shot { ..fill_a, size: 18 })
+  tab.click("Flick")
+  line_up(tab, fill_b)
+  wait_for_rest(tab)
+  expect rows(tab)[0] == "A | 10–14 | 12 | 13 | 18, -23°, 70%"
+
+  tab.click("Flick")
+  wait_for_rest(tab)
+  wait(1s)
+  tab.click("Cook it again")
+  tab.click("Set the dials for A to 18, -23°, 70%")
+  tab.press("s")
+  tab.press("left")
+  expect dials(tab) == ["17", "-24°", "70%"]
+  expect rows(tab)[1] == "B | 29–31 | 30 | open | 37, -25°, 70%"
+}
+
+test "the gauge marks each open cup's range, by letter" {
+  tab = table_for_two()
+  expect tab.texts(css(".wanted")) == ["A", "B"]
+  for (letter, least, most) in [("A", 10, 14), ("B", 29, 31)] {
+    wanted = tab.bounding_box(css(".ticket .wanted", text: letter))
+    for size in [least - 1, least, most, most + 1] {
+      tab.type("Size", "{size}")
+      marker = tab.bounding_box(css(".ticket .marker"))
+      expect (wanted.x < marker.x + marker.width / 2.0 < wanted.x + wanted.width)
+        == (least <= size <= most)
+    }
+  }
+
+  play(tab, fill_a)
+  expect tab.texts(css(".wanted")) == ["B"]
+  play(tab, fill_b)
+  expect tab.texts(css(".wanted")) == [] and tab.texts(css(".marker")) == ["30"]
+}
+
+test "a phone's ticket has the ranges of the cups that are open" {
+  tab = open_on(upright)
+  choose_dish(tab, 13)
+  expect tab.texts(css(".order span")) == ["A 10–14", "B 29–31"]
+  play(tab, fill_a)
+  expect tab.texts(css(".order span")) == ["B 29–31"]
+  play(tab, fill_b)
+  expect tab.texts(css(".order")) == ["Every cup is filled."]
 }

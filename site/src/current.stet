@@ -12,13 +12,13 @@ pub var round = first_round()
 fn first_round() -> Round { Round(progress.dish_to_resume()) }
 
 pub fn start(dish: Dish) {
-  claim is_fresh(@round, dish)
+  claim is_fresh(@round, dish) and every filler in @round.fillers { filler is none }
 
   @round = Round(dish)
 }
 
 pub fn reheat() {
-  claim is_fresh(@round, old @round.dish)
+  claim is_fresh(@round, old @round.dish) and @round.fillers == old @round.fillers
 
   @round = @round.reheated()
 }

@@ -13,10 +13,13 @@
 h2 { margin: 0; font: 700 1.7rem/1.1 var(--font-heading) }
 p { margin: 0 }
 .tip { color: var(--faded) }
-.order, .attempts { padding-top: 0.6rem; border-top: 1px dashed #b9a583 }
+.ranges { display: none; gap: 0 0.9em; white-space: nowrap }
+.order, .rows, .attempts { padding-top: 0.6rem; border-top: 1px dashed #b9a583 }
 
 .gauge { position: relative; height: 0.7rem; margin: 1.7rem 0.6rem 0.2rem; border-radius: 1rem; background: #d9c8a4 }
 .wanted { position: absolute; height: 100%; background: #3f9a5c }
+.wanted b { position: absolute; top: 100%; left: 50%; translate: -50%; font-size: 0.75rem; line-height: 1.4 }
+.lettered { margin-bottom: 0.8rem }
 
 .marker {
   position: absolute;
@@ -54,6 +57,7 @@ li { margin: 0; color: var(--faded) }
   .ticket > .heading { grid-area: 1 / 2; justify-content: end; gap: 0.5rem; font-size: 0.9rem }
   .heading > span:first-child { font-size: 0.65rem; letter-spacing: 0 }
   .order, .attempts { min-height: 0; padding: 0; border: 0; font-size: inherit }
-  .ticket .tip, .ticket .gauge, .attempts li:not(:last-child) { display: none }
+  .ticket .tip, .rows, .ticket .gauge, .attempts li:not(:last-child) { display: none }
+  .ranges { display: flex; flex-wrap: wrap }
   .stub { display: grid }
 }

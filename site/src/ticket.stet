@@ -1,11 +1,12 @@
 // The order ticket: what the dish needs, how much water is in play, and how each flick went.
 import ./aim
 import ./current
+import ./cup_rows { CupRows }
 import ./game
 import ./progress
 import ./rules/banquets
 import ./rules/menu
-import ./rules/pan { Order, Pan, letter_of }
+import ./rules/pan { Pan, letter_of }
 import ./rules/round { Attempt }
 import ./rules/shot { largest_size }
 import ./stars { StarRow }
@@ -26,13 +27,19 @@ pub view Ticket() {
     </div>
     <h2>{dish.name}</h2>
     <p class="tip">{dish.tip}</p>
-    <p class="order">
-      "The flour needs "
-      <b>"{dish.pan.cups[0].order.least()} to {dish.pan.cups[0].order.most()}"</b>
-      " units, ideally "
-      <b>"{dish.pan.cups[0].order.ideal}"</b> "."
-    </p>
-    <Gauge order={dish.pan.cups[0].order} water={water_in_play()}/>
+    if dish.pan.is_banquet() {
+      <div class="rows"><CupRows/></div>
+      <OpenRanges/>
+    } else {
+      order = dish.pan.cups[0].order
+      <p class="order">
+        "The flour needs "
+        <b>"{order.least()} to {order.most()}"</b>
+        " units, ideally "
+        <b>"{order.ideal}"</b> "."
+      </p>
+    }
+    <Gauge/>
     <Attempts/>
   </section>
 }
@@ -42,13 +49,26 @@ fn place_on_menu(index: Int) -> Text {
   "Banquet {index + 1 - menu.singles.size} of {banquets.dishes.size}"
 }
 
+// A phone's ticket has this one line in place of the cups' rows.
+view OpenRanges() {
+  griddle = current.round.griddle
+
+  <p class="order ranges">
+    for cup in griddle.open_cups() {
+      <span>"{letter_of(cup)} " <b>{griddle.pan.cups[cup].order.label()}</b></span>
+    }
+    if griddle.is_won() { "Every cup is filled." }
+  </p>
+}
+
 // What a phone's ticket has no room for. It only shows there.
 pub view Stub() {
   (dish, attempts) = (current.round.dish, current.round.attempts)
 
   <section class="stub" aria-label="The rest of the order">
     <p class="tip">{dish.tip}</p>
-    <Gauge order={dish.pan.cups[0].order} water={water_in_play()}/>
+    if dish.pan.is_banquet() { <CupRows/> }
+    <Gauge/>
     if attempts.size > 1 {
       <ol aria-label="Earlier flicks"><AttemptRows end={attempts.size - 1}/></ol>
     }
@@ -56,21 +76,35 @@ pub view Stub() {
 }
 
 fn water_in_play() -> Int {
+  round = current.round
   if game.can_flick { return aim.shot.size }
-  current.round.griddle.doughs[0] else current.round.flicked_drop()?.volume else 0
+  if round.griddle.is_won() and round.attempts.last()?.ending is some(:in_cup(_, volume)) {
+    return volume
+  }
+
+  round.flicked_drop()?.volume else 0
 }
 
-view Gauge(order: Order, water: Int) {
+view Gauge() {
+  (griddle, water) = (current.round.griddle, water_in_play())
+  is_banquet = griddle.pan.is_banquet()
+
   // Each unit has a slot on the scale, and the marker sits in the middle of its own.
-  slots = max(largest_size, order.most() + 8) + 1
+  most = griddle.pan.cups.map(cup => cup.order.most()).max() else panic("a pan has a cup")
+  slots = max(largest_size, most + 8) + 1
   slot_width = 100.0 / F64(slots)
 
-  <div class="gauge" role="img" aria-label="Water in the drop: {water}">
-    <div
-      class="wanted"
-      style.left="{F64(order.least()) * slot_width}%"
-      style.width="{F64(2 * order.leeway + 1) * slot_width}%"
-    ></div>
+  <div class="gauge" class.lettered={is_banquet} role="img" aria-label="Water in the drop: {water}">
+    for index, cup in griddle.pan.cups key index {
+      if is_banquet and not griddle.is_open(index) { continue }
+      <div
+        class="wanted"
+        style.left="{F64(cup.order.least()) * slot_width}%"
+        style.width="{F64(2 * cup.order.leeway + 1) * slot_width}%"
+      >
+        if is_banquet { <b>{letter_of(index)}</b> }
+      </div>
+    }
     <div class="marker" style.left="{(F64(min(water, slots - 1)) + 0.5) * slot_width}%">
       "{water}"
     </div>

@@ -67,3 +67,15 @@ test "the star for the ideal needs it in the first cup too" {
   expect round.griddle.doughs == [13, 30]
   expect review(round) == Review { is_on_par: true, is_exact: false }
 }
+
+test "a cup keeps the flick that last filled it, through a reheat and through a miss" {
+  var round = played([fill_a])
+
+  // The first is too wet, and the second makes dough.
+  for (size, kept) in [(35, 17), (18, 18)] {
+    round = round.reheated()
+    expect round.griddle.doughs == [none, none] and round.flick(Shot { ..fill_a, size })
+    while round.griddle.is_busy() { _ = round.tick() }
+    expect round.fillers == [Shot { ..fill_a, size: kept }, none]
+  }
+}

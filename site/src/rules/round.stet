@@ -20,12 +20,15 @@ pub type Round {
   pub readonly attempts: List<Attempt> = [],
   // Where the latest flick has gone.
   pub readonly track: Track = Track {},
+  // For each cup, the flick that last filled it, in this round or before a reheat.
+  pub readonly fillers: List<Shot?>,
   // A drop that merges keeps the newer id, so this follows the flicked drop to its end.
   flicked_id: Int? = none,
 }
   // The griddle is the dish's, and every flick on it is on record.
   claim identical(@griddle.pan, @dish.pan)
   claim @attempts.size == @griddle.flicks
+  claim @fillers.size == @dish.pan.cups.size
   claim (@flicked_id is none) == @attempts.is_empty()
   claim if @flicked_id is some(id) {
     every drop in @griddle.drops { drop.id <= id }
@@ -34,7 +37,8 @@ pub type Round {
   // Only a tick changes the heat, and only a flick adds a record. That goes for later methods too.
   claim every method except [tick] { identical(@griddle.heat, old @griddle.heat) }
   claim every method except [flick] { @attempts.size == old @attempts.size }
-  // Nothing but a tick changes a flick's result.
+  // Nothing but a tick changes a flick's result, or the shot that's kept for a cup.
+  claim every method except [tick] { @fillers == old @fillers }
   claim every method except [tick] { @attempts[..old @attempts.size] == old @attempts[..] }
   claim every method { identical(@dish, old @dish) }
 
@@ -50,8 +54,9 @@ spec fn agrees_with(ending: Ending, griddle: Griddle, id: Int?) -> Bool {
 
 pub fn Round.new(dish: Dish) -> Round {
   claim is_fresh(result, dish)
+  claim every filler in result.fillers { filler is none }
 
-  Round { dish, griddle: Griddle(dish.pan) }
+  Round { dish, griddle: Griddle(dish.pan), fillers: List.filled(dish.pan.cups.size, none) }
 }
 
 pub spec fn is_fresh(round: Round, dish: Dish) -> Bool {
@@ -60,11 +65,12 @@ pub spec fn is_fresh(round: Round, dish: Dish) -> Bool {
     and round.attempts.is_empty()
 }
 
-// A fresh griddle for the same dish. The last track stays, so that a near miss is easy to mend.
+// A fresh griddle for the same dish. The last track stays, so that a near miss is easy to mend,
+// and so do the shots that filled cups.
 pub fn Round.reheated(self) -> Round {
-  claim is_fresh(result, @dish)
+  claim is_fresh(result, @dish) and result.fillers == @fillers
 
-  Round { ..Round(@dish), track: @track }
+  Round { ..Round(@dish), track: @track, fillers: @fillers }
 }
 
 // The drop that was flicked last, while it's still on the griddle.
@@ -130,8 +136,18 @@ pub fn Round.tick(edit self) -> News {
     is_ended_by(result, @flicked_id)
   }
 
+  // A cup keeps the flick that's in play as it makes dough, and no other.
+  claim every cup, was in old @fillers {
+    is_filled = old @griddle.is_open(cup) and not @griddle.is_open(cup)
+    @fillers[cup] == if is_filled { old @attempts.last()?.shot } else { was }
+  }
+
   @track.follow(@griddle, @flicked_id)
   news = @griddle.tick()
+  for serving in news.served {
+    if not @griddle.is_open(serving.cup) { @fillers[serving.cup] = @attempts.last()?.shot }
+  }
+
   if news.served.first_where(serving => serving.drop.id == @flicked_id) is some(serving) {
     end_latest(edit @attempts, :in_cup(serving.cup, serving.drop.volume))
   } else if not @griddle.is_busy() {
