@@ -1,4 +1,4 @@
-import test_tabs { css, wait }
+import test_tabs { BrowserTab, css, wait }
 import ./helpers { choose_dish, color_on_griddle, number_at, open_game, play }
 import ./paint/heat_map { Color }
 import ./rules/shot { Shot }
@@ -40,4 +40,30 @@ test "a newcomer is told what to do, until they've done it" {
   play(tab, Shot { size: 8, angle: 90, power: 80 })
   tab.click("Reheat")
   expect not tab.is_visible("Pull back anywhere on the griddle, and let go.")
+}
+
+// Each place is 500 units from Table for Two's dropper, at its own shot's angle.
+fn lines_shown(tab: BrowserTab) -> List<Text> {
+  wait(2s)  // The steam clears.
+  [("A", 570.3, 284.6), ("B", 563.2, 268.7)]
+    .filter(((_, x, y)) => color_on_griddle(tab, x, y).green > 220)
+    .map(((letter, _, _)) => letter)
+}
+
+test "case 7: the chef gives a banquet's order, and draws the way to its first open cup alone" {
+  set_time_limit(120s)
+  tab = open_game()
+  choose_dish(tab, 13)
+  tab.click("Ask the chef")
+  expect tab.texts(css(".chef p")) == [
+    "“On a fresh griddle, I'd fill A by -23° at 70%, then B by -25° at 70%. The sizes are up to you.”",
+  ]
+  expect lines_shown(tab) == ["A"]
+  play(tab, Shot { size: 17, angle: -23, power: 70 })
+  expect lines_shown(tab) == ["B"]
+  tab.click("Reheat")
+  play(tab, Shot { size: 37, angle: -26, power: 70 })
+  expect lines_shown(tab) == ["A"]
+  choose_dish(tab, 1)
+  expect not tab.is_visible(css(".chef p"))
 }

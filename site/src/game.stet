@@ -8,7 +8,7 @@ import ./rules/dish { Dish }
 import ./rules/drop { tick_seconds }
 import ./rules/score
 import ./rules/special
-import ./rules/track { Track }
+import ./rules/track { Track, Way }
 
 // The guide shows this much of a shot, and leaves the rest to the player's eye.
 const guide_ticks = 60
@@ -18,18 +18,19 @@ const hurry_factor = 6.0
 
 var is_hurried = false
 
-// The tracks of the chef's own shots, while the player has asked to see them.
-pub var hints: List<Track> = []
+// The chef's own way to each cup, while the player has asked for advice.
+pub var ways: List<Way> = []
 
 pub live is_busy = current.round.griddle.is_busy()
 pub live can_flick = current.round.griddle.can_flick()
-pub live is_hinting = not @hints.is_empty()
+pub live is_hinting = not @ways.is_empty()
+pub live hints: List<Track> = @ways.first_where(way => current.round.griddle.is_open(way.cup))?.tracks else []
 pub live review = score.review(current.round)
 pub live guide = track.foresee(current.round.griddle, aim.shot, guide_ticks)
 
 pub fn start(dish: Dish) {
+  @ways = []
   current.start(dish)
-  @hints = []
   aim.reset()
   probe.put_away()
   effects.clear()
@@ -61,7 +62,7 @@ pub fn reheat() {
 }
 
 pub fn toggle_hint() {
-  @hints = if @is_hinting { [] } else { track.recipe_tracks(current.round.dish) }
+  @ways = if @is_hinting { [] } else { track.recipe_ways(current.round.dish) }
 }
 
 task play {

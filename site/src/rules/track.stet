@@ -40,10 +40,24 @@ pub fn foresee(griddle: Griddle, shot: Shot, ticks: Int) -> Track {
   track
 }
 
-// The whole track of each shot in the dish's recipe.
-pub fn recipe_tracks(dish: Dish) -> List<Track> {
-  List.filled_by(
-    dish.par(),
-    index => foresee(dish.after(dish.recipe[..index]), dish.recipe[index], Int.max_value()),
-  )
+// The shots of a recipe that fill the cup with this index, and the whole track of each. Any before
+// the last leave water for it to gather.
+pub data Way { cup: Int, shots: List<Shot>, tracks: List<Track> }
+
+// The way to each cup, in the order that the dish's recipe fills them.
+pub fn recipe_ways(dish: Dish) -> List<Way> {
+  var ways = List<Way>(), shots = List<Shot>(), tracks = List<Track>()
+  var griddle = dish.after([])
+  for shot in dish.recipe {
+    shots.push(shot)
+    tracks.push(foresee(griddle, shot, Int.max_value()))
+    open = griddle.open_cups()
+    griddle.flick(shot)
+    griddle.play_out()
+    if open.first_where(cup => not griddle.is_open(cup)) is some(cup) {
+      ways.push(Way { cup, shots: replace(edit shots, []), tracks: replace(edit tracks, []) })
+    }
+  }
+
+  ways
 }

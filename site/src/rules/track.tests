@@ -17,10 +17,14 @@ test "a track marks where the drop sizzled" {
   expect sizzled.size > 5 and sizzled.all(footprint => 380.0 < footprint.position.x < 590.0)
 }
 
-test "a recipe's last track ends at the cup" {
+test "a recipe has a way to each cup, whose last track ends there" {
   dish = menu.dishes[each(0..menu.dishes.size)]
-  tracks = recipe_tracks(dish)
-  end = tracks.last()?.footprints.last() else panic("the recipe has no track")
-  expect tracks.size == dish.par()
-    and end.position.distance_to(dish.pan.cups[dish.pan.cups.size - 1].position) < 55.0
+  ways = recipe_ways(dish)
+  expect ways.map(way => way.cup).sorted() == dish.after([]).open_cups()
+  expect ways.flat_map(way => way.shots) == dish.recipe
+  for way in ways {
+    end = way.tracks.last()?.footprints.last() else panic("the way has no track")
+    expect way.tracks.size == way.shots.size
+    expect end.position.distance_to(dish.pan.cups[way.cup].position) < 55.0
+  }
 }
