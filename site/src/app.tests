@@ -84,15 +84,15 @@ test "the whole menu can be cooked in order, for every star" {
   tab.resize(800, 500)
   for index, dish in menu.dishes {
     expect tab.texts(css("h2")) == [dish.name]
-    place = if index < 12 { "{index + 1} of 12" } else { "{index - 11} of 1" }
+    place = if index < 12 { "{index + 1} of 12" } else { "{index - 11} of 4" }
     expect tab.has_text(css(".heading"), "{place} · Par {dish.recipe.size}")
     for shot in dish.recipe { play(tab, shot) }
     wait(800ms)
     expect tab.is_visible("Perfect dough!")
-    if index < 12 { tab.click("Next dish") }
+    if index < 15 { tab.click("Next dish") }
   }
 
-  expect tab.texts(css(".tally")) == ["39 / 39"] and tab.is_visible("Try a special")
+  expect tab.texts(css(".tally")) == ["48 / 48"] and tab.is_visible("Try a special")
 }
 
 test "a shot ends the same way at any frame rate, and after the tab has been hidden" {

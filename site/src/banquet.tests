@@ -56,8 +56,9 @@ test "a flick's result is judged by the cup that it names" {
 test "the banquets follow Full Breakfast in the menu, under their own heading" {
   tab = open_game()
   tab.click("Menu")
-  expect tab.texts(css(".dishes h3, .dishes .name"))[11..]
-    == ["Full Breakfast", "Banquets", "Table for Two"]
+  expect tab.texts(css(".dishes h3, .dishes .name"))[11..] == [
+    "Full Breakfast", "Banquets", "Table for Two", "Carving Fork", "Lazy Susan", "Harvest Feast",
+  ]
 }
 
 test "case 6: a cup's row keeps its shot through Reheat, and its button only sets the dials" {

@@ -1,5 +1,9 @@
+import ./heat { height, width }
+import ./pan { cup_radius }
 import ./round { Ending, Round }
 import ./score { Review, review }
+import ./shot { largest_size, smallest_size }
+import ./track { foresee }
 
 fn shot(size: Int, angle: Int, power: Int) -> Shot { Shot { size, angle, power } }
 
@@ -78,4 +82,63 @@ test "a cup keeps the flick that last filled it, through a reheat and through a 
     while round.griddle.is_busy() { _ = round.tick() }
     expect round.fillers == [Shot { ..fill_a, size: kept }, none]
   }
+}
+
+expect dishes.map(dish => dish.pan.cups.size) == [2, 3, 3, 4]
+
+const designed: List<Dish> = [carving_fork, lazy_susan, harvest_feast]
+
+test "each recipe earns three stars" {
+  dish = dishes[each(0..dishes.size)]
+  expect review(played(dish.recipe, dish: dish))?.stars() == 3
+}
+
+test "a recipe still fills every cup if any one of its shots is a degree off" {
+  dish = designed[each(0..3)]
+  var shots = copy dish.recipe
+  shots[each(0..shots.size)].angle += each(-1, 1)
+  expect dish.after(shots).is_won()
+}
+
+test "a recipe's shots fail in another order, because one has cooled another's way" {
+  (dish, order, cup) =
+    each((carving_fork, "102", a), (lazy_susan, "102", a), (harvest_feast, "01342", 2))
+  shots = order.bytes.map(digit => dish.recipe[digit - '0'])
+  expect dish.after(shots).open_cups() == [cup]
+
+  // That cup's shot sizzles on metal that was red, and with that metal fresh it makes dough.
+  spoiled = dish.recipe[cup]
+  worn = dish.after(shots[..shots.find(spoiled) else panic("every shot is taken")])
+  fresh = dish.after([]).heat
+  expect foresee(worn, spoiled, 2400).footprints
+    .any(footprint => footprint.contact == :sizzling and fresh.under(footprint.position) >= 200)
+  expect Dish { ..dish, pan: Pan { ..dish.pan, cups: [dish.pan.cups[cup]] } }.after([spoiled])
+    .is_won()
+}
+
+test "on fresh metal, the opening aim and power fill no cup at any size" {
+  fresh = dishes[each(0..dishes.size)].after([])
+  for size in smallest_size..=largest_size {
+    var griddle = copy fresh
+    griddle.flick(shot(size, 0, 70))
+    griddle.play_out()
+    expect griddle.doughs == fresh.doughs
+  }
+}
+
+test "cups stand clear of each other, of rims and of the dropper" {
+  pan = dishes[each(0..dishes.size)].pan
+  room = cup_radius + 20.0
+  for index, cup in pan.cups {
+    at = cup.position
+    expect room < at.x < width - room and room < at.y < height - room
+    expect pan.rims.all(rim => rim.distance_to(at) > room)
+    expect pan.dropper.distance_to(at) > 2.0 * room
+    expect pan.cups[..index].all(other => other.position.distance_to(at) > 2.0 * room)
+  }
+}
+
+test "two of the banquets have a cup that no single drop can fill" {
+  needing = dishes.filter(dish => dish.pan.cups.any(cup => cup.order.least() > largest_size))
+  expect needing.map(dish => dish.name) == ["Lazy Susan", "Harvest Feast"]
 }

@@ -1,3 +1,4 @@
+import ./banquets
 import ./burner { Burner }
 import ./curve { arc, line, spot }
 import ./drop { radius_of }
@@ -296,4 +297,16 @@ test "after every shot, each cell has lost just what a ledger of the passages sa
     ledger.play(edit griddle, shot)
     expect griddle.heat == Heat(at => ledger.temperature(cell_under(at)))
   }
+}
+
+test "the ledger holds through a whole banquet, as cups are filled and lifted off" {
+  dish = banquets.dishes[each(0..banquets.dishes.size)]
+  var griddle = Griddle(dish.pan)
+  var ledger = Ledger { fresh: griddle.heat }
+  for shot in dish.recipe {
+    ledger.play(edit griddle, shot)
+    expect griddle.heat == Heat(at => ledger.temperature(cell_under(at)))
+  }
+
+  expect griddle.is_won()
 }
