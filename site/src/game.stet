@@ -24,7 +24,10 @@ pub var ways: List<Way> = []
 pub live is_busy = current.round.griddle.is_busy()
 pub live can_flick = current.round.griddle.can_flick()
 pub live is_hinting = not @ways.is_empty()
-pub live hints: List<Track> = @ways.first_where(way => current.round.griddle.is_open(way.cup))?.tracks else []
+
+pub live hints: List<Track> =
+  @ways.first_where(way => current.round.griddle.is_open(way.cup))?.tracks else []
+
 pub live review = score.review(current.round)
 pub live guide = track.foresee(current.round.griddle, aim.shot, guide_ticks)
 

@@ -79,6 +79,40 @@ test "a phone shows all that a shot needs on every dish, before a flick and afte
   expect tab.is_visible(css(".scale")) and tab.is_visible(css(".reading"))
 }
 
+test "case 8: a phone shows each open cup's range and all that a shot needs, through a banquet" {
+  set_time_limit(120s)
+  screen = Screen { ..each(upright, sideways), is_touch: each(false, true) }
+  tab = open_on(screen)
+  choose_dish(tab, 16)
+  ranges: List<Text> = ["A 5–7", "B 11–15", "C 19–23", "D 51–55"]
+  for turn, shot in menu.dishes[15].recipe {
+    expect tab.texts(css(".order span")) == ranges[min(turn, 3)..]
+    expect not tab.overflows_horizontally(css(".order"))
+    expect_shot_in_view(tab, screen)
+    play(tab, shot)
+  }
+
+  expect_shot_in_view(tab, screen)
+}
+
+test "four cups' rows and their buttons fit the ticket, in any window" {
+  set_time_limit(120s)
+  tab = open_on(
+    each(
+      desktop,
+      Screen { width: 320, height: 568, is_touch: true },
+      Screen { width: 667, height: 375 },
+    )
+  )
+  choose_dish(tab, 16)
+  for shot in menu.dishes[15].recipe { play(tab, shot) }
+  expect tab.texts(css(".cups button"))
+    == ["12, -18°, 45%", "24, -20°, 80%", "36, -16°, 100%", "36, 37°, 100%"]
+  paper = if tab.is_visible(css(".stub")) { ".stub" } else { ".ticket" }
+  expect not tab.overflows_horizontally(css("{paper} .cups"))
+    and not tab.overflows_horizontally(css("html"))
+}
+
 // The box in the window round a circle on the griddle, which stands on end on a tall canvas.
 fn box_round(canvas: BoundingBox, center: Vector, radius: F64) -> BoundingBox {
   scale = max(canvas.width, canvas.height) / 1000.0

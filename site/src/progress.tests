@@ -1,5 +1,6 @@
 import test_tabs { BrowserTab, css, open_blank_tab, wait }
 import ./helpers { attempts, dials, open_game, play }
+import ./rules/menu
 import ./rules/shot { Shot }
 import ./rules/special
 
@@ -50,6 +51,14 @@ test "the menu shows each dish's stars, and choosing one in the middle of a shot
   tab.click(css(".dish:nth-child(3)"))
   wait(1s)
   expect tab.texts(css("h2")) == ["Bank Shot"] and attempts(tab) == ["No flicks yet."]
+}
+
+test "case 8: a player who had all 36 stars keeps them, and goes on to Table for Two" {
+  tab = open_blank_tab()
+  entries = menu.dishes[..12].map(dish => "\"{dish.name}\":3")
+  tab.store(:local, "scorebook", `{"best":{` + entries.join(",") + "}}")
+  tab.visit("/")
+  expect tally(tab) == ["36 / 48"] and tab.texts(css("h2")) == ["Table for Two"]
 }
 
 test "a scorebook that can't be read counts as empty" {

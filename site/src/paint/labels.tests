@@ -174,7 +174,7 @@ fn label_on_banquet_cup(tab: BrowserTab, cup: Cup) -> Text {
   size = max(14.0, 11.1 * 1000.0 / max(canvas.width, canvas.height))
   down = (if canvas.height > canvas.width { point(-0.55, 0) } else { point(0, 0.55) }) * size
   letter = text_at(tab, cup.position - down, 14.0, 1, Print { ..on_flour, alphabet: letters })
-  "{letter} {text_at(tab, cup.position + down, 14.0, 5, on_flour)}"
+  "{letter} {text_at(tab, cup.position + down, 14.0, cup.order.label().char_count(), on_flour)}"
 }
 
 // The number is a little above the tag's middle.
@@ -323,4 +323,12 @@ test "case 5: a cup shows its dough and goes, and a drop that rests in its place
   expect attempts(tab).last() == "2. Size 20 came to rest as 13." and not tab.is_disabled("Flick")
   expect dish.after(shots).drops.map(drop => number_on(tab, drop)) == ["13"]
   expect label_on_banquet_cup(tab, dish.pan.cups[1]) == "B 29–31"
+}
+
+test "case 8: all four of Harvest Feast's labels can be read, on a phone either way up" {
+  set_time_limit(120s)
+  tab = open_calmly(Screen { ..each(upright, sideways), pixel_ratio: 3.0 })
+  choose_dish(tab, 16)
+  expect menu.dishes[15].pan.cups.map(cup => label_on_banquet_cup(tab, cup))
+    == ["A 5–7", "B 11–15", "C 19–23", "D 51–55"]
 }
