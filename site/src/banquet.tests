@@ -133,3 +133,9 @@ test "a phone's ticket has the ranges of the cups that are open" {
   play(tab, fill_b)
   expect tab.texts(css(".order")) == ["Every cup is filled."]
 }
+
+test "the help explains banquets" {
+  tab = open_game()
+  tab.click("How to play")
+  expect tab.has_text(css(".help"), "A banquet has two to four lettered cups")
+}

@@ -41,6 +41,14 @@ pub view Help(on.close) {
           " one for dough, one for keeping to par, and one for the ideal amount."
         </li>
         <li>
+          <b>"A banquet"</b>
+          " has two to four lettered cups, each with its own range. Fill them in any order, but plan "
+          "around your trails: the metal isn't reheated in between. A cup that makes dough is lifted "
+          "off, and drops can cross its place. The stars come with the last cup: for filling them "
+          "all, for par, and for every ideal. Reheat opens every cup again, and each one's row on "
+          "the ticket has a button that sets the dials to the flick that last filled it."
+        </li>
+        <li>
           <b>"Space"</b>
           " flicks, whatever you clicked last. It presses a button only in a dialog, on the card of "
           "stars, or if you reached it by Tab and haven't since clicked, closed a dialog, or set "
