@@ -5,10 +5,10 @@ import ./drop { Drop, Volume, doses_left, doses_per_unit }
 import ./heat { Cell, Contact, Heat, cell_under, contact_at }
 import ./news {
   Merge, News, Serving, are_apart, are_separate, are_steps_of, chill_from, chill_from_merge,
-  has_not_grown, is_among, is_ended_by, is_made_by, is_part_of, is_passed, is_result_of, is_served,
-  is_serving_to, is_whole_of,
+  has_not_grown, is_among, is_ended_by, is_judged, is_made_by, is_part_of, is_passed, is_result_of,
+  is_served, is_serving_to, is_shared_out, is_whole_of,
 }
-import ./pan { Cup, Pan }
+import ./pan { Pan }
 import ./shot { Shot }
 import ./step { Step, advance, chill_from_steps }
 import ./vector { Vector }
@@ -146,10 +146,6 @@ spec fn life_of(drop: Drop) -> Int { doses_left(drop) + doses_per_unit }
 // A cell's temperature once all that it's owed has landed.
 spec fn Griddle.cooled(self, cell: Cell) -> Int { max(100, @heat.of(cell) - @owed.of(cell)) }
 
-spec fn dough_from(drop: Drop, cup: Cup) -> Int? {
-  if (drop.volume - cup.order.ideal).abs() <= cup.order.leeway { drop.volume } else { none }
-}
-
 pub fn Griddle.tick(edit self) -> News {
   // Every drop boils and moves by the cell beneath it.
   claim if old @is_busy() { are_steps_of(result.steps, old @drops, old @heat, @pan) }
@@ -196,12 +192,7 @@ pub fn Griddle.tick(edit self) -> News {
   // A cup takes a drop only while it's open, and makes dough just when that drop is in its own
   // range.
   claim every serving in result.served {
-    (cup, drop) = (serving.cup, serving.drop)
-    0 <= cup < @pan.cups.size
-      and old @doughs[cup] is none
-      and @pan.cups[cup].holds(drop.position)
-      and has_not_grown(drop, old @drops)
-      and @doughs[cup] == dough_from(drop, @pan.cups[cup])
+    is_judged(serving, @pan, old @doughs, @doughs) and has_not_grown(serving.drop, old @drops)
   }
 
   claim are_separate(result.served)
@@ -266,6 +257,11 @@ pub fn Griddle.tick(edit self) -> News {
   prove newest.volume == 0 or @drops.last()?.id == newest.id
   news.served = @serve_all()
   prove newest.volume == 0 or is_served(newest, news.served) or @drops.last()?.id == newest.id
+  prove every drop in @drops { has_not_grown(drop, old @drops) }
+  prove every step in news.steps {
+    step.after.volume == 0 or is_among(step.after, @drops) or is_served(step.after, news.served)
+  }
+
   news.merge = @merge_touching()
   prove is_ended_by(news, newest.id) or any drop in @drops { drop.id == newest.id }
   prove every serving in news.served {
@@ -280,8 +276,22 @@ pub fn Griddle.tick(edit self) -> News {
     @owed.of(cell) == old @owed.of(cell) + chill_from(news, cell)
   }
 
+  prove every cell: Cell {
+    if is_passed(cell, news) { chill_from(news, cell) >= 6 } else { chill_from(news, cell) == 0 }
+  } by {
+    only_passages_chill(news, cell)
+  }
+
   @land_if_over()
   news
+}
+
+proof fn only_passages_chill(news: News, cell: Cell) {
+  claim if is_passed(cell, news) {
+    chill_from(news, cell) >= 6
+  } else {
+    chill_from(news, cell) == 0
+  }
 }
 
 // The griddle a tick later, and that tick's news, for claims to compare with.
@@ -364,9 +374,48 @@ fn Griddle.advance_drops(edit self) -> News {
   news
 }
 
+// Gives each open cup its turn to take a drop.
 fn Griddle.serve_all(edit self) -> List<Serving> {
+  claim identical(@pan, old @pan) and identical(@heat, old @heat) and identical(@owed, old @owed)
+  claim @flicks == old @flicks and @next_id == old @next_id
+  claim are_separate(result) and is_shared_out(old @drops, @drops, result)
+  claim every serving in result { is_judged(serving, @pan, old @doughs, @doughs) }
+  claim every cup, dough in old @doughs { is_serving_to(cup, result) or @doughs[cup] == dough }
+  claim every drop in @drops {
+    every index, cup in @pan.cups {
+      if old @doughs[index] is none and cup.holds(drop.position) { is_serving_to(index, result) }
+    }
+  }
+
+  claim @drops.sum(drop => drop.volume) <= old @drops.sum(drop => drop.volume)
+  claim @drops.sum(life_of) <= old @drops.sum(life_of)
+
   var servings = List<Serving>()
   for cup in 0..@pan.cups.size {
+    invariant identical(@pan, old @pan)
+      and identical(@heat, old @heat)
+      and identical(@owed, old @owed)
+    invariant @flicks == old @flicks and @next_id == old @next_id
+    invariant are_separate(servings) and is_shared_out(old @drops, @drops, servings)
+    invariant every serving in servings {
+      serving.cup < cup and is_judged(serving, @pan, old @doughs, @doughs)
+    }
+
+    invariant every index, dough in old @doughs {
+      is_serving_to(index, servings) or @doughs[index] == dough
+    }
+
+    invariant every drop in @drops {
+      every index in 0..cup {
+        if old @doughs[index] is none and @pan.cups[index].holds(drop.position) {
+          is_serving_to(index, servings)
+        }
+      }
+    }
+
+    invariant @drops.sum(drop => drop.volume) <= old @drops.sum(drop => drop.volume)
+    invariant @drops.sum(life_of) <= old @drops.sum(life_of)
+
     if @is_open(cup) and @serve(cup) is some(drop) { servings.push(Serving { cup, drop }) }
   }
 
@@ -375,6 +424,15 @@ fn Griddle.serve_all(edit self) -> List<Serving> {
 
 // Takes a drop that has reached this cup. After a wrong amount, the cup gets fresh flour.
 fn Griddle.serve(edit self, cup: Int) -> Drop? {
+  claim (result is none) == not old @drops.any(drop => @pan.cups[cup].holds(drop.position))
+  claim if result is some(served) {
+    is_among(served, old @drops) and every drop in @drops { drop.id != served.id }
+  }
+
+  claim every drop in @drops { is_among(drop, old @drops) }
+  claim every drop in old @drops { is_among(drop, @drops) or identical(result, some(drop)) }
+  claim @drops.sum(life_of) <= old @drops.sum(life_of)
+
   index = try @drops.find_where(drop => @pan.cups[cup].holds(drop.position))
   drop = @drops.remove(index)
   @served += drop.volume

@@ -3,7 +3,7 @@ import ./burner { Burner }
 import ./curve { arc, line, spot }
 import ./drop { radius_of }
 import ./heat { cell_under, height, width }
-import ./pan { Bead, Order, Ridges }
+import ./pan { Bead, Cup, Order, Ridges }
 import ./vector { point, toward }
 
 // It's hot from the dropper to the cup, and cool along the top and the bottom.

@@ -1,5 +1,5 @@
 // What happens in one tick, and the terms in which `Griddle.tick` makes its claims about that.
-import ./drop { Drop }
+import ./drop { Drop, Volume }
 import ./heat { Cell, Heat }
 import ./pan { Pan }
 import ./step { Step, chill_from_steps, is_by_its_temperature, leaves }
@@ -91,6 +91,30 @@ pub spec fn is_served(drop: Drop, servings: [Serving]) -> Bool {
 
 pub spec fn is_serving_to(cup: Int, servings: [Serving]) -> Bool {
   any serving in servings { serving.cup == cup }
+}
+
+// Whether the cup was open and had the drop in it, and made dough just if that was in its own
+// range.
+pub spec fn is_judged(serving: Serving, pan: Pan, before: [Volume?], after: [Volume?]) -> Bool {
+  Serving { cup, drop } = serving
+  0 <= cup < pan.cups.size
+    and before[cup] is none
+    and drop.volume > 0
+    and pan.cups[cup].holds(drop.position)
+    and if (drop.volume - pan.cups[cup].order.ideal).abs() <= pan.cups[cup].order.leeway {
+      after[cup] == drop.volume
+    } else {
+      after[cup] is none
+    }
+}
+
+// Whether each of these drops is either left or served, and no other is.
+pub spec fn is_shared_out(drops: [Drop], left: [Drop], servings: [Serving]) -> Bool {
+  (every drop in drops { is_among(drop, left) or is_served(drop, servings) })
+    and (every drop in left { is_among(drop, drops) })
+    and every serving in servings {
+      is_among(serving.drop, drops) and every drop in left { drop.id != serving.drop.id }
+    }
 }
 
 // Whether no cup takes two drops, and no drop goes into two cups.

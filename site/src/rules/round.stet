@@ -2,7 +2,7 @@
 import ./dish { Dish }
 import ./drop { Drop, Volume }
 import ./griddle { Griddle, ticked }
-import ./news { News, is_among, is_ended_by }
+import ./news { News, Serving, is_among, is_ended_by, is_serving_to }
 import ./shot { Shot }
 import ./track { Track }
 
@@ -37,8 +37,10 @@ pub type Round {
   // Only a tick changes the heat, and only a flick adds a record. That goes for later methods too.
   claim every method except [tick] { identical(@griddle.heat, old @griddle.heat) }
   claim every method except [flick] { @attempts.size == old @attempts.size }
-  // Nothing but a tick changes a flick's result, or the shot that's kept for a cup.
-  claim every method except [tick] { @fillers == old @fillers }
+  // Nothing but a tick changes a flick's result, a cup's dough or the shot that's kept for it.
+  claim every method except [tick] {
+    @griddle.doughs == old @griddle.doughs and @fillers == old @fillers
+  }
   claim every method except [tick] { @attempts[..old @attempts.size] == old @attempts[..] }
   claim every method { identical(@dish, old @dish) }
 
@@ -144,10 +146,7 @@ pub fn Round.tick(edit self) -> News {
 
   @track.follow(@griddle, @flicked_id)
   news = @griddle.tick()
-  for serving in news.served {
-    if not @griddle.is_open(serving.cup) { @fillers[serving.cup] = @attempts.last()?.shot }
-  }
-
+  note_fillers(edit @fillers, news.served, @griddle, @attempts.last()?.shot)
   if news.served.first_where(serving => serving.drop.id == @flicked_id) is some(serving) {
     end_latest(edit @attempts, :in_cup(serving.cup, serving.drop.volume))
   } else if not @griddle.is_busy() {
@@ -161,6 +160,18 @@ pub fn Round.tick(edit self) -> News {
   }
 
   news
+}
+
+fn note_fillers(edit fillers: List<Shot?>, servings: [Serving], griddle: Griddle, shot: Shot?) {
+  claim fillers.size == old fillers.size
+  claim every cup, was in old fillers {
+    fillers[cup]
+      == if is_serving_to(cup, servings) and not griddle.is_open(cup) { shot } else { was }
+  }
+
+  for serving in servings {
+    if not griddle.is_open(serving.cup) { fillers[serving.cup] = shot }
+  }
 }
 
 fn end_latest(edit attempts: List<Attempt>, ending: Ending) {
