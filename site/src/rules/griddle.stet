@@ -283,6 +283,10 @@ pub fn Griddle.tick(edit self) -> News {
   }
 
   @land_if_over()
+  prove every cell: Cell {
+    @cooled(cell) == max(100, old @cooled(cell) - chill_from(news, cell))
+  }
+
   news
 }
 
@@ -346,19 +350,10 @@ fn Griddle.advance_drops(edit self) -> News {
     invariant steam >= 0
     invariant left.sum(life_of) + index <= @drops[..index].sum(life_of)
 
-    invariant every drop in left {
-      every later in index..@drops.size { drop.id < @drops[later].id }
-    }
-
-    invariant every drop in left { drop.volume > 0 and has_not_grown(drop, @drops) }
-
     // The steps so far were all taken over the same heat, and have only added to what's owed.
     invariant are_steps_of(news.steps, @drops[..index], @heat, @pan) and every cell: Cell {
       @owed.of(cell) == old @owed.of(cell) + chill_from_steps(news.steps, cell)
     }
-
-    invariant every drop in left { is_result_of(drop, news.steps) }
-    invariant every step in news.steps { step.after.volume == 0 or is_among(step.after, left) }
 
     var drop = before
     spec temperature = @heat.under(before.position)
@@ -392,10 +387,6 @@ fn Griddle.serve_all(edit self) -> List<Serving> {
 
   var servings = List<Serving>()
   for cup in 0..@pan.cups.size {
-    invariant identical(@pan, old @pan)
-      and identical(@heat, old @heat)
-      and identical(@owed, old @owed)
-    invariant @flicks == old @flicks and @next_id == old @next_id
     invariant are_separate(servings) and is_shared_out(old @drops, @drops, servings)
     invariant every serving in servings {
       serving.cup < cup and is_judged(serving, @pan, old @doughs, @doughs)
@@ -405,16 +396,7 @@ fn Griddle.serve_all(edit self) -> List<Serving> {
       is_serving_to(index, servings) or @doughs[index] == dough
     }
 
-    invariant every drop in @drops {
-      every index in 0..cup {
-        if old @doughs[index] is none and @pan.cups[index].holds(drop.position) {
-          is_serving_to(index, servings)
-        }
-      }
-    }
-
     invariant @drops.sum(drop => drop.volume) <= old @drops.sum(drop => drop.volume)
-    invariant @drops.sum(life_of) <= old @drops.sum(life_of)
 
     if @is_open(cup) and @serve(cup) is some(drop) { servings.push(Serving { cup, drop }) }
   }
