@@ -1,5 +1,5 @@
 // A banquet on the page, from the menu to its card of stars.
-import test_tabs { BrowserTab, css, wait }
+import test_tabs { BrowserTab, css, role, wait }
 import ./helpers {
   attempts, choose_dish, desktop, dials, line_up, open_game, open_on, play, upright, wait_for_rest,
 }
@@ -103,6 +103,17 @@ test "a row keeps the shot that was flicked, though the dials are turned while i
   tab.press("left")
   expect dials(tab) == ["17", "-24°", "70%"]
   expect rows(tab)[1] == "B | 29–31 | 30 | open | 37, -25°, 70%"
+}
+
+test "the rows are a table with a name and headings, and Tab reaches it and then its buttons" {
+  tab = table_for_two()
+  play(tab, fill_a)
+  expect tab.is_visible(role(:table, "The cups"))
+  expect tab.texts(role(:columnheader)) == ["Cup", "Needs", "Ideal", "Got", "Last filled by"]
+  tab.press_in("How to play", "tab")
+  expect tab.is_focused(role(:region, "The cups"))
+  tab.press("tab")
+  expect tab.is_focused("Set the dials for A to 17, -23°, 70%")
 }
 
 test "the gauge marks each open cup's range, by letter" {

@@ -1,24 +1,13 @@
-.cups { overflow: visible; border: 0; border-radius: 0; background: none; box-shadow: none; --row-background: transparent }
-.cups :global(table) { width: 100%; min-width: 0; font-size: 0.85rem; table-layout: auto }
+/* This leaves room between the rows and the ring that shows their focus. */
+.cups { margin-inline: -10px; padding-inline: 10px }
 
-.cups :global(th), .cups :global(td) {
-  position: static;
-  height: auto;
-  padding: 0 0.35rem 0 0;
-  border: 0;
-  color: inherit;
-  background: none;
-  box-shadow: none;
-  text-align: left;
-  white-space: nowrap;
-}
-
-.cups :global(thead th) { color: var(--faded); font-size: 0.72rem; font-weight: 400 }
-.cups :global(td) { height: 1.8rem }
-.cups :global(tr) { background: none }
+table { width: 100%; font-size: 0.85rem }
+th, td { padding: 0 0.35rem 0 0; border: 0; text-align: left; white-space: nowrap }
+th { color: var(--faded); font-size: 0.72rem; font-weight: 400 }
+td { height: 1.8rem }
 
 /* The room for a button is kept, so that the columns hold still when one appears. */
-.cups :global(tr > :last-child) { width: 7rem; padding: 0 }
+tr > :last-child { width: 7rem; padding: 0 }
 
 .got { color: #1f6b3a }
 .open { color: var(--faded); font-size: 0.72rem }
@@ -27,6 +16,6 @@ button, button:hover { width: 100%; min-height: 1.55rem; padding: 0; border: 1px
 button:hover { background: #fff }
 
 @media (pointer: coarse) {
-  .cups :global(td) { height: 2.75rem }
+  td { height: 2.75rem }
   button, button:hover { min-height: 2.4rem }
 }

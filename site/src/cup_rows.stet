@@ -1,53 +1,40 @@
 // A banquet's cups, as the ticket lists them.
-import fields
-import extra/data_table
 import ./aim
 import ./current
 import ./rules/pan { letter_of }
-import ./rules/round { Round }
 
-data Row { index: Int, cup: Text, needs: Text, ideal: Int, got: Int? }
-Row is fields.Fields
-
-const columns: List<data_table.Column> = [
-  data_table.column("cup", "Cup", sortable: false),
-  data_table.column("needs", "Needs", sortable: false),
-  data_table.column("ideal", "Ideal", sortable: false),
-  data_table.column("got", "Got", sortable: false),
-  data_table.column("shot", "Last filled by", sortable: false, has_data: false),
-]
-
-fn rows_of(round: Round) -> List<Row> {
-  List.filled_by(round.dish.pan.cups.size, index => {
-    order = round.dish.pan.cups[index].order
-    Row {
-      index,
-      cup: letter_of(index),
-      needs: order.label(),
-      ideal: order.ideal,
-      got: round.griddle.doughs[index],
-    }
-  })
-}
-
+// This isn't extra/data_table, which opts out of the check on text in attributes.
 pub view CupRows() {
-  live rows = rows_of(current.round)
-  live table = data_table.table(@rows, row => row.cup, columns)
+  griddle = current.round.griddle
 
-  <data_table.Table table={@table} label="The cups" cards={false} class="cups">
-    view cell(row, field) {
-      match field {
-        "cup" => <b>{row.cup}</b>
-        "got" => if row.got is some(got) {
-          <b class="got">"{got}"</b>
-        } else {
-          <span class="open">"open"</span>
+  <div class="cups" role="region" aria-label="The cups" tabindex="0">
+    <table aria-label="The cups">
+      <thead>
+        <tr>
+          for heading in ["Cup", "Needs", "Ideal", "Got", "Last filled by"] {
+            <th scope="col">{heading}</th>
+          }
+        </tr>
+      </thead>
+      <tbody>
+        for index, cup in griddle.pan.cups key index {
+          <tr>
+            <td><b>{letter_of(index)}</b></td>
+            <td>{cup.order.label()}</td>
+            <td>"{cup.order.ideal}"</td>
+            <td>
+              if griddle.doughs[index] is some(got) {
+                <b class="got">"{got}"</b>
+              } else {
+                <span class="open">"open"</span>
+              }
+            </td>
+            <td><Recall cup={index}/></td>
+          </tr>
         }
-        "shot" => <Recall cup={row.index}/>
-        else => "{@table.cell_text(row, field)}"
-      }
-    }
-  </data_table.Table>
+      </tbody>
+    </table>
+  </div>
 }
 
 view Recall(cup: Int) {
