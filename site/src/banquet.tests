@@ -135,6 +135,29 @@ test "the gauge marks each open cup's range, by letter" {
   expect tab.texts(css(".wanted")) == [] and tab.texts(css(".marker")) == ["30"]
 }
 
+test "Carving Fork's three ranges are three marks with gaps between them, lettered A, C and B" {
+  set_time_limit(120s)
+  tab = open_on(each(desktop, upright))
+  choose_dish(tab, 14)
+  ranges = [("A", 7, 13), ("C", 14, 20), ("B", 21, 27)]
+  marks = ranges.map(range => tab.bounding_box(css(".wanted", text: range.0)))
+  for index in 1..3 {
+    expect marks[index].x - (marks[index - 1].x + marks[index - 1].width) >= 2.5
+  }
+
+  // No drop is as small as 7.
+  for size in [8, 13, 14, 20, 21, 27, 28] {
+    tab.type("Size", "{size}")
+    marker = tab.bounding_box(css(".marker"))
+    for index, (_, least, most) in ranges {
+      expect (0.0 < marker.x + marker.width / 2.0 - marks[index].x < marks[index].width)
+        == (least <= size <= most)
+    }
+  }
+
+  expect marks.all(mark => mark.width.is_near(marks[0].width, 0.1))
+}
+
 test "a phone's ticket has the ranges of the cups that are open" {
   tab = open_on(upright)
   choose_dish(tab, 13)

@@ -21,6 +21,9 @@ p { margin: 0 }
 .wanted b { position: absolute; top: 100%; left: 50%; translate: -50%; font-size: 0.75rem; line-height: 1.4 }
 .lettered { margin-bottom: 0.8rem }
 
+/* One cup's range may begin where another's ends. */
+.lettered .wanted { margin-inline: 1.5px; border-radius: 3px }
+
 .marker {
   position: absolute;
   bottom: 100%;

@@ -100,7 +100,7 @@ view Gauge() {
       <div
         class="wanted"
         style.left="{F64(cup.order.least()) * slot_width}%"
-        style.width="{F64(2 * cup.order.leeway + 1) * slot_width}%"
+        style.right="{F64(slots - 1 - cup.order.most()) * slot_width}%"
       >
         if is_banquet { <b>{letter_of(index)}</b> }
       </div>
