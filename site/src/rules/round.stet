@@ -75,6 +75,15 @@ pub fn Round.reheated(self) -> Round {
   Round { ..Round(@dish), track: @track, fillers: @fillers }
 }
 
+// A fresh griddle whose cups already keep these shots. Returns none unless there's one for each.
+pub fn Round.with_fillers(dish: Dish, fillers: [Shot?]) -> Round? {
+  claim (result is none) == (fillers.size != dish.pan.cups.size)
+  claim if result is some(round) { is_fresh(round, dish) and round.fillers == fillers }
+
+  if fillers.size != dish.pan.cups.size { return none }
+  Round { ..Round(dish), fillers }
+}
+
 // The drop that was flicked last, while it's still on the griddle.
 pub fn Round.flicked_drop(self) -> Drop? {
   claim if result is some(drop) {

@@ -1,4 +1,5 @@
 // What the player chooses for one flick. It's all whole numbers, so a shot can be repeated exactly.
+import json { Json }
 import ./vector { Vector, toward }
 
 pub const smallest_size = 8
@@ -15,6 +16,7 @@ pub type Power = Int where least_power <= it <= full_power
 pub type Angle = Int where -180 <= it <= 180
 
 pub data Shot { size: DropSize, angle: Angle, power: Power }
+pub Shot is Json
 
 pub fn Shot.velocity(self) -> Vector { toward(F64(@angle)) * (F64(@power) * speed_per_power) }
 

@@ -14,6 +14,8 @@ import ./vector { Vector, point, toward }
 // Specials are numbered from 1 to this.
 pub const count = 9999
 
+const name_start = "Special No. "
+
 const most_drafts = 1000
 const longest_shot_ticks = 900
 
@@ -29,7 +31,7 @@ pub fn invent(number: Int) -> Dish? {
   for _ in 0..most_drafts {
     (pan, shot) = draft(edit rng) else continue
     dish = Dish {
-      name: "Special No. {number}",
+      name: "{name_start}{number}",
       tip: "The chef has just made this one up, and has checked that it can be done.",
       pan,
       recipe: [shot],
@@ -39,6 +41,13 @@ pub fn invent(number: Int) -> Dish? {
   }
 
   none
+}
+
+// The special that has just this name, if any has.
+pub fn named(name: Str) -> Dish? {
+  number = try name.strip_prefix(name_start)?.to_int()
+  if not (1 <= number <= count) or name != "{name_start}{number}" { return none }
+  invent(number)
 }
 
 fn is_forgiving(dish: Dish) -> Bool {
