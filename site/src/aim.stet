@@ -1,4 +1,6 @@
 // The shot that's being lined up.
+import ./current
+import ./keeping
 import ./rules/pull { Pull }
 import ./rules/shot { Shot, full_power, largest_size, least_power, smallest_size }
 import ./rules/vector { Vector }
@@ -6,17 +8,28 @@ import ./rules/vector { Vector }
 const opening_shot = Shot { size: 20, angle: 0, power: 70 }
 
 // A pull only changes this once it's let go, so one that's abandoned leaves no trace.
-var chosen = opening_shot
+pub var chosen = keeping.found?.dials else opening_shot
 pub var pull: Pull? = none
 
 pub live shot = @pull?.applied_to(@chosen) else @chosen
 
-pub fn set_size(size: Int) { @chosen.size = size.clamp(smallest_size, largest_size) }
-pub fn set_power(power: Int) { @chosen.power = power.clamp(least_power, full_power) }
+fn choose(next: Shot) {
+  @chosen = next
+  keeping.keep(current.round, next)
+}
+
+pub fn set_size(size: Int) {
+  choose(Shot { ..@chosen, size: size.clamp(smallest_size, largest_size) })
+}
+
+pub fn set_power(power: Int) {
+  choose(Shot { ..@chosen, power: power.clamp(least_power, full_power) })
+}
 
 // An angle past either end comes round from the other.
 pub fn set_angle(angle: Int) {
-  @chosen.angle = if angle.abs() <= 180 { angle } else { (angle + 180).floor_mod(360) - 180 }
+  turned = if angle.abs() <= 180 { angle } else { (angle + 180).floor_mod(360) - 180 }
+  choose(Shot { ..@chosen, angle: turned })
 }
 
 // These start from what was chosen, and not from `shot`, which may be a pull's.
@@ -25,7 +38,7 @@ pub fn change_power(change: Int) { set_power(@chosen.power + change) }
 pub fn turn(degrees: Int) { set_angle(@chosen.angle + degrees) }
 
 pub fn set_shot(next: Shot) {
-  @chosen = next
+  choose(next)
   @pull = none
 }
 

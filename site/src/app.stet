@@ -4,6 +4,7 @@ import ./controls { Controls, Reheat }
 import ./current
 import ./game
 import ./help { Help }
+import ./keeping
 import ./keys
 import ./menu_board { MenuBoard }
 import ./progress
@@ -12,6 +13,7 @@ import ./sound
 import ./stage { Stage }
 import ./ticket { Stub, Ticket }
 import ./verdict { Verdict }
+import ./aim
 
 // Only the clock ticks the round, and only Reheat or the choice of a dish starts it afresh. These
 // cover every handler and task, including any that's added later.
@@ -21,9 +23,12 @@ claim never uses game.reheat except [Reheat, Verdict, keys.make]
 claim never uses current.start except [game.start]
 claim never uses game.start except [MenuBoard, Verdict]
 
-// Nor is there another way to tick a round or make one.
-claim never uses Round.tick except [current.tick]
-claim never uses Round.new except [current.first_round, current.start, current.reheat]
+// Nor is there another way to tick a round or make one, once the page has opened.
+claim never uses Round.tick except [current.tick, keeping.find]
+claim never uses Round.new except [keeping.find, current.first_round, current.start, current.reheat]
+
+// Only playing replaces the round that's kept. Opening a tab doesn't, and nor does the clock.
+claim never uses keeping.keep except [aim.choose, game.start, game.flick, game.hurry, game.reheat]
 
 var is_help_open = false
 var is_menu_open = false

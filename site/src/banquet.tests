@@ -1,7 +1,7 @@
 // A banquet on the page, from the menu to its card of stars.
-import test_tabs { BrowserTab, css, role, wait }
+import test_tabs { css, role, wait }
 import ./helpers {
-  attempts, choose_dish, desktop, dials, line_up, open_game, open_on, play, upright, wait_for_rest,
+  attempts, choose_dish, desktop, dials, line_up, open_game, open_on, play, rows, table_for_two, upright, wait_for_rest,
 }
 import ./rules/shot { Shot }
 
@@ -9,16 +9,6 @@ with test_tabs
 
 const fill_a = Shot { size: 17, angle: -23, power: 70 }
 const fill_b = Shot { size: 37, angle: -25, power: 70 }
-
-fn table_for_two() -> BrowserTab {
-  tab = open_game()
-  choose_dish(tab, 13)
-  tab
-}
-
-fn rows(tab: BrowserTab) -> List<Text> {
-  tab.texts(css(".cups tbody tr > *")).chunks(5).map(cells => cells.join(" | ").trim())
-}
 
 test "case 1: only the last cup's dough brings the card, and saves stars" {
   tab = table_for_two()

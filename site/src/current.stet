@@ -1,5 +1,6 @@
 // The round that's being played. Only this file can change it, and it does so in just four ways.
 // Keep sound and saving out of those, since a proof can't tell that they leave a var alone.
+import ./keeping
 import ./progress
 import ./rules/dish { Dish }
 import ./rules/griddle { ticked }
@@ -9,7 +10,7 @@ import ./rules/shot { Shot }
 
 pub var round = first_round()
 
-fn first_round() -> Round { Round(progress.dish_to_resume()) }
+fn first_round() -> Round { keeping.found?.round else Round(progress.dish_to_resume()) }
 
 pub fn start(dish: Dish) {
   claim is_fresh(@round, dish) and every filler in @round.fillers { filler is none }

@@ -2,6 +2,7 @@
 import ./aim
 import ./current
 import ./effects
+import ./keeping
 import ./probe
 import ./progress
 import ./rules/dish { Dish }
@@ -35,6 +36,7 @@ pub fn start(dish: Dish) {
   @ways = []
   current.start(dish)
   aim.reset()
+  keeping.keep(current.round, aim.chosen)
   probe.put_away()
   effects.clear()
 }
@@ -49,11 +51,15 @@ pub fn start_special() {
 
 pub fn flick() {
   if not current.flick(aim.let_go()) { return }
+  keeping.keep(current.round, aim.chosen)
   @is_hurried = false
   effects.show_flick()
 }
 
-pub fn hurry() { @is_hurried = true }
+pub fn hurry() {
+  @is_hurried = true
+  if @is_busy { keeping.keep(current.round, aim.chosen) }
+}
 
 pub fn flick_or_hurry() {
   if @is_busy { hurry() } else { flick() }
@@ -61,6 +67,7 @@ pub fn flick_or_hurry() {
 
 pub fn reheat() {
   current.reheat()
+  keeping.keep(current.round, aim.chosen)
   effects.clear()
 }
 
@@ -92,5 +99,13 @@ fn tick() {
   effects.show(news, current.round.griddle)
   if not news.served.is_empty() and @review is some(review) {
     progress.record(current.round.dish, review.stars())
+  }
+}
+
+// A winning shot may have been under way when the page was left, with its stars still to be saved.
+task award_on_return {
+  dish = current.round.dish
+  if @review is some(review) and review.stars() > progress.stars_for(dish) {
+    progress.record(dish, review.stars())
   }
 }

@@ -122,6 +122,16 @@ pub fn choose_dish(tab: BrowserTab, number: Int) {
   wait(200ms)
 }
 
+pub fn table_for_two() -> BrowserTab {
+  tab = open_game()
+  choose_dish(tab, 13)
+  tab
+}
+
+pub fn rows(tab: BrowserTab) -> List<Text> {
+  tab.texts(css(".cups tbody tr > *")).chunks(5).map(cells => cells.join(" | ").trim())
+}
+
 // Presses Tab at least once, and until the target has the focus.
 pub fn tab_to(tab: BrowserTab, target: Str) {
   for _ in 0..20 {

@@ -24,7 +24,8 @@ test "dough earns stars, and the next dish starts afresh" {
   expect attempts(tab) == ["No flicks yet."] and dials(tab) == ["20", "0°", "70%"]
 }
 
-test "a dish keeps its best stars, and a reload goes on from the first that isn't made" {
+test "a dish keeps its best stars, and with no round kept, a reload goes on to the next" {
+  set_time_limit(120s)
   tab = open_game()
   play(tab, exact)
   wait(1s)
@@ -34,6 +35,10 @@ test "a dish keeps its best stars, and a reload goes on from the first that isn'
   play(tab, exact)
   wait(1s)
   expect tab.count(css(".verdict .earned")) == 2 and tab.count(css(".ticket .earned")) == 3
+  tab.reload()
+  wait(1s)
+  expect tab.count(css(".verdict .earned")) == 2 and tab.count(css(".ticket .earned")) == 3
+  tab.store(:local, "round", none)
   tab.reload()
   expect tally(tab) == ["3 / {stars_on_offer}"] and tab.texts(css("h2")) == ["Cold Snap"]
 }
