@@ -8,7 +8,7 @@ import ./rules/vector { Vector }
 const opening_shot = Shot { size: 20, angle: 0, power: 70 }
 
 // A pull only changes this once it's let go, so one that's abandoned leaves no trace.
-pub var chosen = keeping.found?.dials else opening_shot
+pub var chosen = opening_shot
 pub var pull: Pull? = none
 
 pub live shot = @pull?.applied_to(@chosen) else @chosen
@@ -42,7 +42,11 @@ pub fn set_shot(next: Shot) {
   @pull = none
 }
 
-pub fn reset() { set_shot(opening_shot) }
+// Sets the dials for a round that's starting or coming back. It isn't the player's choice of shot.
+pub fn reset(to: Shot = opening_shot) {
+  @chosen = to
+  @pull = none
+}
 
 // A second finger leaves the first one's pull alone.
 pub fn start_pull(pointer_id: Int, at: Vector) {

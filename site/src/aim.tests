@@ -91,6 +91,9 @@ fn dials_after(input: Str, is_pulling: Bool) -> List<Text> {
   if is_pulling { pull_back(tab) }
   if input == "wheel" { tab.scroll_by(css("canvas"), 0, -100) } else { tab.press(input) }
   tab.press("escape")
+
+  // The next tab would open with these dials.
+  tab.store(:local, "round", none)
   dials(tab)
 }
 

@@ -15,15 +15,17 @@ import ./ticket { Stub, Ticket }
 import ./verdict { Verdict }
 import ./aim
 
-// Only the clock ticks the round, and only Reheat or the choice of a dish starts it afresh. These
-// cover every handler and task, including any that's added later.
+// Only the clock ticks the round, only Reheat or the choice of a dish starts it afresh, and only
+// the page's opening brings back a kept one. These cover every handler and task, including any
+// that's added later.
 claim never uses current.tick except [game.play]
 claim never uses current.reheat except [game.reheat]
 claim never uses game.reheat except [Reheat, Verdict, keys.make]
 claim never uses current.start except [game.start]
 claim never uses game.start except [MenuBoard, Verdict]
+claim never uses current.resume except [game.resume]
 
-// Nor is there another way to tick a round or make one, once the page has opened.
+// Nor is there another way to tick a round or make one.
 claim never uses Round.tick except [current.tick, keeping.find]
 claim never uses Round.new except [keeping.find, current.first_round, current.start, current.reheat]
 

@@ -1,7 +1,8 @@
 // A banquet on the page, from the menu to its card of stars.
 import test_tabs { css, role, wait }
 import ./helpers {
-  attempts, choose_dish, desktop, dials, line_up, open_game, open_on, play, rows, table_for_two, upright, wait_for_rest,
+  attempts, choose_dish, desktop, dials, line_up, open_game, open_on, play, rows, table_for_two,
+  upright, wait_for_rest,
 }
 import ./rules/shot { Shot }
 

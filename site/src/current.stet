@@ -1,6 +1,5 @@
-// The round that's being played. Only this file can change it, and it does so in just four ways.
+// The round that's being played. Only this file can change it, and it does so in just five ways.
 // Keep sound and saving out of those, since a proof can't tell that they leave a var alone.
-import ./keeping
 import ./progress
 import ./rules/dish { Dish }
 import ./rules/griddle { ticked }
@@ -10,13 +9,15 @@ import ./rules/shot { Shot }
 
 pub var round = first_round()
 
-fn first_round() -> Round { keeping.found?.round else Round(progress.dish_to_resume()) }
+fn first_round() -> Round { Round(progress.dish_to_resume()) }
 
 pub fn start(dish: Dish) {
   claim is_fresh(@round, dish) and every filler in @round.fillers { filler is none }
 
   @round = Round(dish)
 }
+
+pub fn resume(take kept: Round) { @round = kept }
 
 pub fn reheat() {
   claim is_fresh(@round, old @round.dish) and @round.fillers == old @round.fillers

@@ -33,12 +33,32 @@ pub live review = score.review(current.round)
 pub live guide = track.foresee(current.round.griddle, aim.shot, guide_ticks)
 
 pub fn start(dish: Dish) {
-  @ways = []
+  clear_away()
   current.start(dish)
   aim.reset()
   keeping.keep(current.round, aim.chosen)
+}
+
+fn clear_away() {
+  @ways = []
   probe.put_away()
   effects.clear()
+}
+
+// Brings back the kept round as the page opens. Only a very long one makes this wait, and then a
+// player who doesn't is left with the round that they've begun.
+task resume {
+  run while not keeping.has_played
+
+  found = await keeping.find() else return
+  clear_away()
+  current.resume(found.round)
+  aim.reset(to: found.dials)
+
+  // A winning shot may have been under way when the page was left, with its stars still to save.
+  if @review is some(review) and review.stars() > progress.stars_for(found.round.dish) {
+    progress.record(found.round.dish, review.stars())
+  }
 }
 
 // Starts a dish that's made up on the spot. A rare number gives none, so then it draws another.
@@ -99,13 +119,5 @@ fn tick() {
   effects.show(news, current.round.griddle)
   if not news.served.is_empty() and @review is some(review) {
     progress.record(current.round.dish, review.stars())
-  }
-}
-
-// A winning shot may have been under way when the page was left, with its stars still to be saved.
-task award_on_return {
-  dish = current.round.dish
-  if @review is some(review) and review.stars() > progress.stars_for(dish) {
-    progress.record(dish, review.stars())
   }
 }

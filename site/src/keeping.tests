@@ -1,5 +1,5 @@
 // Coming back to the page, by a reload or in another tab.
-import test_tabs { BrowserTab, css, open_blank_tab, wait }
+import test_tabs { BrowserTab, becomes_true, css, open_blank_tab, wait }
 import ./helpers { attempts, choose_dish, dials, line_up, open_game, play, rows, table_for_two }
 
 with test_tabs
@@ -97,11 +97,10 @@ test "case 5: a round that was won comes back with its card, until the next dish
   expect dish_in(tab) == "Cold Snap" and attempts(tab) == ["No flicks yet."]
 }
 
-fn kept_text(dish: Str, size: Int) -> Text {
-  `{"dish":"DISH","flicks":[{"size":SIZE,"angle":90,"power":60}],"fillers":[null],`
-      .replace("DISH", dish)
-      .replace("SIZE", "{size}")
-    + `"dials":{"size":30,"angle":45,"power":20}}`
+fn kept_text(dish: Str, size: Int, flicks: Int = 1) -> Text {
+  shots = List.filled(flicks, "\{\"size\":{size},\"angle\":90,\"power\":60}").join(",")
+  "\{\"dish\":\"{dish}\",\"flicks\":[{shots}],"
+    + `"fillers":[null],"dials":{"size":30,"angle":45,"power":20}}`
 }
 
 fn open_with(round: Str?) -> BrowserTab {
@@ -146,4 +145,25 @@ test "case 7: each tab plays its own round, and the one that was last played in 
   expect dish_in(first) == "Table for Two" and rows(first) == a_is_made
   expect dials(first) == ["17", "-23°", "70%"]
   expect dish_in(open_game()) == "Bank Shot"
+}
+
+test "a round of thousands of flicks comes back whole" {
+  set_time_limit(120s)
+  tab = open_with(kept_text("Bank Shot", 10, flicks: 2001))
+  expect becomes_true(5s, () => dish_in(tab) == "Bank Shot")
+  expect attempts(tab)[2] == "2001. Size 10 boiled away." and dials(tab) == ["30", "45°", "20%"]
+}
+
+test "the page can be played while a very long round is on its way back, which then stays away" {
+  set_time_limit(120s)
+
+  // The larger is about as many as a browser has room for.
+  tab = open_with(kept_text("Bank Shot", 10, flicks: each(10_000, 140_000)))
+  expect dish_in(tab) == "Cold Snap"
+  tab.press("w")
+  wait(3s)
+  expect dish_in(tab) == "Cold Snap" and dials(tab) == ["21", "0°", "70%"]
+  play(tab, Shot { size: 10, angle: 90, power: 60 })
+  reload(tab)
+  expect dish_in(tab) == "Cold Snap" and attempts(tab) == ["1. Size 10 boiled away."]
 }

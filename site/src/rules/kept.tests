@@ -6,8 +6,17 @@ fn play_out(edit round: Round) {
   while round.griddle.is_busy() { _ = round.tick() }
 }
 
+fn replayed(text: Str) -> Replay? {
+  var replay = try read(text)
+  while not replay.is_over() {
+    if not replay.play_next() { return none }
+  }
+
+  replay
+}
+
 fn expect_back(round: Round, text: Str, chosen: Shot) {
-  resumed = read(text) else panic("the round didn't come back")
+  resumed = replayed(text) else panic("the round didn't come back")
   expect resumed.round.dish == round.dish and resumed.round.griddle == round.griddle
   expect (resumed.round.attempts, resumed.round.fillers) == (round.attempts, round.fillers)
   expect resumed.dials == chosen
@@ -75,7 +84,7 @@ test "a round is kept as its dish's name, its flicks, its cups' shots and the di
 test "what makes no sense isn't read" {
   winner = `{"size":20,"angle":-16,"power":70}`
   sound = text_of("First Flick", flicks: winner)
-  expect read(sound) is not none and read(text_of("Special No. 7")) is not none
+  expect replayed(sound) is not none and replayed(text_of("Special No. 7")) is not none
   text = each(
     "",
     "nonsense",
@@ -100,5 +109,5 @@ test "what makes no sense isn't read" {
     text_of("First Flick", fillers: "null,null"),
     text_of("First Flick", fillers: shot_text.replace("70", "0")),
   )
-  expect read(text) is none
+  expect replayed(text) is none
 }
