@@ -1,6 +1,11 @@
 // Coming back to the page, by a reload or in another tab.
-import test_tabs { BrowserTab, becomes_true, css, open_blank_tab, wait }
-import ./helpers { attempts, choose_dish, dials, line_up, open_game, play, rows, table_for_two }
+import test_tabs { BrowserTab, becomes_true, css, open_blank_tab, role, wait }
+import ./helpers {
+  attempts, choose_dish, color_on_griddle, dials, line_up, open_game, play, point_on_griddle, rows,
+  table_for_two, wait_for_rest,
+}
+import ./paint/heat_map { Color }
+import ./rules/menu
 
 with test_tabs
 
@@ -166,4 +171,119 @@ test "the page can be played while a very long round is on its way back, which t
   play(tab, Shot { size: 10, angle: 90, power: 60 })
   reload(tab)
   expect dish_in(tab) == "Cold Snap" and attempts(tab) == ["1. Size 10 boiled away."]
+}
+
+// The dish's whole picture, at a few dozen places and at each cup and resting drop.
+fn picture_of(tab: BrowserTab, shots: [Shot]) -> List<Color> {
+  griddle = menu.dishes[12].after(shots)
+  expect not griddle.is_open(0) and griddle.drops.size == 1
+  marked = griddle.pan.cups.map(cup => cup.position) + [griddle.drops[0].position]
+  marked.map(place => color_on_griddle(tab, place.x, place.y)) + List.filled_by(30, step => {
+    along = griddle.pan.dropper + (marked[0] - griddle.pan.dropper) * (F64(step) / 30.0)
+    color_on_griddle(tab, along.x, along.y + 6.0)
+  })
+}
+
+test "the canvas comes back as it was, with its worn metal, its resting drop and its lifted cup" {
+  set_time_limit(120s)
+  tab = table_for_two()
+  tab.set_reduced_motion(true)
+  shots = [fill_a, Shot { size: 30, angle: 110, power: 10 }]
+  wait(200ms)
+  fresh = picture_of(tab, shots)
+  for shot in shots { play(tab, shot) }
+  before = picture_of(tab, shots)
+  expect before[0] != fresh[0] and before[2] != fresh[2] and before[3..] != fresh[3..]
+  reload(tab)
+  expect picture_of(tab, shots) == before
+}
+
+test "a shot that was under way comes back played out, and if it won, its stars are saved" {
+  set_time_limit(120s)
+  (size, result, stars) = each((20, "14. Dough!", 3), (40, "34. Too wet!", 0))
+  tab = open_game()
+  line_up(tab, Shot { size, angle: -16, power: 70 })
+  tab.click("Flick")
+  wait(300ms)
+  expect attempts(tab) == ["1. Size {size} is under way…"]
+  reload(tab)
+  expect attempts(tab) == ["1. Size {size} arrived as {result}"] and stars_on_card(tab) == stars
+  choose_dish(tab, 3)
+  reload(tab)
+  expect tally(tab) == "{stars} / 48"
+}
+
+test "whatever the player does to the round or the dials makes that tab's round the kept one" {
+  set_time_limit(180s)
+  tab = table_for_two()
+  play(tab, fill_a)
+  tab.click("Reheat")
+  other = kept_text("Bank Shot", 10)
+  for move in ["Reheat", "size", "left", "up", "wheel", "row", "pull", "Hurry"] {
+    tab.store(:local, "round", other)
+    match move {
+      "size" => tab.type("Size", "25")
+      "left" | "up" => tab.press_in("Mute", move)
+      "wheel" => tab.scroll_by(css("canvas"), 0, -100)
+      "row" => tab.click("Set the dials for A to 17, -23°, 70%")
+      "pull" => {
+        pull_back(tab)
+        tab.pointer_up()
+      }
+      else => tab.click(move)
+    }
+
+    replay = kept.read(tab.stored(:local, "round") else "") else panic("{move} kept no round")
+    shot = replay.dials
+    expect (move, replay.round.dish.name, dials(tab))
+      == (move, "Table for Two", ["{shot.size}", "{shot.angle}°", "{shot.power}%"])
+  }
+}
+
+fn pull_back(tab: BrowserTab) {
+  point_on_griddle(tab, 500, 300)
+  tab.pointer_down()
+  point_on_griddle(tab, 380, 330)
+}
+
+test "opening a tab, looking round it, or a shot's ending there doesn't replace the kept round" {
+  set_time_limit(120s)
+  first = open_game()
+  second = open_game()
+  expect first.stored(:local, "round") is none
+  line_up(first, Shot { size: 20, angle: -16, power: 70 })
+  first.click("Flick")
+  first.hide()
+  choose_dish(second, 3)
+  latest = second.stored(:local, "round")
+  first.show()
+  wait_for_rest(first)
+  expect stars_on_card(first) == 3 and first.stored(:local, "round") == latest
+
+  // This stands for play in a tab that the others haven't seen.
+  other = kept_text("Cold Snap", 10)
+  second.store(:local, "round", other)
+  for button in ["Ask the chef", "Mute", "Menu", "Close"] { second.click(button) }
+  second.press("i")
+  pull_back(second)
+  second.press("escape")
+  second.pointer_up()
+  expect dish_in(second) == "Bank Shot"
+  reload(second)
+  first.close()
+  expect dish_in(second) == "Cold Snap" and second.stored(:local, "round") == other
+}
+
+test "a browser that refuses to keep anything can be played in, and has its earlier round" {
+  set_time_limit(120s)
+  tab = table_for_two()
+  tab.set_storage_full(true)
+  play(tab, fill_a)
+  expect rows(tab) == a_is_made and not tab.is_visible(role(:alert))
+  reload(tab)
+  expect dish_in(tab) == "Table for Two" and attempts(tab) == ["No flicks yet."]
+  tab.set_storage_full(false)
+  play(tab, fill_a)
+  reload(tab)
+  expect rows(tab) == a_is_made
 }
