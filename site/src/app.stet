@@ -29,7 +29,8 @@ claim never uses current.resume except [game.resume]
 claim never uses Round.tick except [current.tick, keeping.find]
 claim never uses Round.new except [keeping.find, current.first_round, current.start, current.reheat]
 
-// Only playing replaces the round that's kept. Opening a tab doesn't, and nor does the clock.
+// Only playing replaces the round that's kept, and only a record of stars changes the scorebook.
+claim never uses Storage.set except [keeping.keep, progress.record, sound.toggle]
 claim never uses keeping.keep except [aim.choose, game.start, game.flick, game.hurry, game.reheat]
 
 var is_help_open = false

@@ -17,7 +17,11 @@ pub fn start(dish: Dish) {
   @round = Round(dish)
 }
 
-pub fn resume(take kept: Round) { @round = kept }
+pub fn resume(take kept: Round) {
+  claim identical(@round, old kept)
+
+  @round = kept
+}
 
 pub fn reheat() {
   claim is_fresh(@round, old @round.dish) and @round.fillers == old @round.fillers

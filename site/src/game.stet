@@ -7,9 +7,11 @@ import ./probe
 import ./progress
 import ./rules/dish { Dish }
 import ./rules/drop { tick_seconds }
+import ./rules/kept { Replay }
 import ./rules/score
 import ./rules/special
 import ./rules/track { Track, Way }
+import ./sound
 
 // The guide shows this much of a shot, and leaves the rest to the player's eye.
 const guide_ticks = 60
@@ -50,7 +52,13 @@ fn clear_away() {
 task resume {
   run while not keeping.has_played
 
-  found = await keeping.find() else return
+  bring_back(await keeping.find() else return)
+}
+
+fn bring_back(found: Replay) {
+  claim never uses keeping.keep
+  claim never uses sound.fading
+
   clear_away()
   current.resume(found.round)
   aim.reset(to: found.dials)
@@ -115,6 +123,8 @@ task play {
 }
 
 fn tick() {
+  claim never uses keeping.keep
+
   news = current.tick()
   effects.show(news, current.round.griddle)
   if not news.served.is_empty() and @review is some(review) {

@@ -13,6 +13,8 @@ pub var has_played = false
 
 // Plays the kept round again. Returns none if there isn't one, or if it makes no sense.
 pub fn find() -> Replay? {
+  claim if result is some(replay) { replay.is_over() }
+
   var replay = try kept.read(try Storage.get(:local, storage_key))
   while not replay.is_over() {
     if not replay.play_next() { return none }

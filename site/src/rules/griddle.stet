@@ -141,7 +141,7 @@ pub fn Griddle.flick(edit self, shot: Shot) {
 
 // This falls with every tick of a shot. A drop counts for a unit more than it holds, since two that
 // merge forget a part of a unit's heat.
-spec fn life_of(drop: Drop) -> Int { doses_left(drop) + doses_per_unit }
+pub spec fn life_of(drop: Drop) -> Int { doses_left(drop) + doses_per_unit }
 
 // A cell's temperature once all that it's owed has landed.
 spec fn Griddle.cooled(self, cell: Cell) -> Int { max(100, @heat.of(cell) - @owed.of(cell)) }

@@ -2,7 +2,7 @@ const dials = Shot { size: 30, angle: 45, power: 20 }
 const fill_a = Shot { size: 17, angle: -23, power: 70 }
 const table_for_two = menu.dishes[12]
 
-fn play_out(edit round: Round) {
+fn let_rest(edit round: Round) {
   while round.griddle.is_busy() { _ = round.tick() }
 }
 
@@ -37,17 +37,17 @@ test "wherever play has got to, what comes back is that round with its last shot
     match move {
       :flick(shot) => _ = round.flick(shot)
       :follow_recipe => {
-        play_out(edit round)
+        let_rest(edit round)
         _ = round.flick(dish.recipe[round.attempts.size % dish.par()])
       }
       :reheat => round = round.reheated()
       :pass(ticks) => for _ in 0..ticks { _ = round.tick() }
-      :wait => play_out(edit round)
+      :wait => let_rest(edit round)
     }
   }
 
   text = write(round, chosen)
-  play_out(edit round)
+  let_rest(edit round)
   expect_back(round, text, chosen)
 }
 
@@ -57,7 +57,7 @@ test "every dish and a special come back after each flick of the recipe, and aft
     var round = Round(dish)
     for shot in dish.recipe {
       expect round.flick(shot)
-      play_out(edit round)
+      let_rest(edit round)
       expect_back(round, write(round, shot), shot)
     }
 
@@ -76,7 +76,7 @@ fn text_of(dish: Str, flicks: Str = "", fillers: Str = "null") -> Text {
 test "a round is kept as its dish's name, its flicks, its cups' shots and the dials" {
   var round = Round(table_for_two)
   expect round.flick(fill_a)
-  play_out(edit round)
+  let_rest(edit round)
   expect write(round, fill_a)
     == text_of("Table for Two", flicks: shot_text, fillers: "{shot_text},null")
 }

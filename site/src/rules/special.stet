@@ -26,6 +26,7 @@ const hot_all_over = Burner { curve: :spot(point(width, height) / 2.0), reach: 2
 // Returns none if no draft turns out well.
 pub fn invent(number: Int) -> Dish? {
   claim if result is some(dish) { dish.after(dish.recipe).is_ideal() }
+  claim if result is some(dish) { dish.name == "{name_start}{number}" }
 
   var rng = random.new(number)
   for _ in 0..most_drafts {
@@ -45,6 +46,8 @@ pub fn invent(number: Int) -> Dish? {
 
 // The special that has just this name, if any has.
 pub fn named(name: Str) -> Dish? {
+  claim if result is some(dish) { dish.name == name }
+
   number = try name.strip_prefix(name_start)?.to_int()
   if not (1 <= number <= count) or name != "{name_start}{number}" { return none }
   invent(number)
