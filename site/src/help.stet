@@ -49,6 +49,13 @@ pub view Help(on.close) {
           "the ticket has a button that sets the dials to the flick that last filled it."
         </li>
         <li>
+          <b>"Your round is kept"</b>
+          " in this browser, with your stars. Come back, and you have the dish, its griddle and "
+          "flicks, each cup's kept shot, and your size, aim and power, but not the chef's advice or "
+          "the probe. Only one round is kept, from the tab that you last played in, so Reheat or "
+          "another dish replaces it."
+        </li>
+        <li>
           <b>"Space"</b>
           " flicks, whatever you clicked last. It presses a button only in a dialog, on the card of "
           "stars, or if you reached it by Tab and haven't since clicked, closed a dialog, or set "

@@ -287,3 +287,9 @@ test "a browser that refuses to keep anything can be played in, and has its earl
   reload(tab)
   expect rows(tab) == a_is_made
 }
+
+test "the help says what's kept" {
+  tab = open_game()
+  tab.click("How to play")
+  expect tab.has_text(css(".help"), "Your round is kept in this browser, with your stars.")
+}
