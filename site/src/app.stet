@@ -1,4 +1,5 @@
 import icons { Icon }
+import ./aim
 import ./chef { Chef }
 import ./controls { Controls, Reheat }
 import ./current
@@ -13,7 +14,6 @@ import ./sound
 import ./stage { Stage }
 import ./ticket { Stub, Ticket }
 import ./verdict { Verdict }
-import ./aim
 
 // Only the clock ticks the round, only Reheat or the choice of a dish starts it afresh, and only
 // the page's opening brings back a kept one. These cover every handler and task, including any

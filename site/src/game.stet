@@ -47,8 +47,8 @@ fn clear_away() {
   effects.clear()
 }
 
-// Brings back the kept round as the page opens. Only a very long one makes this wait, and then a
-// player who doesn't is left with the round that they've begun.
+// Brings back the kept round as the page opens. A very long one takes a while, and is given up if
+// the player begins another meanwhile.
 task resume {
   run while not keeping.has_played
 
