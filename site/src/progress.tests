@@ -73,6 +73,35 @@ test "a scorebook that can't be read counts as empty" {
   expect tally(tab) == ["0 / {stars_on_offer}"] and tab.texts(css("h2")) == ["First Flick"]
 }
 
+fn open_with_damaged_entry(round: Str?) -> BrowserTab {
+  tab = open_blank_tab()
+  tab.store(:local, "scorebook", `{"best":{"First Flick":3,"Cold Snap":9}}`)
+  tab.store(:local, "round", round)
+  tab.visit("/")
+  tab.set_frame_rate(10)
+  wait(1s)
+  tab
+}
+
+test "a damaged entry costs only its own dish, and the others last through a win" {
+  tab = open_with_damaged_entry(none)
+  expect tally(tab) == ["3 / 48"] and tab.texts(css("h2")) == ["Cold Snap"]
+  play(tab, Shot { size: 33, angle: 14, power: 85 })
+  tab.reload()
+  expect tally(tab) == ["6 / 48"]
+}
+
+test "opening on a round that was won saves its stars beside those round a damaged entry" {
+  tab = open_with_damaged_entry(
+    `{"dish":"Table for Two","flicks":[{"size":37,"angle":-26,"power":70},`
+      + `{"size":17,"angle":-23,"power":70},{"size":27,"angle":-23,"power":100}],`
+      + `"fillers":[null,null],"dials":{"size":27,"angle":-23,"power":100}}`
+  )
+  expect tab.count(css(".verdict .earned")) == 2 and tally(tab) == ["5 / 48"]
+  tab.reload()
+  expect tally(tab) == ["5 / 48"]
+}
+
 test "a special can be cooked, keeps no stars, and leads to another" {
   tab = open_game()
   tab.click("Menu")
