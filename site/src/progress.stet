@@ -4,7 +4,7 @@ import ./rules/dish { Dish }
 import ./rules/menu
 import ./rules/score { Scorebook, Stars, most_stars }
 
-live scorebook = storage.slot("scorebook", Scorebook())
+live scorebook = storage.slot("scorebook", Scorebook(), from_text: score.read)
 
 pub const stars_on_offer = menu.dishes.size * most_stars
 pub live stars_earned = menu.dishes.sum(dish => stars_for(dish))

@@ -31,6 +31,9 @@ pub Scorebook is Json
 
 pub fn Scorebook.new() -> Scorebook { Scorebook {} }
 
+// Returns none if the text isn't a list of stars.
+pub fn read(text: Str) -> Scorebook? { json.try_decode<Scorebook>(text) }
+
 pub fn Scorebook.stars_for(self, name: Str) -> Stars { @best.get(name) else 0 }
 
 pub fn Scorebook.record(edit self, name: Str, stars: Stars) {
