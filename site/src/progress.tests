@@ -68,7 +68,7 @@ test "case 8: a player who had all 36 stars keeps them, and goes on to Table for
 
 test "a scorebook that can't be read counts as empty" {
   tab = open_blank_tab()
-  tab.store(:local, "scorebook", `{"best":{"First Flick":99}}`)
+  tab.store(:local, "scorebook", each(`{"best":{"First Flick":99}}`, `{"best":{"First Flick":3`))
   tab.visit("/")
   expect tally(tab) == ["0 / {stars_on_offer}"] and tab.texts(css("h2")) == ["First Flick"]
 }

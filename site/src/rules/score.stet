@@ -31,8 +31,19 @@ pub Scorebook is Json
 
 pub fn Scorebook.new() -> Scorebook { Scorebook {} }
 
-// Returns none if the text isn't a list of stars.
-pub fn read(text: Str) -> Scorebook? { json.try_decode<Scorebook>(text) }
+// Leaves out each entry that makes no sense. Returns none if the text isn't a list of stars at all.
+pub fn read(text: Str) -> Scorebook? { json.try_decode<Scorebook>(text) else salvage(text) }
+
+fn salvage(text: Str) -> Scorebook? {
+  lenient = json.Options { allow_duplicates: true, keep_deeper_raw: true }
+  saved = json.parse_with(text, lenient) catch _ { return none }
+  var book = Scorebook()
+  for entry in try saved.at("best").as_object() {
+    book.record(entry.name, entry.value.decode<Stars>() catch _ { continue })
+  }
+
+  book
+}
 
 pub fn Scorebook.stars_for(self, name: Str) -> Stars { @best.get(name) else 0 }
 
