@@ -122,6 +122,8 @@ pub fn choose_dish(tab: BrowserTab, number: Int) {
   wait(200ms)
 }
 
+pub fn dish_in(tab: BrowserTab) -> Text { tab.texts(css(".ticket h2"))[0] }
+
 pub fn table_for_two() -> BrowserTab {
   tab = open_game()
   choose_dish(tab, 13)

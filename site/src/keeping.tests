@@ -1,7 +1,7 @@
 // Coming back to the page, by a reload or in another tab.
 import test_tabs { BrowserTab, becomes_true, css, open_blank_tab, role, wait }
 import ./helpers {
-  attempts, choose_dish, color_on_griddle, dials, line_up, open_game, play, point_on_griddle, rows,
+  attempts, choose_dish, color_on_griddle, dials, dish_in, line_up, open_game, play, point_on_griddle, rows,
   table_for_two, wait_for_rest,
 }
 import ./paint/heat_map { Color }
@@ -18,7 +18,6 @@ fn reload(tab: BrowserTab) {
   wait(200ms)
 }
 
-fn dish_in(tab: BrowserTab) -> Text { tab.texts(css(".ticket h2"))[0] }
 fn reading(tab: BrowserTab) -> Text { tab.texts(css(".reading"))[0] }
 fn tally(tab: BrowserTab) -> Text { tab.texts(css(".tally"))[0] }
 
