@@ -14,6 +14,7 @@ import ./sound
 import ./stage { Stage }
 import ./ticket { Stub, Ticket }
 import ./verdict { Verdict }
+import ./backup
 
 // Only the clock ticks the round, only Reheat or the choice of a dish starts it afresh, and only
 // the page's opening brings back a kept one. These cover every handler and task, including any
@@ -26,11 +27,26 @@ claim never uses game.start except [MenuBoard, Verdict]
 claim never uses current.resume except [game.resume]
 
 // Nor is there another way to tick a round or make one.
-claim never uses Round.tick except [current.tick, keeping.find]
-claim never uses Round.new except [keeping.find, current.first_round, current.start, current.reheat]
+claim never uses Round.tick except [current.tick, keeping.play_again]
 
-// Only playing replaces the round that's kept, and only a record of stars changes the scorebook.
-claim never uses Storage.set except [keeping.keep, progress.record, sound.toggle]
+claim never uses Round.new except [
+  keeping.play_again,
+  current.first_round,
+  current.start,
+  current.reheat,
+]
+
+// Only playing replaces the round that's kept, and only a record of stars or their backup changes
+// the scorebook. Anything else that comes to be saved needs a backup too.
+claim never uses Storage.set except [
+  keeping.keep,
+  progress.record,
+  progress.back_up,
+  sound.toggle,
+  sound.recover,
+  backup.write,
+]
+
 claim never uses keeping.keep except [aim.choose, game.start, game.flick, game.hurry, game.reheat]
 
 var is_help_open = false

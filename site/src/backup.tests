@@ -2,7 +2,7 @@
 // test/force_quit.mjs kills a real browser.
 import random
 import test_tabs { BrowserTab, css, open_blank_tab, wait }
-import ./helpers { choose_dish, dish_in, open_game, play }
+import ./helpers { attempts, choose_dish, dials, dish_in, line_up, open_game, play }
 import ./rules/menu
 import ./rules/shot { Shot }
 
@@ -69,4 +69,111 @@ test "after any moves, a force quit leaves the page as a reload would" {
   next = force_quit(tab, on_disk)
   come_back(next)
   expect next.screen() == after_reload
+}
+
+const first_flick_won = `{"best":{"First Flick":3}}`
+
+fn tally(tab: BrowserTab) -> Text { tab.texts(css(".tally"))[0] }
+
+fn backup_text(text: Str) -> Text { json.encode(Backup { stamp: 5, text }) }
+
+fn round_on(dish: Str, flicks: Int) -> Text {
+  shot = `{"size":10,"angle":90,"power":60}`
+  "\{\"dish\":\"{dish}\",\"flicks\":[{List.filled(flicks, shot).join(",")}],"
+    + "\"fillers\":[null],\"dials\":{shot}}"
+}
+
+test "the stars and round of the version that had no backups carry over, and are backed up" {
+  set_time_limit(120s)
+  var tab = open_blank_tab()
+  tab.store(:local, "scorebook", `{"best":{"First Flick":3,"Cold Snap":3}}`)
+  tab.store(
+    :local,
+    "round",
+    `{"dish":"Harvest Feast","flicks":[{"size":12,"angle":-18,"power":45},`
+      + `{"size":24,"angle":-20,"power":80},{"size":36,"angle":-16,"power":100}],`
+      + `"fillers":[{"size":12,"angle":-18,"power":45},{"size":24,"angle":-20,"power":80},`
+      + `{"size":36,"angle":-16,"power":100},null],"dials":{"size":36,"angle":-16,"power":100}}`,
+  )
+  for visit in 0..3 {
+    if visit == 2 { tab = force_quit(tab, Texts()) }
+    come_back(tab)
+    expect dish_in(tab) == "Harvest Feast" and tally(tab) == "6 / 48"
+    expect attempts(tab) == [
+      "1. Size 12 arrived in A as 6. Dough!",
+      "2. Size 24 arrived in B as 13. Dough!",
+      "3. Size 36 arrived in C as 21. Dough!",
+    ]
+  }
+}
+
+test "a lost round that's on its way back gives way to one that's played in, but lost stars don't" {
+  set_time_limit(120s)
+  var tab = open_game()
+  tab.store_file("round", backup_text(round_on("Bank Shot", 10_000)).bytes)
+  tab.store_file("scorebook", backup_text(first_flick_won).bytes)
+  tab = force_quit(tab, Texts())
+  tab.visit("/")
+  tab.set_frame_rate(10)
+  tab.press("w")
+  wait(4s)
+  for visit in 0..2 {
+    expect dish_in(tab) == "First Flick" and dials(tab) == ["21", "0°", "70%"]
+    expect tally(tab) == "3 / 48"
+    tab = force_quit(tab, Texts())
+    come_back(tab)
+  }
+}
+
+// The page opens on the older round, and saves its stars before it has seen the backup.
+test "stars that are saved as the page opens are added to those that were lost" {
+  set_time_limit(120s)
+  var tab = open_game()
+  line_up(tab, menu.dishes[0].recipe[0])
+  tab.click("Flick")
+  in_mid_shot = texts_in(tab)
+  wait(5s)
+  make(tab, :cook, 1)
+  for _ in 0..2 {
+    tab = force_quit(tab, in_mid_shot)
+    come_back(tab)
+    expect dish_in(tab) == "Cold Snap" and tally(tab) == "6 / 48"
+  }
+}
+
+test "two tabs that play at once keep their rounds, and a force quit keeps the stars of both" {
+  set_time_limit(120s)
+  (first, second) = (open_game(), open_game())
+  idle = open_game()
+  choose_dish(second, 2)
+  line_up(first, menu.dishes[0].recipe[0])
+  line_up(second, menu.dishes[1].recipe[0])
+  first.click("Flick")
+  second.click("Flick")
+  wait(6s)
+  expect [first, second, idle].map(dish_in) == ["First Flick", "Cold Snap", "First Flick"]
+  expect attempts(idle) == ["No flicks yet."]
+  for tab in [second, idle] { tab.close() }
+  next = force_quit(first, Texts())
+  come_back(next)
+  expect dish_in(next) == "Cold Snap" and tally(next) == "6 / 48"
+}
+
+test "a backup that's damaged or out of date changes nothing, and is renewed" {
+  set_time_limit(120s)
+  var tab = open_game()
+  make(tab, :cook, 1)
+  wait(1s)
+  contents: List<u8> = each(
+    concat(["nonsense"]),
+    [0xff, 0xfe],
+    concat([backup_text("nonsense")]),
+    concat([backup_text(round_on("Bank Shot", 1))]),
+  )
+  for key in ["round", "scorebook"] { tab.store_file(key, contents) }
+  for _ in 0..2 {
+    come_back(tab)
+    expect dish_in(tab) == "Cold Snap" and attempts(tab).size == 1 and tally(tab) == "3 / 48"
+    tab = force_quit(tab, Texts())
+  }
 }

@@ -47,12 +47,13 @@ fn clear_away() {
   effects.clear()
 }
 
-// Brings back the kept round as the page opens. A very long one takes a while, and is given up if
-// the player begins another meanwhile.
+// Brings back the kept round as the page opens. One that's very long, or that a force quit has
+// taken, takes a while, and is given up if the player plays meanwhile.
 task resume {
   run while not keeping.has_played
 
-  bring_back(await keeping.find() else return)
+  if await keeping.find() is some(found) { bring_back(found) }
+  if await keeping.find_lost() is some(found) { bring_back(found) }
 }
 
 fn bring_back(found: Replay) {

@@ -2,20 +2,34 @@
 import browser
 import random
 import storage
+import ./backup
 
 const noise_seconds = 0.25
 
 // Sounds that come faster than this would only add up to a roar.
 const least_gap_seconds = 0.04
 
-live muting = storage.slot("muted", false)
+const storage_key = "muted"
+
+live muting = storage.slot(storage_key, false)
 pub live is_muted = @muting.value
+var has_toggled = false
 
 var audio: AudioContext? = none
 var noise: AudioBuffer? = none
 var last_hiss = 0.0
 
-pub fn toggle() { @muting.set(not @is_muted) }
+pub fn toggle() {
+  @has_toggled = true
+  @muting.set(not @is_muted)
+  backup.renew(storage_key)
+}
+
+task recover {
+  run while not @has_toggled
+
+  if await backup.find_lost(storage_key) is some(text) { @muting.set(text == "true") }
+}
 
 // A browser allows sound only after a click or a key press, so this is called for each flick.
 pub fn wake() {

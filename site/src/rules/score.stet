@@ -39,7 +39,7 @@ fn salvage(text: Str) -> Scorebook? {
   saved = json.parse_with(text, lenient) catch _ { return none }
   var book = Scorebook()
   for entry in try saved.at("best").as_object() {
-    book.record(entry.name, entry.value.decode<Stars>() catch _ { continue })
+    book.record(entry.name, json.try_decode<Stars>(entry.value.json()) else continue)
   }
 
   book
@@ -53,4 +53,14 @@ pub fn Scorebook.record(edit self, name: Str, stars: Stars) {
   claim every other: Text { other == name or @stars_for(other) == old @stars_for(other) }
 
   @best[name] = max(stars, @stars_for(name))
+}
+
+pub fn Scorebook.with_best_of(take self, other: Scorebook) -> Scorebook {
+  claim every name: Text {
+    result.stars_for(name) == max(@stars_for(name), other.stars_for(name))
+  }
+
+  var both = self
+  for name, stars in other.best { both.record(name, stars) }
+  both
 }
