@@ -103,11 +103,29 @@ export async function launch(profile) {
         return { x: box.x + box.width / 2, y: box.y + box.height / 2 }
       }, label),
 
+    // In these three, `at` may give an earlier time at which the player did it.
+    async drag(from, to, at) {
+      for (const [type, place] of [["mousePressed", from], ["mouseMoved", to], ["mouseReleased", to]]) {
+        await send("Input.dispatchMouseEvent", { type, ...place, button: "left", clickCount: 1, timestamp: at && at / 1000 })
+      }
+    },
+
+    async tap(place, at) {
+      for (const [type, touchPoints] of [["touchStart", [place]], ["touchEnd", []]]) {
+        await send("Input.dispatchTouchEvent", { type, touchPoints, timestamp: at && at / 1000 })
+      }
+    },
+
+    async press(key, at) {
+      const text = key === "Enter" ? "\r" : key
+      const event = { key, windowsVirtualKeyCode: text.charCodeAt(0), timestamp: at && at / 1000 }
+      await send("Input.dispatchKeyEvent", { type: "keyDown", text, ...event })
+      await send("Input.dispatchKeyEvent", { type: "keyUp", ...event })
+    },
+
     async click(label) {
       const place = await tab.find(label)
-      for (const type of ["mousePressed", "mouseReleased"]) {
-        await send("Input.dispatchMouseEvent", { type, ...place, button: "left", clickCount: 1 })
-      }
+      await tab.drag(place, place)
     },
 
     async choose(dish) {
