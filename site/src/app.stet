@@ -8,6 +8,7 @@ import ./help { Help }
 import ./keeping
 import ./keys
 import ./menu_board { MenuBoard }
+import ./presses
 import ./progress
 import ./rules/round { Round }
 import ./sound
@@ -36,6 +37,11 @@ claim never uses Round.new except [
   current.reheat,
 ]
 
+// A flick comes from a press or a pull, and each of those asks when it began.
+claim never uses current.flick except [game.flick]
+claim never uses game.flick except [game.flick_or_hurry, stage.release]
+claim never uses aim.start_pull except [stage.press]
+
 // Only playing replaces the round that's kept, and only a record of stars or their backup changes
 // the scorebook. Anything else that comes to be saved needs a backup too.
 claim never uses Storage.set except [
@@ -62,8 +68,11 @@ view Page() {
   <div
     class="kitchen dark"
     on.mount={keys.guard_space()}
-    on.keydown={keys.press(event)}
-    on.pointerdown={keys.end_tabbing()}
+    on.keydown={presses.key_down(event); keys.press(event)}
+    on.keyup={presses.key_up(event)}
+    on.pointerdown={presses.pointer_down(event); keys.end_tabbing()}
+    on.pointerup={presses.pointer_up(event)}
+    on.pointercancel={presses.pointer_up(event)}
   >
     <header>
       <h1>"Skitter " <em>"on the"</em> " Griddle"</h1>

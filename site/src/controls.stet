@@ -2,6 +2,7 @@
 import icons { Icon }
 import ./aim
 import ./game
+import ./presses
 import ./rules/shot { full_power, largest_size, least_power, smallest_size }
 
 pub view Controls() {
@@ -36,7 +37,7 @@ pub view Controls() {
       <button
         class="primary"
         disabled={not game.can_flick and not game.is_busy}
-        on.click={game.flick_or_hurry()}
+        on.click={game.flick_or_hurry(presses.behind(event))}
       >
         if game.is_busy {
           <Icon name={icons.fast_forward}/>"Hurry"

@@ -3,6 +3,7 @@ import ./aim
 import ./current
 import ./effects
 import ./keeping
+import ./presses { Press }
 import ./probe
 import ./progress
 import ./rules/dish { Dish }
@@ -20,6 +21,9 @@ const guide_ticks = 60
 const hurry_factor = 6.0
 
 var is_hurried = false
+
+// When the latest shot ended, whether by itself, by Reheat or by the choice of a dish.
+pub var shot_ended = 0.0
 
 // The chef's own way to each cup, while the player has asked for advice.
 pub var ways: List<Way> = []
@@ -78,6 +82,9 @@ pub fn start_special() {
   }
 }
 
+// A press that began before the latest shot was over was only meant to hurry it.
+pub fn may_flick(press: Press) -> Bool { @can_flick and press.began >= @shot_ended }
+
 pub fn flick() {
   if not current.flick(aim.let_go()) { return }
   keeping.keep(current.round, aim.chosen)
@@ -90,8 +97,10 @@ pub fn hurry() {
   if @is_busy { keeping.keep(current.round, aim.chosen) }
 }
 
-pub fn flick_or_hurry() {
-  if @is_busy { hurry() } else { flick() }
+pub fn flick_or_hurry(press: Press) {
+  claim if old @is_busy or press.began < old @shot_ended { flick never called }
+
+  if may_flick(press) { flick() } else { hurry() }
 }
 
 pub fn reheat() {
@@ -107,6 +116,7 @@ pub fn toggle_hint() {
 task play {
   run while @is_busy
 
+  on_exit(() => @shot_ended = presses.now())
   var last_frame = await Window.next_frame()
   var seconds_owed = 0.0
   loop {

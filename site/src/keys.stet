@@ -3,6 +3,7 @@ import browser
 import widgets/shortcuts { Command }
 import ./aim
 import ./game
+import ./presses
 import ./probe
 import ./rules/vector { Vector, point }
 
@@ -61,7 +62,7 @@ fn make(move: Move, event: KeyEvent) {
   if move is :turn(_) | :power(_) | :size(_) { end_tabbing() }
   match move {
     // A held Space would otherwise flick drop after drop.
-    :flick => if not event.repeat { game.flick_or_hurry() }
+    :flick => if not event.repeat { game.flick_or_hurry(presses.by_key(event)) }
     :turn(degrees) => aim.turn(degrees)
     :power(change) => aim.change_power(change)
     :size(change) => aim.change_size(change)

@@ -8,6 +8,7 @@ import ./paint/brush { Pen }
 import ./paint/cup { Lift }
 import ./paint/frame { Frame }
 import ./paint/scene
+import ./presses
 import ./probe
 import ./progress
 import ./rules/vector { Vector, point }
@@ -55,8 +56,10 @@ fn on_griddle(event: PointerEvent) -> Vector {
 }
 
 fn press(event: PointerEvent) {
+  claim if event.time_stamp < old game.shot_ended { aim.start_pull never called }
+
   if event.button != 0 { return }
-  if game.can_flick { aim.start_pull(event.id, on_griddle(event)) } else { game.hurry() }
+  if game.may_flick(presses.by_pointer(event)) { aim.start_pull(event.id, on_griddle(event)) } else { game.hurry() }
 }
 
 fn follow(event: PointerEvent) {
