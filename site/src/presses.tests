@@ -1,7 +1,12 @@
 // Presses that come late, or twice, and so land on something that the player didn't mean.
 import test_tabs { BrowserTab, css, wait }
-import ./helpers { Screen, attempts, line_up, open_on, tab_to, table_for_two, wait_for_rest }
+import ./helpers {
+  Screen, attempts, choose_dish, desktop, dish_in, line_up, open_on, play, tab_to, table_for_two,
+  upright, wait_for_rest,
+}
+import ./rules/menu
 import ./rules/shot { Shot }
+import ./rules/vector { Vector, point }
 
 with test_tabs
 
@@ -91,4 +96,63 @@ test "a press of any kind flicks just if it begins after the shot, whatever happ
     finish(tab, way)
     expect (way, meanwhile, flicks_in(tab)) == (way, meanwhile, taken + 1)
   }
+}
+
+fn three_cups_on(screen: Screen) -> BrowserTab {
+  tab = open_on(screen)
+  choose_dish(tab, 16)
+  for shot in menu.dishes[15].recipe[..3] { play(tab, shot) }
+  expect_three_cups(tab)
+  tab
+}
+
+fn expect_three_cups(tab: BrowserTab) {
+  expect dish_in(tab) == "Harvest Feast" and flicks_in(tab) == 3
+  expect tab.texts(css(".cups tbody tr > :nth-child(4)")) == ["6", "13", "21", "open"]
+}
+
+// Taps a place in the window, which has to be in the target.
+fn tap_at(tab: BrowserTab, target: Str, place: Vector) {
+  box = tab.bounding_box(target)
+  tab.finger_down(target, place.x - box.x, place.y - box.y)
+  tab.finger_up()
+}
+
+fn middle_of_menu(tab: BrowserTab) -> Vector {
+  tab.focus("Menu")
+  box = tab.bounding_box("Menu")
+  point(box.x + box.width / 2.0, box.y + box.height / 2.0)
+}
+
+const phone = Screen { ..upright, is_touch: true }
+const cinnamon_swirl = css(".dish", showing: "Cinnamon Swirl")
+
+test "a second tap or Enter on Menu leaves the banquet alone" {
+  set_time_limit(120s)
+  screen = each(phone, desktop)
+  tab = three_cups_on(screen)
+  place = middle_of_menu(tab)
+  if screen.is_touch {
+    tab.tap("Menu")
+    wait(600ms)
+    tap_at(tab, cinnamon_swirl, place)
+  } else {
+    tab.press("enter")
+    wait(300ms)
+    tab.press("enter")
+  }
+
+  expect_three_cups(tab)
+  tab.reload()
+  expect_three_cups(tab)
+}
+
+test "a dish that's where Menu was can be chosen a second after the menu appears" {
+  set_time_limit(120s)
+  tab = three_cups_on(phone)
+  place = middle_of_menu(tab)
+  tab.tap("Menu")
+  wait(1s)
+  tap_at(tab, cinnamon_swirl, place)
+  expect dish_in(tab) == "Cinnamon Swirl" and attempts(tab) == ["No flicks yet."]
 }
