@@ -1,10 +1,14 @@
 // Presses that come late, or twice, and so land on something that the player didn't mean.
+import json
 import test_tabs { BrowserTab, css, wait }
 import ./helpers {
   Screen, attempts, choose_dish, desktop, dish_in, line_up, open_on, play, tab_to, table_for_two,
   upright, wait_for_rest,
 }
+import ./rules/dish { Dish }
+import ./rules/kept { Kept }
 import ./rules/menu
+import ./rules/round { Round }
 import ./rules/shot { Shot }
 import ./rules/vector { Vector, point }
 
@@ -155,4 +159,52 @@ test "a dish that's where Menu was can be chosen a second after the menu appears
   wait(1s)
   tap_at(tab, cinnamon_swirl, place)
   expect dish_in(tab) == "Cinnamon Swirl" and attempts(tab) == ["No flicks yet."]
+}
+
+const ways_to_click: List<Way> = [:mouse, :finger, :enter, :tabbed_space]
+
+// Puts a pointer down at a place in the window, or a key down wherever the focus is.
+fn begin_at(tab: BrowserTab, way: Way, place: Vector) {
+  target = if tab.is_visible(css("dialog")) { css("dialog") } else { "Menu" }
+  box = tab.bounding_box(target)
+  match way {
+    :mouse => {
+      tab.point_at(target, place.x - box.x, place.y - box.y)
+      tab.pointer_down()
+    }
+    :finger => tab.finger_down(target, place.x - box.x, place.y - box.y)
+    else => tab.key_down(if way == :enter { "enter" } else { "space" })
+  }
+}
+
+// In these windows, Menu's place is taken by a dish, and by the button for a special.
+test "a press in the menu starts nothing just if it's early, and repeats the press on Menu" {
+  set_time_limit(120s)
+  (screen, number) = each((upright, 16), (Screen { width: 568, height: 260 }, 1))
+  first = ways_to_click[each(0..4)]
+  tab = open_on(screen)
+  for second in ways_to_click {
+    for (pause, hold) in [(0ms, 0ms), (550ms, 0ms), (300ms, 1s), (1s, 0ms)] {
+      tab.store(:local, "round", one_miss_on(menu.dishes[number - 1]))
+      tab.reload()
+      tab.set_frame_rate(10)
+      tab_to(tab, "Menu")
+      place = middle_of_menu(tab)
+      begin_at(tab, first, place)
+      finish(tab, first)
+      wait(pause)
+      begin_at(tab, second, place)
+      wait(hold)
+      finish(tab, second)
+
+      is_repeat = second is :mouse | :finger or second == first
+      kept = if is_repeat and pause < 1s { 1 } else { 0 }
+      expect (second, pause, flicks_in(tab)) == (second, pause, kept)
+    }
+  }
+}
+
+fn one_miss_on(dish: Dish) -> Text {
+  miss = Shot { size: 10, angle: 180, power: 60 }
+  json.encode(Kept { dish: dish.name, flicks: [miss], fillers: Round(dish).fillers, dials: miss })
 }
