@@ -1,4 +1,5 @@
 import icons { Icon }
+import page
 import ./aim
 import ./chef { Chef }
 import ./controls { Controls, Reheat }
@@ -7,7 +8,7 @@ import ./game
 import ./help { Help }
 import ./keeping
 import ./keys
-import ./menu_board { MenuBoard }
+import ./menu_board { MenuBoard, Opening }
 import ./presses
 import ./progress
 import ./rules/round { Round }
@@ -56,11 +57,16 @@ claim never uses Storage.set except [
 claim never uses keeping.keep except [aim.choose, game.start, game.flick, game.hurry, game.reheat]
 
 var is_help_open = false
-var is_menu_open = false
+var menu: Opening? = none
+
+fn open_menu(click: PointerEvent) {
+  button = page.rect("#menu") else panic("Menu is always on the page")
+  @menu = Opening { press: presses.behind(click), button }
+}
 
 fn close_dialog() {
   @is_help_open = false
-  @is_menu_open = false
+  @menu = none
   keys.end_tabbing()
 }
 
@@ -68,9 +74,15 @@ view Page() {
   <div
     class="kitchen dark"
     on.mount={keys.guard_space()}
-    on.keydown={presses.key_down(event); keys.press(event)}
+    on.keydown={
+      presses.key_down(event)
+      keys.press(event)
+    }
     on.keyup={presses.key_up(event)}
-    on.pointerdown={presses.pointer_down(event); keys.end_tabbing()}
+    on.pointerdown={
+      presses.pointer_down(event)
+      keys.end_tabbing()
+    }
     on.pointerup={presses.pointer_up(event)}
     on.pointercancel={presses.pointer_up(event)}
   >
@@ -79,7 +91,7 @@ view Page() {
       <span class="tally" title="Stars earned">
         <Icon name={icons.star}/>"{progress.stars_earned} / {progress.stars_on_offer}"
       </span>
-      <button on.click={@is_menu_open = true}><Icon name={icons.utensils}/>"Menu"</button>
+      <button id="menu" on.click={open_menu(event)}><Icon name={icons.utensils}/>"Menu"</button>
       <button
         class="ghost icon"
         aria-label="Mute"
@@ -99,10 +111,10 @@ view Page() {
       </button>
     </header>
     <main>
-      <Stage is_behind_dialog={@is_menu_open or @is_help_open}/>
+      <Stage is_behind_dialog={@menu is not none or @is_help_open}/>
       <aside><Ticket/><Controls/><Stub/><Chef/></aside>
     </main>
-    if @is_menu_open { <MenuBoard on.close={close_dialog()}/> }
+    if @menu is some(opening) { <MenuBoard opening={opening} on.close={close_dialog()}/> }
     if @is_help_open { <Help on.close={close_dialog()}/> }
   </div>
 }

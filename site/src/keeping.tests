@@ -1,8 +1,8 @@
 // Coming back to the page, by a reload or in another tab.
 import test_tabs { BrowserTab, becomes_true, css, open_blank_tab, role, wait }
 import ./helpers {
-  attempts, choose_dish, color_on_griddle, dials, dish_in, line_up, open_game, play, point_on_griddle, rows,
-  table_for_two, wait_for_rest,
+  attempts, choose_dish, color_on_griddle, dials, dish_in, line_up, open_game, play,
+  point_on_griddle, rows, table_for_two, wait_for_rest,
 }
 import ./paint/heat_map { Color }
 import ./rules/menu

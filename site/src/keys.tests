@@ -130,6 +130,7 @@ test "Space opens the menu, chooses a dish and then flicks" {
   tab = open_game()
   tab_to(tab, "Menu")
   tab.press("space")
+  wait(1s)
   tab_to(tab, css(".dish", showing: "Cold Snap"))
   tab.press("space")
   expect tab.texts(css("h2")) == ["Cold Snap"] and attempts(tab) == ["No flicks yet."]

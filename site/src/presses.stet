@@ -1,9 +1,16 @@
 // Which press each click belongs to. A button is only clicked as a press ends, and a busy page
 // hears of one late, so by then it may be showing something other than what the player pressed.
 import browser
+import page { Rect }
 
 // `began` is in milliseconds, on the clock of `now`.
-pub type Press { pub readonly began: F64 }
+pub type Press { pub readonly began: F64, pub readonly means: Means }
+
+// A pointer's `spot` is the part of the window in which it could press a button.
+pub type Means = pointer(spot: Rect) | key(Text)
+
+// A browser gives a tap to a button that's up to about this many pixels away.
+const finger_reach = 16.0
 
 type Source = pointer(id: Int) | key(Text)
 
@@ -15,8 +22,18 @@ var latest: Press? = none
 pub fn now() -> F64 { window.performance.now() }
 
 // These give the press that begins with this event.
-pub fn by_pointer(event: PointerEvent) -> Press { Press { began: event.time_stamp } }
-pub fn by_key(event: KeyEvent) -> Press { Press { began: event.time_stamp } }
+pub fn by_key(event: KeyEvent) -> Press {
+  Press { began: event.time_stamp, means: :key(event.key) }
+}
+
+pub fn by_pointer(event: PointerEvent) -> Press {
+  reach = if event.touch { finger_reach } else { 1.0 }
+  (x, y) = (event.client_x - reach, event.client_y - reach)
+  Press {
+    began: event.time_stamp,
+    means: :pointer(Rect { x, y, width: 2.0 * reach, height: 2.0 * reach }),
+  }
+}
 
 pub fn pointer_down(event: PointerEvent) { @held[:pointer(event.id)] = by_pointer(event) }
 pub fn pointer_up(event: PointerEvent) { @latest = @held.swap_remove(:pointer(event.id)) }

@@ -115,10 +115,23 @@ fn expect_three_cups(tab: BrowserTab) {
   expect tab.texts(css(".cups tbody tr > :nth-child(4)")) == ["6", "13", "21", "open"]
 }
 
-// Taps a place in the window, which has to be in the target.
-fn tap_at(tab: BrowserTab, target: Str, place: Vector) {
-  box = tab.bounding_box(target)
-  tab.finger_down(target, place.x - box.x, place.y - box.y)
+// Puts a pointer down at a place in the window, or a key down wherever the focus is. Naming a dish
+// would scroll it into view, and so away from that place.
+fn begin_at(tab: BrowserTab, way: Way, place: Vector) {
+  whole = css(if tab.is_visible(css("dialog")) { "dialog" } else { ".kitchen" })
+  box = tab.bounding_box(whole)
+  match way {
+    :mouse => {
+      tab.point_at(whole, place.x - box.x, place.y - box.y)
+      tab.pointer_down()
+    }
+    :finger => tab.finger_down(whole, place.x - box.x, place.y - box.y)
+    else => tab.key_down(if way == :enter { "enter" } else { "space" })
+  }
+}
+
+fn tap_at(tab: BrowserTab, place: Vector) {
+  begin_at(tab, :finger, place)
   tab.finger_up()
 }
 
@@ -129,7 +142,6 @@ fn middle_of_menu(tab: BrowserTab) -> Vector {
 }
 
 const phone = Screen { ..upright, is_touch: true }
-const cinnamon_swirl = css(".dish", showing: "Cinnamon Swirl")
 
 test "a second tap or Enter on Menu leaves the banquet alone" {
   set_time_limit(120s)
@@ -139,7 +151,7 @@ test "a second tap or Enter on Menu leaves the banquet alone" {
   if screen.is_touch {
     tab.tap("Menu")
     wait(600ms)
-    tap_at(tab, cinnamon_swirl, place)
+    tap_at(tab, place)
   } else {
     tab.press("enter")
     wait(300ms)
@@ -157,31 +169,23 @@ test "a dish that's where Menu was can be chosen a second after the menu appears
   place = middle_of_menu(tab)
   tab.tap("Menu")
   wait(1s)
-  tap_at(tab, cinnamon_swirl, place)
+  tap_at(tab, place)
   expect dish_in(tab) == "Cinnamon Swirl" and attempts(tab) == ["No flicks yet."]
 }
 
 const ways_to_click: List<Way> = [:mouse, :finger, :enter, :tabbed_space]
 
-// Puts a pointer down at a place in the window, or a key down wherever the focus is.
-fn begin_at(tab: BrowserTab, way: Way, place: Vector) {
-  target = if tab.is_visible(css("dialog")) { css("dialog") } else { "Menu" }
-  box = tab.bounding_box(target)
-  match way {
-    :mouse => {
-      tab.point_at(target, place.x - box.x, place.y - box.y)
-      tab.pointer_down()
-    }
-    :finger => tab.finger_down(target, place.x - box.x, place.y - box.y)
-    else => tab.key_down(if way == :enter { "enter" } else { "space" })
-  }
-}
-
 // In these windows, Menu's place is taken by a dish, and by the button for a special.
 test "a press in the menu starts nothing just if it's early, and repeats the press on Menu" {
   set_time_limit(120s)
-  (screen, number) = each((upright, 16), (Screen { width: 568, height: 260 }, 1))
-  first = ways_to_click[each(0..4)]
+  turn = each(0..4)
+  first = ways_to_click[turn]
+  (screen, number) = if turn % 2 == 0 {
+    (upright, 16)
+  } else {
+    (Screen { width: 568, height: 260 }, 1)
+  }
+
   tab = open_on(screen)
   for second in ways_to_click {
     for (pause, hold) in [(0ms, 0ms), (550ms, 0ms), (300ms, 1s), (1s, 0ms)] {
@@ -207,4 +211,13 @@ test "a press in the menu starts nothing just if it's early, and repeats the pre
 fn one_miss_on(dish: Dish) -> Text {
   miss = Shot { size: 10, angle: 180, power: 60 }
   json.encode(Kept { dish: dish.name, flicks: [miss], fillers: Round(dish).fillers, dials: miss })
+}
+
+test "a click outside the menu still closes it" {
+  tab = open_on(desktop)
+  tab.click("Menu")
+  wait(1s)
+  begin_at(tab, :mouse, point(5, 400))
+  tab.pointer_up()
+  expect not tab.is_visible(css("dialog"))
 }

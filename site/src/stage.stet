@@ -59,7 +59,11 @@ fn press(event: PointerEvent) {
   claim if event.time_stamp < old game.shot_ended { aim.start_pull never called }
 
   if event.button != 0 { return }
-  if game.may_flick(presses.by_pointer(event)) { aim.start_pull(event.id, on_griddle(event)) } else { game.hurry() }
+  if game.may_flick(presses.by_pointer(event)) {
+    aim.start_pull(event.id, on_griddle(event))
+  } else {
+    game.hurry()
+  }
 }
 
 fn follow(event: PointerEvent) {
