@@ -199,3 +199,22 @@ fn expect_top_and_focus_in_view(tab: BrowserTab, screen: Screen, top: Str) {
   wait(1500ms)
   expect holds(screen, tab.bounding_box(top)) and holds(screen, tab.bounding_box(css(":focus")))
 }
+
+// `point_at` scrolls to a point if it has to, and fails if something else is there.
+fn expect_uncovered(tab: BrowserTab, target: Str) {
+  box = tab.bounding_box(target)
+  for across in [8.0, box.width / 2.0, box.width - 8.0] {
+    for down in [4.0, box.height / 2.0, box.height - 4.0] { tab.point_at(target, across, down) }
+  }
+}
+
+test "in a small window, nothing covers the card's buttons, and Next dish can be clicked" {
+  set_time_limit(120s)
+  (width, height) = each((640, 512), (620, 500), (500, 400), (568, 260))
+  tab = open_on(Screen { width, height })
+  play(tab, menu.dishes[0].recipe[0])
+  wait(1500ms)
+  for button in ["Cook it again", "Next dish"] { expect_uncovered(tab, button) }
+  tab.click("Next dish")
+  expect tab.texts(css("h2")) == ["Cold Snap"]
+}
