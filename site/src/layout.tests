@@ -1,5 +1,5 @@
 // What's in view, and what's clear of what, at each size of window.
-import test_tabs { BoundingBox, BrowserTab, css, wait }
+import test_tabs { BoundingBox, BrowserTab, css, role, wait }
 import ./helpers { Screen, choose_dish, desktop, open_on, play, sideways, upright }
 import ./rules/drop { radius_of }
 import ./rules/menu
@@ -217,4 +217,29 @@ test "in a small window, nothing covers the card's buttons, and Next dish can be
   for button in ["Cook it again", "Next dish"] { expect_uncovered(tab, button) }
   tab.click("Next dish")
   expect tab.texts(css("h2")) == ["Cold Snap"]
+}
+
+// The sizes are on both sides of each point where the layout changes. The last banquet has the
+// widest card, and a browser that refuses to save puts up a notice as the card comes.
+test "in any window from 320 by 260, all of the card can be scrolled to, and nothing is over it" {
+  set_time_limit(180s)
+  is_refused = each(false, true)
+  tab = open_on(Screen { width: 800, height: 600, is_touch: is_refused })
+  tab.set_storage_full(is_refused)
+  choose_dish(tab, 16)
+  for shot in menu.dishes[15].recipe { play(tab, shot) }
+  wait(1500ms)
+  expect tab.is_visible(role(:alert)) == is_refused
+  for width in [320, 400, 482, 513, 640, 961] {
+    for height in [260, 319, 336, 337, 480, 481, 700] {
+      tab.resize(width, height)
+      (page, card) = (tab.bounding_box(css(".kitchen")), tab.bounding_box(css(".verdict")))
+      is_on_page = card.y >= page.y and 0.0 <= card.x - page.x <= F64(width) - card.width
+      expect (width, height, is_on_page) == (width, height, true)
+      expect not tab.overflows_horizontally(css(".verdict"))
+      for target in [css(".verdict"), "Cook it again", "Try a special"] {
+        expect_uncovered(tab, target)
+      }
+    }
+  }
 }
