@@ -1,5 +1,5 @@
 // What's in view, and what's clear of what, at each size of window.
-import test_tabs { BoundingBox, BrowserTab, css, role, wait }
+import test_tabs { BoundingBox, BrowserTab, css, wait }
 import ./helpers { Screen, choose_dish, desktop, open_on, play, sideways, upright }
 import ./rules/drop { radius_of }
 import ./rules/menu
@@ -222,14 +222,14 @@ test "in a small window, nothing covers the card's buttons, and Next dish can be
 // The sizes are on both sides of each point where the layout changes. The last banquet has the
 // widest card, and a browser that refuses to save puts up a notice as the card comes.
 test "in any window from 320 by 260, all of the card can be scrolled to, and nothing is over it" {
-  set_time_limit(180s)
+  set_time_limit(300s)
   is_refused = each(false, true)
   tab = open_on(Screen { width: 800, height: 600, is_touch: is_refused })
   tab.set_storage_full(is_refused)
   choose_dish(tab, 16)
   for shot in menu.dishes[15].recipe { play(tab, shot) }
   wait(1500ms)
-  expect tab.is_visible(role(:alert)) == is_refused
+  expect tab.is_visible("Dismiss") == is_refused
   for width in [320, 400, 482, 513, 640, 961] {
     for height in [260, 319, 336, 337, 480, 481, 700] {
       tab.resize(width, height)
@@ -237,8 +237,11 @@ test "in any window from 320 by 260, all of the card can be scrolled to, and not
       is_on_page = card.y >= page.y and 0.0 <= card.x - page.x <= F64(width) - card.width
       expect (width, height, is_on_page) == (width, height, true)
       expect not tab.overflows_horizontally(css(".verdict"))
-      for target in [css(".verdict"), "Cook it again", "Try a special"] {
-        expect_uncovered(tab, target)
+      expect not card.overlaps(tab.bounding_box(css(".thermometer")))
+      for target in [css(".award"), css(".verdict ul"), "Cook it again", "Try a special"] {
+        box = tab.bounding_box(target)
+        tab.point_at(target, 8, 4)
+        tab.point_at(target, box.width - 8.0, box.height - 4.0)
       }
     }
   }

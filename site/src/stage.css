@@ -1,8 +1,15 @@
 /* On a short screen the griddle stays in view while the controls are scrolled to. */
 .stove { position: sticky; top: 0.5rem }
-.griddle { position: relative }
 
-canvas { display: block; width: 100%; aspect-ratio: 1000 / 640; cursor: crosshair; touch-action: none; user-select: none }
+/* The card shares the canvas's place. One that's taller pushes the heat's key down, and one that's
+   wider lies over the ticket. */
+.griddle { display: grid; grid-template: "pan" / minmax(0, 1fr) }
+.stove:has(:global(.verdict)) { z-index: 1 }
+
+/* A notice can make the card taller than the window, and then it has to scroll. */
+.stove:has(:global(.notices)) { position: relative; top: 0 }
+
+canvas { grid-area: pan; align-self: start; width: 100%; aspect-ratio: 1000 / 640; cursor: crosshair; touch-action: none; user-select: none }
 
 /* The note stays off the griddle, since a cup or a dropper can be anywhere on it. */
 .coach {

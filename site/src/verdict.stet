@@ -1,5 +1,6 @@
 // The card that's laid on the griddle once every cup has dough.
 import icons { Icon }
+import notices { Notices }
 import ./current
 import ./game
 import ./rules/menu
@@ -43,6 +44,8 @@ pub view Verdict(review: Review) {
           <button class="primary" autofocus on.click={game.start_special()}>"Try a special"</button>
         }
       </div>
+      // Left to itself, the notice that the stars couldn't be saved would lie over the buttons.
+      <Notices status class="notices"/>
     </section>
   }
 }
