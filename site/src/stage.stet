@@ -56,7 +56,9 @@ fn on_griddle(event: PointerEvent) -> Vector {
 }
 
 fn press(event: PointerEvent) {
-  claim if event.time_stamp < old game.shot_ended { aim.start_pull never called }
+  claim if old game.is_busy or event.time_stamp < old game.shot_ended {
+    aim.start_pull never called
+  }
 
   if event.button != 0 { return }
   if game.may_flick(presses.by_pointer(event)) {
