@@ -13,10 +13,18 @@ const flicks_at_once = 500
 pub var has_played = false
 
 // Plays the kept round again. Returns none if there isn't one, or if it makes no sense.
-pub fn find() -> Replay? { await play_again(try Storage.get(:local, storage_key)) }
+pub fn find() -> Replay? {
+  claim if result is some(replay) { replay.is_over() }
+
+  await play_again(try Storage.get(:local, storage_key))
+}
 
 // The same for a later round that a force quit has taken, which takes a moment to find.
-pub fn find_lost() -> Replay? { await play_again(try await backup.find_lost(storage_key)) }
+pub fn find_lost() -> Replay? {
+  claim if result is some(replay) { replay.is_over() }
+
+  await play_again(try await backup.find_lost(storage_key))
+}
 
 fn play_again(text: Str) -> Replay? {
   claim if result is some(replay) { replay.is_over() }
