@@ -73,6 +73,7 @@ test "a phone shows all that a shot needs on every dish, before a flick and afte
   }
 
   tab.click("Menu")
+  wait(1s)  // On a touch screen, this button is where Menu was.
   tab.click("Chef's special")
   tab.click("Ask the chef")
   expect_shot_in_view(tab, screen)
