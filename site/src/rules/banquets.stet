@@ -9,7 +9,7 @@ import ./vector { point }
 
 pub const dishes: List<Dish> = [table_for_two, carving_fork, lazy_susan, harvest_feast]
 
-const table_for_two = Dish {
+pub const table_for_two = Dish {
   name: "Table for Two",
   tip: "Fill both cups, in any order. They share one bridge, and it isn't reheated in between.",
   pan: Pan {
@@ -22,7 +22,7 @@ const table_for_two = Dish {
   recipe: [Shot { size: 17, angle: -23, power: 70 }, Shot { size: 37, angle: -25, power: 70 }],
 }
 
-const carving_fork = Dish {
+pub const carving_fork = Dish {
   name: "Carving Fork",
   tip: "Two cups share the fork's thin handle. A small drop wears it less than a big one.",
   pan: Pan {
@@ -51,7 +51,7 @@ const carving_fork = Dish {
   ],
 }
 
-const lazy_susan = Dish {
+pub const lazy_susan = Dish {
   name: "Lazy Susan",
   tip: "Go round once each way, on metal that's barely hot. The bead shrinks with every flick.",
   pan: Pan {
@@ -84,7 +84,7 @@ const lazy_susan = Dish {
   ],
 }
 
-const harvest_feast = Dish {
+pub const harvest_feast = Dish {
   name: "Harvest Feast",
   tip: "One cup stands in another's way, and one needs two drops. Mind where the trails cross.",
   pan: Pan {

@@ -1,10 +1,5 @@
-const dials = Shot { size: 30, angle: 45, power: 20 }
-const fill_a = Shot { size: 17, angle: -23, power: 70 }
-const table_for_two = menu.dishes[12]
-
-fn let_rest(edit round: Round) {
-  while round.griddle.is_busy() { _ = round.tick() }
-}
+import ./banquets { table_for_two }
+import ./samples { fill_a, flick_to_rest, kept_text, let_rest, odd_dials, perfect_shot, played }
 
 fn replayed(text: Str) -> Replay? {
   var replay = try read(text)
@@ -56,35 +51,27 @@ test "every dish and a special come back after each flick of the recipe, and aft
   for dish in menu.dishes + [special.invent(special.count) else panic("there's no such special")] {
     var round = Round(dish)
     for shot in dish.recipe {
-      expect round.flick(shot)
-      let_rest(edit round)
+      flick_to_rest(edit round, shot)
       expect_back(round, write(round, shot), shot)
     }
 
     expect round.griddle.is_won()
     round = round.reheated()
-    expect_back(round, write(round, dials), dials)
+    expect_back(round, write(round, odd_dials), odd_dials)
   }
 }
 
-const shot_text = `{"size":17,"angle":-23,"power":70}`
-
-fn text_of(dish: Str, flicks: Str = "", fillers: Str = "null") -> Text {
-  "\{\"dish\":\"{dish}\",\"flicks\":[{flicks}],\"fillers\":[{fillers}],\"dials\":{shot_text}}"
-}
-
 test "a round is kept as its dish's name, its flicks, its cups' shots and the dials" {
-  var round = Round(table_for_two)
-  expect round.flick(fill_a)
-  let_rest(edit round)
-  expect write(round, fill_a)
-    == text_of("Table for Two", flicks: shot_text, fillers: "{shot_text},null")
+  text = `{"dish":"Table for Two","flicks":[{"size":17,"angle":-23,"power":70}],`
+    + `"fillers":[{"size":17,"angle":-23,"power":70},null],`
+    + `"dials":{"size":30,"angle":45,"power":20}}`
+  expect write(played(table_for_two, [fill_a]), odd_dials) == text
+  expect kept_text("Table for Two", flicks: [fill_a], fillers: [fill_a, none]) == text
 }
 
 test "what makes no sense isn't read" {
-  winner = `{"size":20,"angle":-16,"power":70}`
-  sound = text_of("First Flick", flicks: winner)
-  expect replayed(sound) is not none and replayed(text_of("Special No. 7")) is not none
+  sound = kept_text("First Flick", flicks: [perfect_shot])
+  expect replayed(sound) is not none and replayed(kept_text("Special No. 7")) is not none
   text = each(
     "",
     "nonsense",
@@ -93,21 +80,21 @@ test "what makes no sense isn't read" {
     "[".repeat(100_000),
     `{"other":` + "[".repeat(100_000),
     sound[..sound.size - 1],
-    text_of("Toad in the Hole"),
-    text_of("Special No. 0"),
-    text_of("Special No. -7"),
-    text_of("Special No. 07"),
-    text_of("Special No. 10000"),
-    text_of("Special No. 99999999999999999999"),
+    kept_text("Toad in the Hole"),
+    kept_text("Special No. 0"),
+    kept_text("Special No. -7"),
+    kept_text("Special No. 07"),
+    kept_text("Special No. 10000"),
+    kept_text("Special No. 99999999999999999999"),
     sound.replace(`"size":20`, `"size":99`),
     sound.replace(`"size":20`, `"size":20.5`),
     sound.replace(`"angle":-16`, `"angle":181`),
-    sound.replace(`"size":17`, `"size":7`),
-    text_of("First Flick", flicks: "null"),
-    text_of("First Flick", flicks: "{winner},{winner}"),
-    text_of("First Flick", fillers: ""),
-    text_of("First Flick", fillers: "null,null"),
-    text_of("First Flick", fillers: shot_text.replace("70", "0")),
+    sound.replace(`"size":30`, `"size":7`),
+    kept_text("First Flick").replace(`"flicks":[]`, `"flicks":[null]`),
+    kept_text("First Flick", flicks: [perfect_shot, perfect_shot]),
+    kept_text("First Flick", fillers: []),
+    kept_text("First Flick", fillers: [none, none]),
+    kept_text("First Flick", fillers: [fill_a]).replace(`"power":70`, `"power":0`),
   )
   expect replayed(text) is none
 }

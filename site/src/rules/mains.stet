@@ -31,7 +31,7 @@ pub const thin_crust = Dish {
   recipe: [Shot { size: 37, angle: -25, power: 70 }],
 }
 
-const just_a_pinch = Dish {
+pub const just_a_pinch = Dish {
   name: "Just a Pinch",
   tip: "Even the smallest drop is too much by the short way. Go the long way, and boil some off.",
   pan: Pan {
@@ -46,7 +46,7 @@ const just_a_pinch = Dish {
   recipe: [Shot { size: 8, angle: -42, power: 90 }],
 }
 
-const second_helping = Dish {
+pub const second_helping = Dish {
   name: "Second Helping",
   tip: "No beads here, so make your own. Park one drop on hot metal, and hit it with the next.",
   pan: Pan {
@@ -62,7 +62,7 @@ const second_helping = Dish {
   recipe: [Shot { size: 35, angle: 0, power: 55 }, Shot { size: 39, angle: -1, power: 95 }],
 }
 
-const cinnamon_swirl = Dish {
+pub const cinnamon_swirl = Dish {
   name: "Cinnamon Swirl",
   tip: "Ridges can take a drop further than any flick. It's a long way in, so pack plenty of water.",
   pan: Pan {
@@ -90,7 +90,7 @@ const cinnamon_swirl = Dish {
   recipe: [Shot { size: 36, angle: 0, power: 70 }],
 }
 
-const back_burner = Dish {
+pub const back_burner = Dish {
   name: "Back Burner",
   tip: "The cup faces the wall. Let the ridges bring the drop back in.",
   pan: Pan {
@@ -108,7 +108,7 @@ const back_burner = Dish {
   recipe: [Shot { size: 25, angle: -19, power: 70 }],
 }
 
-const full_breakfast = Dish {
+pub const full_breakfast = Dish {
   name: "Full Breakfast",
   tip: "Gather every bead on the way round. Each one slows the drop, and the ridges make it up.",
   pan: Pan {

@@ -48,7 +48,7 @@ test "on every dish, drops stay on the griddle and a shot is soon over" (
 }
 
 test "Back Burner's ridges push back a drop that they've brought to a standstill" {
-  dish = dishes[10]
+  dish = mains.back_burner
   griddle = dish.after([Shot { size: 36, angle: -14, power: 86 }])
   expect griddle.drops.filter(drop => drop.position.x >= dish.pan.ridges[0].left) == []
 }

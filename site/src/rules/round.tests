@@ -1,21 +1,13 @@
 import ./burner { Burner }
 import ./curve { spot }
-import ./menu
+import ./mains { just_a_pinch, second_helping, thin_crust }
 import ./pan { Bead, Cup, Order, Pan, Ridges }
+import ./samples { flick_to_rest, played }
+import ./starters { crinkle_cut, first_flick, two_peas }
 import ./vector { point }
 
-fn played(shots: [Shot], dish: Dish = menu.dishes[0]) -> Round {
-  var round = Round(dish)
-  for shot in shots {
-    expect round.flick(shot)
-    while round.griddle.is_busy() { _ = round.tick() }
-  }
-
-  round
-}
-
 test "each flick is recorded with how it ended" {
-  round = played([
+  round = played(first_flick, [
     Shot { size: 10, angle: -90, power: 60 },
     Shot { size: 30, angle: 0, power: 10 },
     Shot { size: 40, angle: -16, power: 100 },
@@ -25,7 +17,7 @@ test "each flick is recorded with how it ended" {
 }
 
 test "a flick that's refused isn't recorded, and an idle tick changes no record" {
-  var round = played(menu.dishes[0].recipe)
+  var round = played(first_flick, first_flick.recipe)
   expect not round.flick(Shot { size: 10, angle: 0, power: 50 })
   _ = round.tick()
   expect round.attempts.map(attempt => attempt.ending) == [Ending.in_cup(0, 14)]
@@ -47,14 +39,14 @@ fn backwash(order: Order) -> Dish {
 
 test "an earlier drop that slides into the cup isn't taken for the latest flick" {
   dish = backwash(Order { ideal: 99, leeway: 0 })
-  parked = played([Shot { size: 12, angle: 90, power: 25 }], dish: dish)
+  parked = played(dish, [Shot { size: 12, angle: 90, power: 25 }])
   expect parked.attempts.map(attempt => attempt.ending) == [Ending.at_rest(9)]
   expect parked.griddle.drops.map(drop => drop.volume) == [9]
 }
 
 test "a flick that's stopped short by an earlier drop's dough has come to rest" {
   dish = backwash(Order { ideal: 25, leeway: 0 })
-  round = played([Shot { size: 40, angle: -45, power: 100 }], dish: dish)
+  round = played(dish, [Shot { size: 40, angle: -45, power: 100 }])
   expect round.griddle.doughs[0] == 25
   expect round.attempts.map(attempt => attempt.ending) == [Ending.at_rest(33)]
 }
@@ -66,16 +58,16 @@ test "every flick sets a drop moving, so none stays under way for good" {
 }
 
 test "a drop that's turned back glides over its own trail, which was red when it was aimed" {
-  (number, shot, ending) = each(
-    (8, Shot { size: 11, angle: -17, power: 61 }, Ending.in_cup(0, 2)),
-    (4, Shot { size: 31, angle: 5, power: 61 }, Ending.in_cup(0, 19)),
+  (dish, shot, ending) = each(
+    (just_a_pinch, Shot { size: 11, angle: -17, power: 61 }, Ending.in_cup(0, 2)),
+    (crinkle_cut, Shot { size: 31, angle: 5, power: 61 }, Ending.in_cup(0, 19)),
   )
-  round = played([shot], dish: menu.dishes[number - 1])
+  round = played(dish, [shot])
   expect round.attempts[0].ending == ending and round.griddle.is_won()
 }
 
 test "a drop that stops on Thin Crust's barely red metal stays there for the next flick" {
-  griddle = played([Shot { size: 20, angle: 110, power: 25 }], dish: menu.dishes[6]).griddle
+  griddle = played(thin_crust, [Shot { size: 20, angle: 110, power: 25 }]).griddle
   expect griddle.drops.map(drop => (drop.volume, griddle.heat.under(drop.position))) == [(12, 208)]
   expect griddle.can_flick()
 }
@@ -83,38 +75,36 @@ test "a drop that stops on Thin Crust's barely red metal stays there for the nex
 const onto_the_dropper = Shot { size: 20, angle: 180, power: 30 }
 
 test "cooling waits under a drop that rests over the dropper, and lands when the drop has gone" {
-  dish = menu.dishes[8]
-  parked = played([onto_the_dropper], dish: dish)
+  dish = second_helping
+  parked = played(dish, [onto_the_dropper])
   expect parked.attempts[0].ending == :at_rest(17)
   expect parked.griddle.heat.under(dish.pan.dropper) == 316
 
-  merged = played([onto_the_dropper, Shot { size: 20, angle: 0, power: 100 }], dish: dish)
+  merged = played(dish, [onto_the_dropper, Shot { size: 20, angle: 0, power: 100 }])
   expect merged.attempts[1].ending == :at_rest(27)
   expect merged.griddle.heat.under(dish.pan.dropper) == 293
 }
 
 test "Reheat discards cooling that hasn't landed, in mid-shot or under a drop" {
-  dish = menu.dishes[8]
+  dish = second_helping
   var round = Round(dish)
   expect round.flick(onto_the_dropper)
   for _ in 0..each(60, 2400) { _ = round.tick() }
   round = round.reheated()
 
   shot = Shot { size: 20, angle: 0, power: 70 }
-  expect round.flick(shot)
-  while round.griddle.is_busy() { _ = round.tick() }
-  expect round.griddle.heat == played([shot], dish: dish).griddle.heat
+  flick_to_rest(edit round, shot)
+  expect round.griddle.heat == played(dish, [shot]).griddle.heat
 }
 
 test "a shot that makes dough cools its path too" {
-  dish = menu.dishes[0]
-  expect played(dish.recipe).griddle.heat.under(dish.pan.dropper) == 311 - 10
+  heat = played(first_flick, first_flick.recipe).griddle.heat
+  expect heat.under(first_flick.pan.dropper) == 311 - 10
 }
 
 test "a bead cools the place that a merge pulls it from" {
-  dish = menu.dishes[4]
+  dish = two_peas
   place = dish.pan.beads[0].position
-  expect played([], dish: dish).griddle.heat.under(place) == 292
-  expect played([Shot { size: 40, angle: 18, power: 80 }], dish: dish).griddle.heat.under(place)
-    == 282
+  expect played(dish, []).griddle.heat.under(place) == 292
+  expect played(dish, [Shot { size: 40, angle: 18, power: 80 }]).griddle.heat.under(place) == 282
 }

@@ -15,7 +15,7 @@ pub const dishes: List<Dish> = [
   round_the_wok,
 ]
 
-const first_flick = Dish {
+pub const first_flick = Dish {
   name: "First Flick",
   tip: "Get the drop into the cup of flour. It glides over glowing metal, and shrinks as it goes.",
   pan: Pan {
@@ -30,7 +30,7 @@ const first_flick = Dish {
   recipe: [Shot { size: 20, angle: -16, power: 70 }],
 }
 
-const cold_snap = Dish {
+pub const cold_snap = Dish {
   name: "Cold Snap",
   tip: "On blue metal a drop sizzles away fast. Cross it quickly, with water to spare.",
   pan: Pan {
@@ -44,7 +44,7 @@ const cold_snap = Dish {
   recipe: [Shot { size: 33, angle: 14, power: 85 }],
 }
 
-const bank_shot = Dish {
+pub const bank_shot = Dish {
   name: "Bank Shot",
   tip: "Rims turn a drop. Follow the heat, and bounce off the far edge.",
   pan: Pan {
@@ -59,7 +59,7 @@ const bank_shot = Dish {
   recipe: [Shot { size: 26, angle: -58, power: 85 }],
 }
 
-const crinkle_cut = Dish {
+pub const crinkle_cut = Dish {
   name: "Crinkle Cut",
   tip: "Ridges push a gliding drop the way that they point. A slow or small drop turns more.",
   pan: Pan {
@@ -76,7 +76,7 @@ const crinkle_cut = Dish {
   recipe: [Shot { size: 29, angle: -12, power: 65 }],
 }
 
-const two_peas = Dish {
+pub const two_peas = Dish {
   name: "Two Peas",
   tip: "The flour needs more than the dropper holds. Drops that touch merge, and share their speed.",
   pan: Pan {
@@ -92,7 +92,7 @@ const two_peas = Dish {
   recipe: [Shot { size: 33, angle: 20, power: 80 }],
 }
 
-const round_the_wok = Dish {
+pub const round_the_wok = Dish {
   name: "Round the Wok",
   tip: "Meet a curved rim at a glance, and it carries the drop round with hardly a bump.",
   pan: Pan {

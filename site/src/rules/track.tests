@@ -1,16 +1,14 @@
 import ./menu
-import ./round { Round }
+import ./samples { played }
+import ./starters { bank_shot, cold_snap }
 
 test "the guide is the start of the track that the shot then leaves" (shot: Shot) {
-  var round = Round(menu.dishes[2])
-  guide = foresee(round.griddle, shot, 60).footprints
-  expect round.flick(shot)
-  while round.griddle.is_busy() { _ = round.tick() }
-  expect not guide.is_empty() and round.track.footprints[..guide.size] == guide
+  guide = foresee(bank_shot.after([]), shot, 60).footprints
+  expect not guide.is_empty() and played(bank_shot, [shot]).track.footprints[..guide.size] == guide
 }
 
 test "a track marks where the drop sizzled" {
-  dish = menu.dishes[1]
+  dish = cold_snap
   footprints = foresee(dish.after([]), dish.recipe[0], 600).footprints
   expect footprints[0] == Footprint { position: dish.pan.dropper, contact: :gliding }
   sizzled = footprints.filter(footprint => footprint.contact == :sizzling)
