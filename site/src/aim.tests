@@ -1,17 +1,11 @@
 import test_tabs { BrowserTab, css, open_blank_tab, wait }
 import ./helpers {
-  attempts, color_on_griddle, dials, on_canvas, open_game, point_on_griddle, wait_for_rest,
+  attempts, color_on_griddle, dials, on_canvas, open_game, point_on_griddle, pull_back,
+  wait_for_rest,
 }
 import ./keys
 
 with test_tabs
-
-// From (500, 300) to (386, 333) is 119 units, which is 70% power, at 16 degrees above the right.
-fn pull_back(tab: BrowserTab) {
-  point_on_griddle(tab, 500, 300)
-  tab.pointer_down()
-  point_on_griddle(tab, 386, 333)
-}
 
 test "pulling back aims the drop, and letting go flicks it" {
   tab = open_game()

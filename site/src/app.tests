@@ -1,6 +1,7 @@
 import test_tabs { css, wait }
-import ./helpers { attempts, choose_dish, line_up, open_game, play, wait_for_rest }
+import ./helpers { attempts, choose_dish, line_up, open_game, play, tally, wait_for_rest }
 import ./rules/menu
+import ./rules/samples { perfect_shot }
 import ./rules/shot { Shot }
 
 with test_tabs
@@ -38,7 +39,7 @@ test "the gauge follows the size that's chosen, and then the drop as it shrinks"
 
 test "reheating in the middle of a shot clears the griddle, and keeps the aim" {
   tab = open_game()
-  line_up(tab, Shot { size: 20, angle: -16, power: 70 })
+  line_up(tab, perfect_shot)
   tab.click("Flick")
   wait(500ms)
   tab.click("Reheat")
@@ -92,13 +93,13 @@ test "the whole menu can be cooked in order, for every star" {
     if index < 15 { tab.click("Next dish") }
   }
 
-  expect tab.texts(css(".tally")) == ["48 / 48"] and tab.is_visible("Try a special")
+  expect tally(tab) == "48 / 48" and tab.is_visible("Try a special")
 }
 
 test "a shot ends the same way at any frame rate, and after the tab has been hidden" {
   tab = open_game()
   tab.set_frame_rate(each(3, 50))
-  line_up(tab, Shot { size: 20, angle: -16, power: 70 })
+  line_up(tab, perfect_shot)
   tab.click("Flick")
   wait(500ms)
   tab.hide()

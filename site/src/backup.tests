@@ -1,9 +1,10 @@
 // Coming back after a force quit, which puts the browser's texts back to how they once were.
 // test/force_quit.mjs kills a real browser.
 import random
-import test_tabs { BrowserTab, css, open_blank_tab, wait }
-import ./helpers { attempts, choose_dish, dials, dish_in, line_up, open_game, play }
+import test_tabs { BrowserTab, open_blank_tab, wait }
+import ./helpers { attempts, choose_dish, dials, dish_in, line_up, open_game, play, reload, tally }
 import ./rules/menu
+import ./rules/samples { kept_text, miss, perfect_shot }
 import ./rules/shot { Shot }
 
 with test_tabs
@@ -14,20 +15,18 @@ fn texts_in(tab: BrowserTab) -> Texts {
   Map.of(tab.stored_keys(:local), key => (key, tab.stored(:local, key)))
 }
 
-// Gives a blank tab in the browser that has been started again.
-fn force_quit(tab: BrowserTab, on_disk: Texts) -> BrowserTab {
+// In this time, whatever a force quit took has come back.
+const recovery = 1500ms
+
+// Gives the page in the browser that has been started again.
+fn force_quit(tab: BrowserTab, on_disk: Texts, pause: Duration = recovery) -> BrowserTab {
   wait(2s)
   tab.close()
-  next = open_blank_tab()
-  for key in next.stored_keys(:local) { next.store(:local, key, none) }
-  for key, text in on_disk { next.store(:local, key, text) }
-  next
-}
-
-fn come_back(tab: BrowserTab) {
-  tab.visit("/")
-  tab.set_frame_rate(10)
-  wait(1500ms)
+  blank = open_blank_tab()
+  for key in blank.stored_keys(:local) { blank.store(:local, key, none) }
+  for key, text in on_disk { blank.store(:local, key, text) }
+  blank.close()
+  open_game(pause: pause)
 }
 
 type Move = cook | choose | miss | dial | reheat | mute | reload
@@ -46,7 +45,7 @@ fn make(tab: BrowserTab, move: Move, number: Int) {
     :dial => tab.type("Size", "{21 + number}")
     :reheat => tab.click("Reheat")
     :mute => tab.click("Mute")
-    :reload => come_back(tab)
+    :reload => reload(tab, pause: recovery)
   }
 }
 
@@ -64,40 +63,28 @@ test "after any moves, a force quit leaves the page as a reload would" {
     make(tab, move, rng.below(16))
   }
 
-  come_back(tab)
+  reload(tab, pause: recovery)
   after_reload = tab.screen()
-  next = force_quit(tab, on_disk)
-  come_back(next)
-  expect next.screen() == after_reload
+  expect force_quit(tab, on_disk).screen() == after_reload
 }
 
 const first_flick_won = `{"best":{"First Flick":3}}`
 
-fn tally(tab: BrowserTab) -> Text { tab.texts(css(".tally"))[0] }
-
 fn backup_text(text: Str) -> Text { json.encode(Backup { stamp: 5, text }) }
-
-fn round_on(dish: Str, flicks: Int) -> Text {
-  shot = `{"size":10,"angle":90,"power":60}`
-  "\{\"dish\":\"{dish}\",\"flicks\":[{List.filled(flicks, shot).join(",")}],"
-    + "\"fillers\":[null],\"dials\":{shot}}"
-}
 
 test "the stars and round of the version that had no backups carry over, and are backed up" {
   set_time_limit(120s)
-  var tab = open_blank_tab()
-  tab.store(:local, "scorebook", `{"best":{"First Flick":3,"Cold Snap":3}}`)
-  tab.store(
-    :local,
-    "round",
-    `{"dish":"Harvest Feast","flicks":[{"size":12,"angle":-18,"power":45},`
+  var tab = open_game(
+    stars: `{"best":{"First Flick":3,"Cold Snap":3}}`,
+    round: `{"dish":"Harvest Feast","flicks":[{"size":12,"angle":-18,"power":45},`
       + `{"size":24,"angle":-20,"power":80},{"size":36,"angle":-16,"power":100}],`
       + `"fillers":[{"size":12,"angle":-18,"power":45},{"size":24,"angle":-20,"power":80},`
       + `{"size":36,"angle":-16,"power":100},null],"dials":{"size":36,"angle":-16,"power":100}}`,
+    pause: recovery,
   )
   for visit in 0..3 {
+    if visit == 1 { reload(tab, pause: recovery) }
     if visit == 2 { tab = force_quit(tab, Texts()) }
-    come_back(tab)
     expect dish_in(tab) == "Harvest Feast" and tally(tab) == "6 / 48"
     expect attempts(tab) == [
       "1. Size 12 arrived in A as 6. Dough!",
@@ -110,18 +97,16 @@ test "the stars and round of the version that had no backups carry over, and are
 test "a lost round that's on its way back gives way to one that's played in, but lost stars don't" {
   set_time_limit(120s)
   var tab = open_game()
-  tab.store_file("round", backup_text(round_on("Bank Shot", 10_000)).bytes)
+  long_round = kept_text("Bank Shot", flicks: List.filled(10_000, miss))
+  tab.store_file("round", backup_text(long_round).bytes)
   tab.store_file("scorebook", backup_text(first_flick_won).bytes)
-  tab = force_quit(tab, Texts())
-  tab.visit("/")
-  tab.set_frame_rate(10)
+  tab = force_quit(tab, Texts(), pause: 0ms)
   tab.press("w")
   wait(4s)
   for visit in 0..2 {
     expect dish_in(tab) == "First Flick" and dials(tab) == ["21", "0°", "70%"]
     expect tally(tab) == "3 / 48"
     tab = force_quit(tab, Texts())
-    come_back(tab)
   }
 }
 
@@ -129,14 +114,13 @@ test "a lost round that's on its way back gives way to one that's played in, but
 test "stars that are saved as the page opens are added to those that were lost" {
   set_time_limit(120s)
   var tab = open_game()
-  line_up(tab, menu.dishes[0].recipe[0])
+  line_up(tab, perfect_shot)
   tab.click("Flick")
   in_mid_shot = texts_in(tab)
   wait(5s)
   make(tab, :cook, 1)
   for _ in 0..2 {
     tab = force_quit(tab, in_mid_shot)
-    come_back(tab)
     expect dish_in(tab) == "Cold Snap" and tally(tab) == "6 / 48"
   }
 }
@@ -146,7 +130,7 @@ test "two tabs that play at once keep their rounds, and a force quit keeps the s
   (first, second) = (open_game(), open_game())
   idle = open_game()
   choose_dish(second, 2)
-  line_up(first, menu.dishes[0].recipe[0])
+  line_up(first, perfect_shot)
   line_up(second, menu.dishes[1].recipe[0])
   first.click("Flick")
   second.click("Flick")
@@ -155,7 +139,6 @@ test "two tabs that play at once keep their rounds, and a force quit keeps the s
   expect attempts(idle) == ["No flicks yet."]
   for tab in [second, idle] { tab.close() }
   next = force_quit(first, Texts())
-  come_back(next)
   expect dish_in(next) == "Cold Snap" and tally(next) == "6 / 48"
 }
 
@@ -168,12 +151,12 @@ test "a backup that's damaged or out of date changes nothing, and is renewed" {
     concat(["nonsense"]),
     [0xff, 0xfe],
     concat([backup_text("nonsense")]),
-    concat([backup_text(round_on("Bank Shot", 1))]),
+    concat([backup_text(kept_text("Bank Shot", flicks: [miss]))]),
   )
   for key in ["round", "scorebook"] { tab.store_file(key, contents) }
-  for _ in 0..2 {
-    come_back(tab)
+  reload(tab, pause: recovery)
+  for visit in 0..2 {
+    if visit == 1 { tab = force_quit(tab, Texts()) }
     expect dish_in(tab) == "Cold Snap" and attempts(tab).size == 1 and tally(tab) == "3 / 48"
-    tab = force_quit(tab, Texts())
   }
 }

@@ -1,24 +1,22 @@
 // A banquet on the page, from the menu to its card of stars.
 import test_tabs { css, role, wait }
 import ./helpers {
-  attempts, choose_dish, desktop, dials, line_up, open_game, open_on, play, rows, table_for_two,
-  upright, wait_for_rest,
+  attempts, choose_dish, desktop, dials, line_up, open_game, open_table_for_two, play, reading,
+  rows, upright, wait_for_rest,
 }
+import ./rules/samples { fill_a, fill_b, odd_dials }
 import ./rules/shot { Shot }
 
 with test_tabs
 
-const fill_a = Shot { size: 17, angle: -23, power: 70 }
-const fill_b = Shot { size: 37, angle: -25, power: 70 }
-
 test "case 1: only the last cup's dough brings the card, and saves stars" {
-  tab = table_for_two()
+  tab = open_table_for_two()
   play(tab, fill_a)
   wait(2s)
   expect attempts(tab) == ["1. Size 17 arrived in A as 12. Dough!"]
   expect not tab.is_visible(css(".verdict")) and tab.stored(:local, "scorebook") is none
   expect dials(tab) == ["17", "-23°", "70%"]
-  expect tab.texts(css(".reading")) == ["316°C under the dropper: water glides"]
+  expect reading(tab) == "316°C under the dropper: water glides"
 
   (size, amount, stars, ideal) = each((37, 30, 3, "Met"), (38, 31, 2, "Missed"))
   play(tab, Shot { ..fill_b, size })
@@ -34,7 +32,7 @@ test "case 1: only the last cup's dough brings the card, and saves stars" {
 }
 
 test "a flick's result is judged by the cup that it names" {
-  tab = table_for_two()
+  tab = open_table_for_two()
   play(tab, Shot { ..fill_a, size: 35 })
   expect attempts(tab) == ["1. Size 35 arrived in A as 30. Too wet!"]
   tab.click("Reheat")
@@ -54,17 +52,17 @@ test "the banquets follow Full Breakfast in the menu, under their own heading" {
 
 test "case 6: a cup's row keeps its shot through Reheat, and its button only sets the dials" {
   set_time_limit(120s)
-  tab = open_on(each(desktop, upright))
+  tab = open_game(on: each(desktop, upright))
   choose_dish(tab, 13)
   fresh: List<Text> = ["A | 10–14 | 12 | open |", "B | 29–31 | 30 | open |"]
   expect rows(tab) == fresh
   play(tab, fill_a)
   expect rows(tab) == ["A | 10–14 | 12 | 12 | 17, -23°, 70%", fresh[1]]
 
-  line_up(tab, Shot { size: 30, angle: 45, power: 20 })
+  line_up(tab, odd_dials)
   tab.click("Reheat")
   expect rows(tab) == ["A | 10–14 | 12 | open | 17, -23°, 70%", fresh[1]]
-  expect tab.texts(css(".reading")) == ["325°C under the dropper: water glides"]
+  expect reading(tab) == "325°C under the dropper: water glides"
   tab.click("Set the dials for A to 17, -23°, 70%")
   wait(1s)
   expect dials(tab) == ["17", "-23°", "70%"] and attempts(tab) == ["No flicks yet."]
@@ -78,7 +76,7 @@ test "case 6: a cup's row keeps its shot through Reheat, and its button only set
 }
 
 test "a row keeps the shot that was flicked, though the dials are turned while it runs" {
-  tab = table_for_two()
+  tab = open_table_for_two()
   line_up(tab, Shot { ..fill_a, size: 18 })
   tab.click("Flick")
   line_up(tab, fill_b)
@@ -97,7 +95,7 @@ test "a row keeps the shot that was flicked, though the dials are turned while i
 }
 
 test "the rows are a table with a name and headings, and Tab reaches it and then its buttons" {
-  tab = table_for_two()
+  tab = open_table_for_two()
   play(tab, fill_a)
   expect tab.is_visible(role(:table, "The cups"))
   expect tab.texts(role(:columnheader)) == ["Cup", "Needs", "Ideal", "Got", "Last filled by"]
@@ -108,7 +106,7 @@ test "the rows are a table with a name and headings, and Tab reaches it and then
 }
 
 test "the gauge marks each open cup's range, by letter" {
-  tab = table_for_two()
+  tab = open_table_for_two()
   expect tab.texts(css(".wanted")) == ["A", "B"]
   for (letter, least, most) in [("A", 10, 14), ("B", 29, 31)] {
     wanted = tab.bounding_box(css(".ticket .wanted", text: letter))
@@ -128,7 +126,7 @@ test "the gauge marks each open cup's range, by letter" {
 
 test "Carving Fork's three ranges are three marks with gaps between them, lettered A, C and B" {
   set_time_limit(120s)
-  tab = open_on(each(desktop, upright))
+  tab = open_game(on: each(desktop, upright))
   choose_dish(tab, 14)
   ranges = [("A", 7, 13), ("C", 14, 20), ("B", 21, 27)]
   marks = ranges.map(range => tab.bounding_box(css(".wanted", text: range.0)))
@@ -150,7 +148,7 @@ test "Carving Fork's three ranges are three marks with gaps between them, letter
 }
 
 test "a phone's ticket has the ranges of the cups that are open" {
-  tab = open_on(upright)
+  tab = open_game(on: upright)
   choose_dish(tab, 13)
   expect tab.texts(css(".order span")) == ["A 10–14", "B 29–31"]
   play(tab, fill_a)

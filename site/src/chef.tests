@@ -1,6 +1,7 @@
 import test_tabs { BrowserTab, css, wait }
 import ./helpers { choose_dish, color_on_griddle, number_at, open_game, play }
 import ./paint/heat_map { Color }
+import ./rules/samples { fill_a }
 import ./rules/shot { Shot }
 
 with test_tabs
@@ -59,7 +60,7 @@ test "case 7: the chef gives a banquet's order, and draws the way to its first o
     "“On a fresh griddle, I'd fill A by -23° at 70%, then B by -25° at 70%. The sizes are up to you.”",
   ]
   expect lines_shown(tab) == ["A"]
-  play(tab, Shot { size: 17, angle: -23, power: 70 })
+  play(tab, fill_a)
   expect lines_shown(tab) == ["B"]
   tab.click("Reheat")
   play(tab, Shot { size: 37, angle: -26, power: 70 })

@@ -1,7 +1,7 @@
 // The heat map, read back from the canvas, against a round that's played beside the page's.
 import test_tabs { BrowserTab, css, wait }
 import ./helpers {
-  Screen, attempts, choose_dish, desktop, line_up, looks_like, open_on, picture_in, play, upright,
+  attempts, choose_dish, desktop, line_up, looks_like, open_game, picture_in, play, upright_2x,
   wait_for_rest,
 }
 import ./paint/heat_map { Color, color_of }
@@ -9,13 +9,13 @@ import ./paint/shoreline { shoreline }
 import ./rules/heat { Cell, Heat, cell_under }
 import ./rules/menu
 import ./rules/round { Round }
+import ./rules/samples { flick_to_rest }
 import ./rules/shot { Shot }
 import ./rules/track { foresee }
 import ./rules/vector { Vector, point, toward }
 
 with test_tabs
 
-const phone = Screen { ..upright, pixel_ratio: 2.0 }
 const opening_shot = Shot { size: 20, angle: 0, power: 70 }
 
 // What the page should have. `earlier` is the heat before the latest change to it.
@@ -28,8 +28,7 @@ fn Model.new(number: Int) -> Model {
 
 fn Model.play(edit self, shot: Shot) {
   (@earlier, @aim) = (@round.griddle.heat, shot)
-  expect @round.flick(shot)
-  while @round.griddle.is_busy() { _ = @round.tick() }
+  flick_to_rest(edit @round, shot)
 }
 
 fn Model.reheat(edit self) {
@@ -112,7 +111,7 @@ fn expect_on_show(tab: BrowserTab, model: Model) {
 
 test "every dish shows its own fresh heat, and then what a miss has left of it" {
   set_time_limit(240s)
-  tab = open_on(each(desktop, phone))
+  tab = open_game(on: each(desktop, upright_2x))
   tab.set_reduced_motion(true)
   for index, dish in menu.dishes {
     var model = Model(index + 1)
@@ -120,9 +119,9 @@ test "every dish shows its own fresh heat, and then what a miss has left of it" 
     expect_on_show(tab, model)
 
     // The chef's aim, with far too little water or too much.
-    miss = Shot { ..dish.recipe[0], size: if dish.recipe[0].size > 24 { 16 } else { 40 } }
-    play(tab, miss)
-    model.play(miss)
+    wrong = Shot { ..dish.recipe[0], size: if dish.recipe[0].size > 24 { 16 } else { 40 } }
+    play(tab, wrong)
+    model.play(wrong)
     expect model.round.griddle.is_open(0)
     expect_on_show(tab, model)
   }
@@ -130,7 +129,7 @@ test "every dish shows its own fresh heat, and then what a miss has left of it" 
 
 test "each shot meets the heat that was on show, hurried or not, until Reheat puts it back" {
   set_time_limit(120s)
-  tab = open_on(each(desktop, phone))
+  tab = open_game(on: each(desktop, upright_2x))
   choose_dish(tab, 7)
   var model = Model(7)
 
@@ -157,7 +156,7 @@ test "each shot meets the heat that was on show, hurried or not, until Reheat pu
 
 test "a shot that's cut short by Reheat or by choosing a dish leaves no cooling on show" {
   set_time_limit(120s)
-  tab = open_on(each(desktop, phone))
+  tab = open_game(on: each(desktop, upright_2x))
   shot = Shot { size: 40, angle: -16, power: 70 }
   var cooled = Model(1)
   cooled.play(shot)
@@ -184,7 +183,7 @@ test "a shot that's cut short by Reheat or by choosing a dish leaves no cooling 
 
 test "nothing else that the player does changes the heat on show, nor does turning the phone" {
   set_time_limit(120s)
-  tab = open_on(phone)
+  tab = open_game(on: upright_2x)
   tab.set_reduced_motion(true)
   var model = Model(1)
   shot = Shot { size: 40, angle: 0, power: 60 }
@@ -220,7 +219,7 @@ test "nothing else that the player does changes the heat on show, nor does turni
 
 test "a banquet's cup is lifted off, and leaves a faint ring with the heat on show inside it" {
   set_time_limit(120s)
-  tab = open_on(desktop)
+  tab = open_game(on: desktop)
   tab.set_reduced_motion(each(false, true))
   choose_dish(tab, 13)
   var model = Model(13)

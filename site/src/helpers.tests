@@ -1,30 +1,52 @@
-// What the page tests share.
-import test_tabs { BoundingBox, BrowserTab, becomes_true, css, open_blank_tab, open_tab, wait }
+// What the page tests share. Their shots and saved texts are in rules/samples.tests.
+import test_tabs { BoundingBox, BrowserTab, becomes_true, css, open_blank_tab, wait }
 import ./paint/heat_map { Color }
 import ./rules/shot { Shot }
 import ./rules/vector { Vector, point }
-
-pub fn open_game() -> BrowserTab {
-  tab = open_tab("/")
-  tab.set_frame_rate(10)
-  wait(200ms)
-  tab
-}
 
 pub data Screen { width: Int, height: Int, is_touch: Bool = false, pixel_ratio: F64 = 1.0 }
 
 pub const desktop = Screen { width: 1280, height: 800 }
 pub const upright = Screen { width: 390, height: 664 }
 pub const sideways = Screen { width: 844, height: 390 }
+pub const upright_touch = Screen { ..upright, is_touch: true }
 
-pub fn open_on(screen: Screen) -> BrowserTab {
+// These have finer pixels, for reading the canvas.
+pub const desktop_2x = Screen { ..desktop, pixel_ratio: 2.0 }
+pub const upright_2x = Screen { ..upright, pixel_ratio: 2.0 }
+pub const upright_3x = Screen { ..upright, pixel_ratio: 3.0 }
+pub const sideways_3x = Screen { ..sideways, pixel_ratio: 3.0 }
+
+// Without a screen, the tab has the test browser's own window. `stars` and `round` are texts to
+// have in its storage beforehand.
+pub fn open_game(
+  on: Screen? = none,
+  stars: Str? = none,
+  round: Str? = none,
+  pause: Duration = 200ms,
+) -> BrowserTab {
   tab = open_blank_tab()
-  if screen.is_touch { tab.add_touch_screen() }
-  tab.resize(screen.width, screen.height, pixel_ratio: screen.pixel_ratio)
+  if on is some(screen) {
+    if screen.is_touch { tab.add_touch_screen() }
+    tab.resize(screen.width, screen.height, pixel_ratio: screen.pixel_ratio)
+  }
+
+  if stars is not none { tab.store(:local, "scorebook", stars) }
+  if round is not none { tab.store(:local, "round", round) }
   tab.visit("/")
-  tab.set_frame_rate(10)
-  wait(200ms)
+  settle(tab, pause)
   tab
+}
+
+pub fn reload(tab: BrowserTab, pause: Duration = 200ms) {
+  tab.reload()
+  settle(tab, pause)
+}
+
+// A test is quicker with few frames, and each load of the page puts their rate back.
+fn settle(tab: BrowserTab, pause: Duration) {
+  tab.set_frame_rate(10)
+  wait(pause)
 }
 
 // Where a point of the griddle is on the canvas, which is 1,000 units wide with a margin of 20.
@@ -108,9 +130,18 @@ pub fn play(tab: BrowserTab, shot: Shot) {
 
 pub fn attempts(tab: BrowserTab) -> List<Text> { tab.texts(css(".attempts li")) }
 
+pub fn flicks_in(tab: BrowserTab) -> Int { attempts(tab).last()?.cut('.').0.to_int() else 0 }
+
 pub fn point_on_griddle(tab: BrowserTab, x: F64, y: F64) {
   (left, top) = on_canvas(tab, x, y)
   tab.point_at(css("canvas"), left, top)
+}
+
+// From (500, 300) to (386, 333) is 119 units, which is 70% power, at 16 degrees above the right.
+pub fn pull_back(tab: BrowserTab) {
+  point_on_griddle(tab, 500, 300)
+  tab.pointer_down()
+  point_on_griddle(tab, 386, 333)
 }
 
 pub fn dials(tab: BrowserTab) -> List<Text> { tab.texts(css(".dial b")) }
@@ -122,9 +153,22 @@ pub fn choose_dish(tab: BrowserTab, number: Int) {
   wait(200ms)
 }
 
-pub fn dish_in(tab: BrowserTab) -> Text { tab.texts(css(".ticket h2"))[0] }
+pub fn dish_in(tab: BrowserTab) -> Text { only_text(tab, ".ticket h2") }
+pub fn reading(tab: BrowserTab) -> Text { only_text(tab, ".reading") }
+pub fn tally(tab: BrowserTab) -> Text { only_text(tab, ".tally") }
 
-pub fn table_for_two() -> BrowserTab {
+fn only_text(tab: BrowserTab, selector: Str) -> Text {
+  [text] = tab.texts(css(selector)) else panic("there should be just one {selector}")
+  text
+}
+
+// The card comes a moment after the dough.
+pub fn stars_on_card(tab: BrowserTab) -> Int {
+  wait(1s)
+  tab.count(css(".verdict .earned"))
+}
+
+pub fn open_table_for_two() -> BrowserTab {
   tab = open_game()
   choose_dish(tab, 13)
   tab

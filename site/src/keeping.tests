@@ -1,47 +1,34 @@
 // Coming back to the page, by a reload or in another tab.
-import test_tabs { BrowserTab, becomes_true, css, open_blank_tab, role, wait }
+import test_tabs { BrowserTab, becomes_true, css, role, wait }
 import ./helpers {
-  attempts, choose_dish, color_on_griddle, dials, dish_in, line_up, open_game, play,
-  point_on_griddle, rows, table_for_two, wait_for_rest,
+  attempts, choose_dish, color_on_griddle, dials, dish_in, line_up, open_game, open_table_for_two,
+  play, pull_back, reading, reload, rows, stars_on_card, tally, wait_for_rest,
 }
 import ./paint/heat_map { Color }
 import ./rules/menu
+import ./rules/samples { fill_a, fill_b, kept_text, miss, odd_dials, perfect_shot }
 
 with test_tabs
 
-const fill_a = Shot { size: 17, angle: -23, power: 70 }
+const first_flick_won = `{"best":{"First Flick":3}}`
 const a_is_made: List<Text> = ["A | 10–14 | 12 | 12 | 17, -23°, 70%", "B | 29–31 | 30 | open |"]
-
-fn reload(tab: BrowserTab) {
-  tab.reload()
-  tab.set_frame_rate(10)
-  wait(200ms)
-}
-
-fn reading(tab: BrowserTab) -> Text { tab.texts(css(".reading"))[0] }
-fn tally(tab: BrowserTab) -> Text { tab.texts(css(".tally"))[0] }
-
-fn stars_on_card(tab: BrowserTab) -> Int {
-  wait(1s)
-  tab.count(css(".verdict .earned"))
-}
 
 test "case 1: a banquet comes back with its made cup, and can be finished for three stars" {
   set_time_limit(120s)
-  tab = table_for_two()
+  tab = open_table_for_two()
   play(tab, fill_a)
   reload(tab)
   expect dish_in(tab) == "Table for Two" and rows(tab) == a_is_made
   expect attempts(tab) == ["1. Size 17 arrived in A as 12. Dough!"]
   expect dials(tab) == ["17", "-23°", "70%"]
   expect reading(tab) == "316°C under the dropper: water glides"
-  play(tab, Shot { size: 37, angle: -25, power: 70 })
+  play(tab, fill_b)
   expect attempts(tab)[1] == "2. Size 37 arrived in B as 30. Dough!" and stars_on_card(tab) == 3
 }
 
 test "case 2: reloads add no flicks or wear, and the flicks before them count toward par" {
   set_time_limit(120s)
-  tab = table_for_two()
+  tab = open_table_for_two()
   play(tab, Shot { size: 37, angle: -26, power: 70 })
   reload(tab)
   play(tab, fill_a)
@@ -57,10 +44,10 @@ test "case 2: reloads add no flicks or wear, and the flicks before them count to
 
 test "case 3: a shot from before Reheat comes back, and so do dials that weren't flicked" {
   set_time_limit(120s)
-  tab = table_for_two()
+  tab = open_table_for_two()
   play(tab, fill_a)
   tab.click("Reheat")
-  line_up(tab, Shot { size: 30, angle: 45, power: 20 })
+  line_up(tab, odd_dials)
   reload(tab)
   expect rows(tab) == ["A | 10–14 | 12 | open | 17, -23°, 70%", "B | 29–31 | 30 | open |"]
   expect attempts(tab) == ["No flicks yet."] and dials(tab) == ["30", "45°", "20%"]
@@ -92,7 +79,7 @@ test "case 4: a special comes back, without the chef's advice, the probe or a di
 test "case 5: a round that was won comes back with its card, until the next dish replaces it" {
   set_time_limit(120s)
   tab = open_game()
-  play(tab, Shot { size: 20, angle: -16, power: 70 })
+  play(tab, perfect_shot)
   expect stars_on_card(tab) == 3
   reload(tab)
   expect stars_on_card(tab) == 3 and tally(tab) == "3 / 48"
@@ -101,47 +88,31 @@ test "case 5: a round that was won comes back with its card, until the next dish
   expect dish_in(tab) == "Cold Snap" and attempts(tab) == ["No flicks yet."]
 }
 
-fn kept_text(dish: Str, size: Int, flicks: Int = 1) -> Text {
-  shots = List.filled(flicks, "\{\"size\":{size},\"angle\":90,\"power\":60}").join(",")
-  "\{\"dish\":\"{dish}\",\"flicks\":[{shots}],"
-    + `"fillers":[null],"dials":{"size":30,"angle":45,"power":20}}`
-}
-
-fn open_with(round: Str?) -> BrowserTab {
-  tab = open_blank_tab()
-  tab.store(:local, "scorebook", `{"best":{"First Flick":3}}`)
-  tab.store(:local, "round", round)
-  tab.visit("/")
-  tab.set_frame_rate(10)
-  wait(200ms)
-  tab
-}
-
 test "case 6: with no round kept, or one that makes no sense, the first starless dish opens" {
   set_time_limit(120s)
   kept_round: Text? = each(
     none,
     some("nonsense"),
-    some(kept_text("Toad in the Hole", 10)),
-    some(kept_text("Bank Shot", 99)),
+    some(kept_text("Toad in the Hole", flicks: [miss])),
+    some(kept_text("Bank Shot", flicks: [miss]).replace(`"size":10`, `"size":99`)),
   )
-  tab = open_with(kept_round)
+  tab = open_game(stars: first_flick_won, round: kept_round)
   expect dish_in(tab) == "Cold Snap" and tally(tab) == "3 / 48"
   expect attempts(tab) == ["No flicks yet."] and dials(tab) == ["20", "0°", "70%"]
-  play(tab, Shot { size: 10, angle: 90, power: 60 })
+  play(tab, miss)
   reload(tab)
   expect dish_in(tab) == "Cold Snap" and attempts(tab) == ["1. Size 10 boiled away."]
 }
 
 test "the same text does come back with a real dish and size" {
-  tab = open_with(kept_text("Bank Shot", 10))
+  tab = open_game(stars: first_flick_won, round: kept_text("Bank Shot", flicks: [miss]))
   expect dish_in(tab) == "Bank Shot" and dials(tab) == ["30", "45°", "20%"]
   expect attempts(tab) == ["1. Size 10 boiled away."]
 }
 
 test "case 7: each tab plays its own round, and the one that was last played in is kept" {
   set_time_limit(120s)
-  first = table_for_two()
+  first = open_table_for_two()
   play(first, fill_a)
   second = open_game()
   expect dish_in(second) == "Table for Two" and rows(second) == a_is_made
@@ -153,7 +124,8 @@ test "case 7: each tab plays its own round, and the one that was last played in 
 
 test "a round of thousands of flicks comes back whole" {
   set_time_limit(120s)
-  tab = open_with(kept_text("Bank Shot", 10, flicks: 2001))
+  flicks = List.filled(2001, miss)
+  tab = open_game(stars: first_flick_won, round: kept_text("Bank Shot", flicks: flicks))
   expect becomes_true(5s, () => dish_in(tab) == "Bank Shot")
   expect attempts(tab)[2] == "2001. Size 10 boiled away." and dials(tab) == ["30", "45°", "20%"]
 }
@@ -162,12 +134,13 @@ test "the page can be played while a very long round is on its way back, which t
   set_time_limit(120s)
 
   // The larger is about as many as a browser has room for.
-  tab = open_with(kept_text("Bank Shot", 10, flicks: each(10_000, 140_000)))
+  flicks = List.filled(each(10_000, 140_000), miss)
+  tab = open_game(stars: first_flick_won, round: kept_text("Bank Shot", flicks: flicks))
   expect dish_in(tab) == "Cold Snap"
   tab.press("w")
   wait(3s)
   expect dish_in(tab) == "Cold Snap" and dials(tab) == ["21", "0°", "70%"]
-  play(tab, Shot { size: 10, angle: 90, power: 60 })
+  play(tab, miss)
   reload(tab)
   expect dish_in(tab) == "Cold Snap" and attempts(tab) == ["1. Size 10 boiled away."]
 }
@@ -185,7 +158,7 @@ fn picture_of(tab: BrowserTab, shots: [Shot]) -> List<Color> {
 
 test "the canvas comes back as it was, with its worn metal, its resting drop and its lifted cup" {
   set_time_limit(120s)
-  tab = table_for_two()
+  tab = open_table_for_two()
   tab.set_reduced_motion(true)
   shots = [fill_a, Shot { size: 30, angle: 110, power: 10 }]
   wait(200ms)
@@ -214,10 +187,10 @@ test "a shot that was under way comes back played out, and if it won, its stars 
 
 test "whatever the player does to the round or the dials makes that tab's round the kept one" {
   set_time_limit(180s)
-  tab = table_for_two()
+  tab = open_table_for_two()
   play(tab, fill_a)
   tab.click("Reheat")
-  other = kept_text("Bank Shot", 10)
+  other = kept_text("Bank Shot", flicks: [miss])
   for move in ["Reheat", "size", "left", "up", "wheel", "row", "pull", "Hurry"] {
     tab.store(:local, "round", other)
     match move {
@@ -239,18 +212,12 @@ test "whatever the player does to the round or the dials makes that tab's round 
   }
 }
 
-fn pull_back(tab: BrowserTab) {
-  point_on_griddle(tab, 500, 300)
-  tab.pointer_down()
-  point_on_griddle(tab, 380, 330)
-}
-
 test "opening a tab, looking round it, or a shot's ending there doesn't replace the kept round" {
   set_time_limit(120s)
   first = open_game()
   second = open_game()
   expect first.stored(:local, "round") is none
-  line_up(first, Shot { size: 20, angle: -16, power: 70 })
+  line_up(first, perfect_shot)
   first.click("Flick")
   first.hide()
   choose_dish(second, 3)
@@ -260,7 +227,7 @@ test "opening a tab, looking round it, or a shot's ending there doesn't replace 
   expect stars_on_card(first) == 3 and first.stored(:local, "round") == latest
 
   // This stands for play in a tab that the others haven't seen.
-  other = kept_text("Cold Snap", 10)
+  other = kept_text("Cold Snap", flicks: [miss])
   second.store(:local, "round", other)
   for button in ["Ask the chef", "Mute", "Menu", "Close"] { second.click(button) }
   second.press("i")
@@ -275,7 +242,7 @@ test "opening a tab, looking round it, or a shot's ending there doesn't replace 
 
 test "a browser that refuses to keep anything can be played in, and has its earlier round" {
   set_time_limit(120s)
-  tab = table_for_two()
+  tab = open_table_for_two()
   tab.set_storage_full(true)
   play(tab, fill_a)
   expect rows(tab) == a_is_made and not tab.is_visible(role(:alert))

@@ -2,7 +2,7 @@ import test_tabs { BrowserTab, css, role, wait }
 import ./helpers {
   attempts, choose_dish, dials, line_up, open_game, point_on_griddle, tab_to, wait_for_rest,
 }
-import ./rules/shot { Shot }
+import ./rules/samples { perfect_shot }
 
 with test_tabs
 
@@ -59,8 +59,6 @@ test "the game's keys do nothing while the help is open" {
   tab.press("escape")
   expect not tab.is_visible(role(:dialog)) and tab.value("Size") == "20"
 }
-
-const dough_on_first_flick = Shot { size: 20, angle: -16, power: 70 }
 
 fn press_often(tab: BrowserTab, key: Str, times: Int) {
   for _ in 0..times { tab.press(key) }
@@ -139,7 +137,7 @@ test "Space opens the menu, chooses a dish and then flicks" {
 
 test "Space on the card of stars starts the next dish, and flicks nothing" {
   tab = open_game()
-  line_up(tab, dough_on_first_flick)
+  line_up(tab, perfect_shot)
   tab.click("Flick")
   wait_for_rest(tab)
   wait(1s)
@@ -149,7 +147,7 @@ test "Space on the card of stars starts the next dish, and flicks nothing" {
 
 test "a Space that's held from the flick doesn't go on to press the card of stars" {
   tab = open_game()
-  line_up(tab, dough_on_first_flick)
+  line_up(tab, perfect_shot)
   tab.key_down("space")
   wait_for_rest(tab)
   wait(1s)
@@ -185,7 +183,7 @@ test "a Tab that switches tabs or windows doesn't give Space to a button" {
 
 test "Space starts the next dish after dough that was made behind the help" {
   tab = open_game()
-  line_up(tab, dough_on_first_flick)
+  line_up(tab, perfect_shot)
   tab.click("Flick")
   tab.click("How to play")
   wait(4s)
@@ -198,7 +196,7 @@ test "Space starts the next dish after dough that was made behind the help" {
 test "the card of stars has the focus once a dialog closes, whenever that was opened" {
   set_time_limit(120s)
   tab = open_game()
-  line_up(tab, dough_on_first_flick)
+  line_up(tab, perfect_shot)
   tab.double_click("Flick")
 
   // These come during the shot, between the dough and its card, and after the card.

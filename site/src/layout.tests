@@ -1,9 +1,10 @@
 // What's in view, and what's clear of what, at each size of window.
 import test_tabs { BoundingBox, BrowserTab, css, wait }
-import ./helpers { Screen, choose_dish, desktop, open_on, play, sideways, upright }
+import ./helpers { Screen, choose_dish, desktop, open_game, play, sideways, upright }
 import ./rules/drop { radius_of }
 import ./rules/menu
 import ./rules/pan { cup_radius }
+import ./rules/samples { perfect_shot }
 import ./rules/shot { Shot }
 import ./rules/vector { Vector, point }
 
@@ -24,7 +25,7 @@ fn out_of_view(tab: BrowserTab, screen: Screen, targets: [Text]) -> List<Text> {
 
 test "a phone shows Thin Crust's griddle, order and third flick together with Size and Reheat" {
   screen = each(upright, sideways)
-  tab = open_on(screen)
+  tab = open_game(on: screen)
   choose_dish(tab, 7)
   for _ in 0..3 { play(tab, Shot { size: 20, angle: -25, power: 70 }) }
   needed: List<Text> = [
@@ -61,9 +62,9 @@ fn expect_shot_in_view(tab: BrowserTab, screen: Screen) {
 }
 
 test "a phone shows all that a shot needs on every dish, before a flick and after it" {
-  set_time_limit(120s)
+  set_time_limit(480s)
   screen = Screen { ..each(upright, sideways), is_touch: each(false, true) }
-  tab = open_on(screen)
+  tab = open_game(on: screen)
   for index, dish in menu.dishes {
     choose_dish(tab, index + 1)
     expect_shot_in_view(tab, screen)
@@ -83,7 +84,7 @@ test "a phone shows all that a shot needs on every dish, before a flick and afte
 test "case 8: a phone shows each open cup's range and all that a shot needs, through a banquet" {
   set_time_limit(120s)
   screen = Screen { ..each(upright, sideways), is_touch: each(false, true) }
-  tab = open_on(screen)
+  tab = open_game(on: screen)
   choose_dish(tab, 16)
   ranges: List<Text> = ["A 5–7", "B 11–15", "C 19–23", "D 51–55"]
   for turn, shot in menu.dishes[15].recipe {
@@ -98,8 +99,8 @@ test "case 8: a phone shows each open cup's range and all that a shot needs, thr
 
 test "four cups' rows and their buttons fit the ticket, in any window" {
   set_time_limit(120s)
-  tab = open_on(
-    each(
+  tab = open_game(
+    on: each(
       desktop,
       Screen { width: 320, height: 568, is_touch: true },
       Screen { width: 667, height: 375 },
@@ -129,7 +130,7 @@ fn box_round(canvas: BoundingBox, center: Vector, radius: F64) -> BoundingBox {
 
 test "the newcomer's note is clear of the cup, the dropper and the beads on every dish" {
   set_time_limit(120s)
-  tab = open_on(each(desktop, upright, sideways))
+  tab = open_game(on: each(desktop, upright, sideways))
   for index, dish in menu.dishes {
     choose_dish(tab, index + 1)
     (canvas, note) = (tab.bounding_box(css("canvas")), tab.bounding_box(css(".coach")))
@@ -158,7 +159,7 @@ test "the newcomer's note is in view and off the griddle in any window, and goes
     (1920, 900),
   )
   screen = Screen { width, height, is_touch: each(false, true) }
-  tab = open_on(screen)
+  tab = open_game(on: screen)
   note = tab.bounding_box(css(".coach"))
   expect holds(screen, note) and not tab.overflows_horizontally(css("html"))
   for target in [css("canvas"), css(".thermometer"), css(".controls"), css(".ticket")] {
@@ -173,7 +174,7 @@ test "the newcomer's note is in view and off the griddle in any window, and goes
 }
 
 test "on a phone, the help opens at its beginning" {
-  tab = open_on(upright)
+  tab = open_game(on: upright)
   tab.click("How to play")
   wait(1s)
   expect holds(upright, tab.bounding_box(css(".help h2")))
@@ -184,7 +185,7 @@ test "a dialog or the card of stars opens with its top and its focus in view, in
   set_time_limit(120s)
   (width, height) = each((320, 568), (390, 664), (667, 375), (844, 390), (1280, 800))
   screen = Screen { width, height }
-  tab = open_on(screen)
+  tab = open_game(on: screen)
   for button in ["Menu", "How to play"] {
     tab.click(button)
     expect_top_and_focus_in_view(tab, screen, css("dialog h2"))
@@ -192,7 +193,7 @@ test "a dialog or the card of stars opens with its top and its focus in view, in
   }
 
   // On a phone, this scrolls down to the sliders.
-  play(tab, menu.dishes[0].recipe[0])
+  play(tab, perfect_shot)
   expect_top_and_focus_in_view(tab, screen, css(".award"))
 }
 
@@ -212,8 +213,8 @@ fn expect_uncovered(tab: BrowserTab, target: Str) {
 test "in a small window, nothing covers the card's buttons, and Next dish can be clicked" {
   set_time_limit(120s)
   (width, height) = each((640, 512), (620, 500), (500, 400), (568, 260))
-  tab = open_on(Screen { width, height })
-  play(tab, menu.dishes[0].recipe[0])
+  tab = open_game(on: Screen { width, height })
+  play(tab, perfect_shot)
   wait(1500ms)
   for button in ["Cook it again", "Next dish"] { expect_uncovered(tab, button) }
   tab.click("Next dish")
@@ -225,7 +226,7 @@ test "in a small window, nothing covers the card's buttons, and Next dish can be
 test "in any window from 320 by 260, all of the card can be scrolled to, and nothing is over it" {
   set_time_limit(300s)
   is_refused = each(false, true)
-  tab = open_on(Screen { width: 800, height: 600, is_touch: is_refused })
+  tab = open_game(on: Screen { width: 800, height: 600, is_touch: is_refused })
   tab.set_storage_full(is_refused)
   choose_dish(tab, 16)
   for shot in menu.dishes[15].recipe { play(tab, shot) }

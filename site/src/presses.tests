@@ -1,25 +1,21 @@
 // Presses that come late, or twice, and so land on something that the player didn't mean.
-import json
 import test_tabs { BrowserTab, css, wait }
 import ./helpers {
-  Screen, attempts, choose_dish, desktop, dish_in, line_up, open_on, play, tab_to, table_for_two,
-  upright, wait_for_rest,
+  Screen, attempts, choose_dish, desktop, dish_in, flicks_in, line_up, open_game,
+  open_table_for_two, play, reload, stars_on_card, tab_to, upright, upright_touch, wait_for_rest,
 }
-import ./rules/dish { Dish }
-import ./rules/kept { Kept }
 import ./rules/menu
 import ./rules/round { Round }
+import ./rules/samples { fill_a, fill_b, kept_text }
 import ./rules/shot { Shot }
 import ./rules/vector { Vector, point }
 
 with test_tabs
 
-const fill_a = Shot { size: 17, angle: -23, power: 70 }
-
 test "a press on Hurry that outlasts the shot flicks nothing, and the next press flicks" {
   set_time_limit(120s)
   is_finger = each(false, true)
-  tab = table_for_two()
+  tab = open_table_for_two()
   line_up(tab, fill_a)
   tab.click("Flick")
   wait(1s)
@@ -34,12 +30,11 @@ test "a press on Hurry that outlasts the shot flicks nothing, and the next press
   if is_finger { tab.finger_up() } else { tab.pointer_up() }
   expect attempts(tab) == ["1. Size 17 arrived in A as 12. Dough!"]
 
-  line_up(tab, Shot { size: 37, angle: -25, power: 70 })
+  line_up(tab, fill_b)
   if is_finger { tab.tap("Flick") } else { tab.click("Flick") }
   wait_for_rest(tab)
-  wait(1s)
+  expect stars_on_card(tab) == 3
   expect attempts(tab)[1..] == ["2. Size 37 arrived in B as 30. Dough!"]
-  expect tab.count(css(".verdict .earned")) == 3
 }
 
 // Every way to ask for a flick. Space is the game's, unless Tab has led to the button.
@@ -74,15 +69,13 @@ fn finish(tab: BrowserTab, way: Way) {
   }
 }
 
-fn flicks_in(tab: BrowserTab) -> Int { attempts(tab).last()?.cut('.').0.to_int() else 0 }
-
 // What happens while the press is held.
 type Meanwhile = shot_ends | long_wait | other_key | reheat
 
 test "a press of any kind flicks just if it begins after the shot, whatever happens while it's held" {
   set_time_limit(120s)
   way = Way.all[each(0..7)]
-  tab = open_on(Screen { width: 900, height: 620 })
+  tab = open_game(on: Screen { width: 900, height: 620 })
   for meanwhile in Meanwhile.all {
     tab.click("Reheat")
     tab.click("Flick")
@@ -103,7 +96,7 @@ test "a press of any kind flicks just if it begins after the shot, whatever happ
 }
 
 fn three_cups_on(screen: Screen) -> BrowserTab {
-  tab = open_on(screen)
+  tab = open_game(on: screen)
   choose_dish(tab, 16)
   for shot in menu.dishes[15].recipe[..3] { play(tab, shot) }
   expect_three_cups(tab)
@@ -141,11 +134,9 @@ fn middle_of_menu(tab: BrowserTab) -> Vector {
   point(box.x + box.width / 2.0, box.y + box.height / 2.0)
 }
 
-const phone = Screen { ..upright, is_touch: true }
-
 test "a second tap or Enter on Menu leaves the banquet alone" {
   set_time_limit(120s)
-  screen = each(phone, desktop)
+  screen = each(upright_touch, desktop)
   tab = three_cups_on(screen)
   place = middle_of_menu(tab)
   if screen.is_touch {
@@ -165,7 +156,7 @@ test "a second tap or Enter on Menu leaves the banquet alone" {
 
 test "a dish that's where Menu was can be chosen a second after the menu appears" {
   set_time_limit(120s)
-  tab = three_cups_on(phone)
+  tab = three_cups_on(upright_touch)
   place = middle_of_menu(tab)
   tab.tap("Menu")
   wait(1s)
@@ -186,12 +177,13 @@ test "a press in the menu starts nothing just if it's early, and repeats the pre
     (Screen { width: 568, height: 260 }, 1)
   }
 
-  tab = open_on(screen)
+  (dish, stray) = (menu.dishes[number - 1], Shot { size: 10, angle: 180, power: 60 })
+  one_flick = kept_text(dish.name, flicks: [stray], fillers: Round(dish).fillers, dials: stray)
+  tab = open_game(on: screen)
   for second in ways_to_click {
     for (pause, hold) in [(0ms, 0ms), (550ms, 0ms), (300ms, 1s), (1s, 0ms)] {
-      tab.store(:local, "round", one_miss_on(menu.dishes[number - 1]))
-      tab.reload()
-      tab.set_frame_rate(10)
+      tab.store(:local, "round", one_flick)
+      reload(tab, pause: 0ms)
       tab_to(tab, "Menu")
       place = middle_of_menu(tab)
       begin_at(tab, first, place)
@@ -208,13 +200,8 @@ test "a press in the menu starts nothing just if it's early, and repeats the pre
   }
 }
 
-fn one_miss_on(dish: Dish) -> Text {
-  miss = Shot { size: 10, angle: 180, power: 60 }
-  json.encode(Kept { dish: dish.name, flicks: [miss], fillers: Round(dish).fillers, dials: miss })
-}
-
 test "a click outside the menu still closes it" {
-  tab = open_on(desktop)
+  tab = open_game(on: desktop)
   tab.click("Menu")
   wait(1s)
   begin_at(tab, :mouse, point(5, 400))

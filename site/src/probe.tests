@@ -1,14 +1,12 @@
 import random
-import test_tabs { BrowserTab, css, wait }
+import test_tabs { wait }
 import ./helpers {
-  choose_dish, color_on_griddle, desktop, open_game, open_on, point_on_griddle, upright,
+  choose_dish, color_on_griddle, desktop, open_game, point_on_griddle, reading, upright,
 }
 import ./rules/menu
 import ./rules/vector { point }
 
 with test_tabs
-
-fn reading(tab: BrowserTab) -> Text { tab.texts(css(".reading"))[0] }
 
 test "the keyboard can read a temperature away from the dropper" {
   tab = open_game()
@@ -22,7 +20,7 @@ test "I, J, K and L walk the reading a cell at a time, the way that they point o
   (screen, up, right) =
     each((desktop, point(0, -5), point(5, 0)), (upright, point(5, 0), point(0, 5)))
   moves = [("i", up), ("k", up * -1.0), ("l", right), ("j", right * -1.0)]
-  tab = open_on(screen)
+  tab = open_game(on: screen)
 
   // This dropper is near a corner, so the walk runs into the griddle's edges.
   choose_dish(tab, 10)

@@ -1,7 +1,7 @@
 // Space, against a model of the rule for it in README.md.
 import random
 import test_tabs { BrowserTab, css, role, wait }
-import ./helpers { attempts, open_game, tab_to }
+import ./helpers { flicks_in, open_game, tab_to }
 
 with test_tabs
 
@@ -34,7 +34,7 @@ data Seen {
 
 fn look(tab: BrowserTab) -> Seen {
   Seen {
-    flicks: attempts(tab).last()?.cut('.').0.to_int() else 0,
+    flicks: flicks_in(tab),
     is_muted: tab.attribute("Mute", "aria-pressed") == "true",
     has_advice: tab.is_visible(css(".chef p")),
     dialog: if tab.is_visible(role(:dialog)) { tab.name_of(role(:dialog)) } else { none },

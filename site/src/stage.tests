@@ -1,6 +1,6 @@
 import test_tabs { css, wait }
 import ./helpers {
-  attempts, color_on_griddle, looks_like, open_game, play, point_on_griddle, wait_for_rest,
+  attempts, color_on_griddle, looks_like, open_game, play, point_on_griddle, reading, wait_for_rest,
 }
 import ./paint/heat_map { Color, color_of }
 import ./rules/menu
@@ -61,23 +61,20 @@ test "a running shot's path is wet but keeps its heat, and then it cools as the 
   heat = if ending == "Reheat" { fresh } else { used }
   expect color_on_griddle(tab, on_path.x, on_path.y).blue < 60
   expect looks_like(color_on_griddle(tab, beside.x, beside.y), color_of(heat.under(beside)))
-  expect tab.texts(css(".reading"))
-    == ["{heat.under(point(150, 400))}°C under the dropper: water glides"]
+  expect reading(tab) == "{heat.under(point(150, 400))}°C under the dropper: water glides"
 }
 
 test "the thermometer reads the metal under the pointer, or under a drop that's moving" {
   tab = open_game()
   heat = menu.dishes[0].after([]).heat
-  expect tab.texts(css(".reading"))
-    == ["{heat.under(point(150, 400))}°C under the dropper: water glides"]
+  expect reading(tab) == "{heat.under(point(150, 400))}°C under the dropper: water glides"
 
   (scale, needle) = (tab.bounding_box(css(".scale")), tab.bounding_box(css(".needle")))
   pointed_at = 100.0 + 250.0 * (needle.x + needle.width / 2.0 - scale.x) / scale.width
   expect pointed_at.is_near(F64(heat.under(point(150, 400))), 1.0)
 
   point_on_griddle(tab, 102.5, 82.5)
-  expect tab.texts(css(".reading"))
-    == ["{heat.under(point(102.5, 82.5))}°C under the pointer: water sizzles"]
+  expect reading(tab) == "{heat.under(point(102.5, 82.5))}°C under the pointer: water sizzles"
   tab.type("Aim", "-90")
   tab.press("space")
   wait(700ms)

@@ -1,7 +1,8 @@
 // The numbers on the canvas, read from its pixels as a player would read them.
 import test_tabs { BrowserTab, wait }
 import ../helpers {
-  Screen, attempts, choose_dish, desktop, open_on, picture_in, play, sideways, upright,
+  Screen, attempts, choose_dish, desktop, desktop_2x, open_game, picture_in, play, sideways,
+  sideways_3x, upright, upright_3x,
 }
 import ../rules/drop { Drop }
 import ../rules/griddle { Griddle }
@@ -187,17 +188,14 @@ fn number_on_tag(tab: BrowserTab, griddle: Griddle) -> Text {
 }
 
 fn open_calmly(screen: Screen) -> BrowserTab {
-  tab = open_on(screen)
+  tab = open_game(on: screen)
   tab.set_reduced_motion(true)
   tab
 }
 
-const sharp_desktop = Screen { ..desktop, pixel_ratio: 2.0 }
-const phone = Screen { ..upright, pixel_ratio: 3.0 }
-
 test "the drop that's about to be flicked shows the size that's chosen" {
   set_time_limit(120s)
-  tab = open_calmly(sharp_desktop)
+  tab = open_calmly(desktop_2x)
 
   // These have every digit, the least size and the greatest.
   for size in [8, 9, 17, 25, 36, 40] {
@@ -209,7 +207,7 @@ test "the drop that's about to be flicked shows the size that's chosen" {
 
 test "the digits on Full Breakfast's beads stand 8 pixels high on a phone, as in 11 pixel type" {
   set_time_limit(120s)
-  tab = open_calmly(Screen { ..each(upright, sideways), pixel_ratio: 3.0 })
+  tab = open_calmly(each(upright_3x, sideways_3x))
   choose_dish(tab, 12)
   picture = picture_in(tab)
   for bead in menu.dishes[11].pan.beads {
@@ -236,7 +234,7 @@ test "all of Full Breakfast's numbers can be read, on a phone either way up or a
 
 test "a bead shows its water, and so does a drop that has shrunk, and then merged" {
   set_time_limit(120s)
-  tab = open_calmly(each(sharp_desktop, phone))
+  tab = open_calmly(each(desktop_2x, upright_3x))
   choose_dish(tab, 5)
   dish = menu.dishes[4]
   expect dish.after([]).drops.map(drop => number_on(tab, drop)) == ["22"]
@@ -251,11 +249,11 @@ test "a bead shows its water, and so does a drop that has shrunk, and then merge
 test "the cup is marked with the least and the most that its dish takes" {
   set_time_limit(120s)
   (screen, number, label) = each(
-    (sharp_desktop, 1, "10–18"),
-    (sharp_desktop, 8, "2–4"),
-    (sharp_desktop, 9, "52–58"),
-    (phone, 6, "6–10"),
-    (phone, 7, "29–31"),
+    (desktop_2x, 1, "10–18"),
+    (desktop_2x, 8, "2–4"),
+    (desktop_2x, 9, "52–58"),
+    (upright_3x, 6, "6–10"),
+    (upright_3x, 7, "29–31"),
   )
   tab = open_calmly(screen)
   choose_dish(tab, number)
@@ -264,7 +262,7 @@ test "the cup is marked with the least and the most that its dish takes" {
 
 test "the cup keeps its mark after a wrong amount, and shows dough's water until it's reheated" {
   set_time_limit(120s)
-  tab = open_calmly(each(sharp_desktop, phone))
+  tab = open_calmly(each(desktop_2x, upright_3x))
   play(tab, Shot { size: 40, angle: -16, power: 70 })
   expect label_on_cup(tab, 1) == "10–18"
   play(tab, Shot { size: 23, angle: -16, power: 70 })
@@ -275,7 +273,7 @@ test "the cup keeps its mark after a wrong amount, and shows dough's water until
 }
 
 test "a drop that has come to rest under the dropper still shows its water" {
-  tab = open_calmly(sharp_desktop)
+  tab = open_calmly(desktop_2x)
   choose_dish(tab, 9)
   play(tab, Shot { size: 20, angle: 180, power: 30 })
   expect attempts(tab) == ["1. Size 20 came to rest as 17."]
@@ -284,7 +282,7 @@ test "a drop that has come to rest under the dropper still shows its water" {
 
 test "a resting drop's water can be read, however near the waiting drop it is" {
   set_time_limit(240s)
-  tab = open_calmly(each(sharp_desktop, phone, Screen { ..sideways, pixel_ratio: 3.0 }))
+  tab = open_calmly(each(desktop_2x, upright_3x, sideways_3x))
   choose_dish(tab, 9)
 
   // These rebound to places from 41 units short of the dropper to 52 beyond it.
@@ -302,7 +300,7 @@ test "a resting drop's water can be read, however near the waiting drop it is" {
 
 test "a banquet's open cups show their letters and ranges, even where the chef's line ends" {
   set_time_limit(120s)
-  tab = open_calmly(each(sharp_desktop, phone))
+  tab = open_calmly(each(desktop_2x, upright_3x))
   choose_dish(tab, 13)
   tab.click("Ask the chef")
   wait(100ms)
@@ -312,7 +310,7 @@ test "a banquet's open cups show their letters and ranges, even where the chef's
 
 test "case 5: a cup shows its dough and goes, and a drop that rests in its place can be read" {
   set_time_limit(120s)
-  tab = open_calmly(each(sharp_desktop, phone))
+  tab = open_calmly(each(desktop_2x, upright_3x))
   choose_dish(tab, 13)
   dish = menu.dishes[12]
   shots = [dish.recipe[0], Shot { size: 20, angle: -23, power: 50 }]
@@ -327,7 +325,7 @@ test "case 5: a cup shows its dough and goes, and a drop that rests in its place
 
 test "case 8: all four of Harvest Feast's labels can be read, on a phone either way up" {
   set_time_limit(120s)
-  tab = open_calmly(Screen { ..each(upright, sideways), pixel_ratio: 3.0 })
+  tab = open_calmly(each(upright_3x, sideways_3x))
   choose_dish(tab, 16)
   expect menu.dishes[15].pan.cups.map(cup => label_on_banquet_cup(tab, cup))
     == ["A 5–7", "B 11–15", "C 19–23", "D 51–55"]
