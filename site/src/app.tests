@@ -1,5 +1,6 @@
 import test_tabs { css, wait }
 import ./helpers { attempts, choose_dish, line_up, open_game, play, tally, wait_for_rest }
+import ./rules/mains { full_breakfast }
 import ./rules/menu
 import ./rules/samples { perfect_shot }
 import ./rules/shot { Shot }
@@ -74,8 +75,8 @@ test "muting lasts through a reload" {
 test "a muted game makes no sound for a flick, a rim, a merge, steam or dough" {
   tab = open_game()
   tab.click("Mute")
-  choose_dish(tab, 12)
-  play(tab, menu.dishes[11].recipe[0])
+  choose_dish(tab, full_breakfast)
+  play(tab, full_breakfast.recipe[0])
   expect attempts(tab) == ["1. Size 29 arrived as 45. Dough!"]
 }
 

@@ -3,9 +3,11 @@
 import random
 import test_tabs { BrowserTab, open_blank_tab, wait }
 import ./helpers { attempts, choose_dish, dials, dish_in, line_up, open_game, play, reload, tally }
+import ./rules/dish { Dish }
 import ./rules/menu
 import ./rules/samples { kept_text, miss, perfect_shot }
 import ./rules/shot { Shot }
+import ./rules/starters { cold_snap }
 
 with test_tabs
 
@@ -31,13 +33,16 @@ fn force_quit(tab: BrowserTab, on_disk: Texts, pause: Duration = recovery) -> Br
 
 type Move = cook | choose | miss | dial | reheat | mute | reload
 
+fn cook(tab: BrowserTab, dish: Dish) {
+  choose_dish(tab, dish)
+  for shot in dish.recipe { play(tab, shot) }
+}
+
+// The number is drawn at random, and picks a dish or a size.
 fn make(tab: BrowserTab, move: Move, number: Int) {
   match move {
-    :cook => {
-      choose_dish(tab, number + 1)
-      for shot in menu.dishes[number].recipe { play(tab, shot) }
-    }
-    :choose => choose_dish(tab, number + 1)
+    :cook => cook(tab, menu.dishes[number])
+    :choose => choose_dish(tab, menu.dishes[number])
     :miss => {
       tab.click("Reheat")
       play(tab, Shot { size: 8 + number, angle: 180, power: 60 })
@@ -118,7 +123,7 @@ test "stars that are saved as the page opens are added to those that were lost" 
   tab.click("Flick")
   in_mid_shot = texts_in(tab)
   wait(5s)
-  make(tab, :cook, 1)
+  cook(tab, cold_snap)
   for _ in 0..2 {
     tab = force_quit(tab, in_mid_shot)
     expect dish_in(tab) == "Cold Snap" and tally(tab) == "6 / 48"
@@ -129,9 +134,9 @@ test "two tabs that play at once keep their rounds, and a force quit keeps the s
   set_time_limit(120s)
   (first, second) = (open_game(), open_game())
   idle = open_game()
-  choose_dish(second, 2)
+  choose_dish(second, cold_snap)
   line_up(first, perfect_shot)
-  line_up(second, menu.dishes[1].recipe[0])
+  line_up(second, cold_snap.recipe[0])
   first.click("Flick")
   second.click("Flick")
   wait(6s)
@@ -145,7 +150,7 @@ test "two tabs that play at once keep their rounds, and a force quit keeps the s
 test "a backup that's damaged or out of date changes nothing, and is renewed" {
   set_time_limit(120s)
   var tab = open_game()
-  make(tab, :cook, 1)
+  cook(tab, cold_snap)
   wait(1s)
   contents: List<u8> = each(
     concat(["nonsense"]),

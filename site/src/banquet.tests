@@ -1,16 +1,18 @@
 // A banquet on the page, from the menu to its card of stars.
 import test_tabs { css, role, wait }
 import ./helpers {
-  attempts, choose_dish, desktop, dials, line_up, open_game, open_table_for_two, play, reading,
-  rows, upright, wait_for_rest,
+  attempts, choose_dish, desktop, dials, line_up, open_dish, open_game, play, reading, rows,
+  upright, wait_for_rest,
 }
+import ./rules/banquets { carving_fork, table_for_two }
+import ./rules/mains { thin_crust }
 import ./rules/samples { fill_a, fill_b, odd_dials }
 import ./rules/shot { Shot }
 
 with test_tabs
 
-test "case 1: only the last cup's dough brings the card, and saves stars" {
-  tab = open_table_for_two()
+test "only the last cup's dough brings the card, and saves stars" {
+  tab = open_dish(table_for_two)
   play(tab, fill_a)
   wait(2s)
   expect attempts(tab) == ["1. Size 17 arrived in A as 12. Dough!"]
@@ -32,7 +34,7 @@ test "case 1: only the last cup's dough brings the card, and saves stars" {
 }
 
 test "a flick's result is judged by the cup that it names" {
-  tab = open_table_for_two()
+  tab = open_dish(table_for_two)
   play(tab, Shot { ..fill_a, size: 35 })
   expect attempts(tab) == ["1. Size 35 arrived in A as 30. Too wet!"]
   tab.click("Reheat")
@@ -42,18 +44,19 @@ test "a flick's result is judged by the cup that it names" {
     == ["1. Size 37 arrived in B as 30. Dough!", "2. Size 17 arrived in A as 7. Too dry!"]
 }
 
-test "the banquets follow Full Breakfast in the menu, under their own heading" {
+test "the menu lists the twelve dishes, and then the banquets under their own heading" {
   tab = open_game()
   tab.click("Menu")
-  expect tab.texts(css(".dishes h3, .dishes .name"))[11..] == [
+  expect tab.texts(css(".dishes h3, .dishes .name")) == [
+    "First Flick", "Cold Snap", "Bank Shot", "Crinkle Cut", "Two Peas", "Round the Wok",
+    "Thin Crust", "Just a Pinch", "Second Helping", "Cinnamon Swirl", "Back Burner",
     "Full Breakfast", "Banquets", "Table for Two", "Carving Fork", "Lazy Susan", "Harvest Feast",
   ]
 }
 
-test "case 6: a cup's row keeps its shot through Reheat, and its button only sets the dials" {
+test "a cup's row keeps its shot through Reheat, and its button only sets the dials" {
   set_time_limit(120s)
-  tab = open_game(on: each(desktop, upright))
-  choose_dish(tab, 13)
+  tab = open_dish(table_for_two, on: each(desktop, upright))
   fresh: List<Text> = ["A | 10–14 | 12 | open |", "B | 29–31 | 30 | open |"]
   expect rows(tab) == fresh
   play(tab, fill_a)
@@ -70,13 +73,13 @@ test "case 6: a cup's row keeps its shot through Reheat, and its button only set
   wait_for_rest(tab)
   expect attempts(tab) == ["1. Size 17 arrived in A as 12. Dough!"]
 
-  choose_dish(tab, 7)
-  choose_dish(tab, 13)
+  choose_dish(tab, thin_crust)
+  choose_dish(tab, table_for_two)
   expect rows(tab) == fresh
 }
 
 test "a row keeps the shot that was flicked, though the dials are turned while it runs" {
-  tab = open_table_for_two()
+  tab = open_dish(table_for_two)
   line_up(tab, Shot { ..fill_a, size: 18 })
   tab.click("Flick")
   line_up(tab, fill_b)
@@ -95,7 +98,7 @@ test "a row keeps the shot that was flicked, though the dials are turned while i
 }
 
 test "the rows are a table with a name and headings, and Tab reaches it and then its buttons" {
-  tab = open_table_for_two()
+  tab = open_dish(table_for_two)
   play(tab, fill_a)
   expect tab.is_visible(role(:table, "The cups"))
   expect tab.texts(role(:columnheader)) == ["Cup", "Needs", "Ideal", "Got", "Last filled by"]
@@ -106,7 +109,7 @@ test "the rows are a table with a name and headings, and Tab reaches it and then
 }
 
 test "the gauge marks each open cup's range, by letter" {
-  tab = open_table_for_two()
+  tab = open_dish(table_for_two)
   expect tab.texts(css(".wanted")) == ["A", "B"]
   for (letter, least, most) in [("A", 10, 14), ("B", 29, 31)] {
     wanted = tab.bounding_box(css(".ticket .wanted", text: letter))
@@ -126,8 +129,7 @@ test "the gauge marks each open cup's range, by letter" {
 
 test "Carving Fork's three ranges are three marks with gaps between them, lettered A, C and B" {
   set_time_limit(120s)
-  tab = open_game(on: each(desktop, upright))
-  choose_dish(tab, 14)
+  tab = open_dish(carving_fork, on: each(desktop, upright))
   ranges = [("A", 7, 13), ("C", 14, 20), ("B", 21, 27)]
   marks = ranges.map(range => tab.bounding_box(css(".wanted", text: range.0)))
   for index in 1..3 {
@@ -148,8 +150,7 @@ test "Carving Fork's three ranges are three marks with gaps between them, letter
 }
 
 test "a phone's ticket has the ranges of the cups that are open" {
-  tab = open_game(on: upright)
-  choose_dish(tab, 13)
+  tab = open_dish(table_for_two, on: upright)
   expect tab.texts(css(".order span")) == ["A 10–14", "B 29–31"]
   play(tab, fill_a)
   expect tab.texts(css(".order span")) == ["B 29–31"]

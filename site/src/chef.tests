@@ -1,8 +1,11 @@
 import test_tabs { BrowserTab, css, wait }
-import ./helpers { choose_dish, color_on_griddle, number_at, open_game, play }
+import ./helpers { choose_dish, color_on_griddle, number_at, open_dish, open_game, play }
 import ./paint/heat_map { Color }
+import ./rules/banquets { table_for_two }
+import ./rules/mains { full_breakfast, second_helping }
 import ./rules/samples { fill_a }
 import ./rules/shot { Shot }
+import ./rules/starters { first_flick }
 
 with test_tabs
 
@@ -18,7 +21,7 @@ test "the chef's advice is drawn and written, lasts through a reheat, and goes w
   wait(200ms)
   expect color_on_griddle(tab, 630.6, 262.2) == hint_color
   expect tab.has_text(css(".chef p"), "I'd aim -16° at 70%. The size")
-  choose_dish(tab, 9)
+  choose_dish(tab, second_helping)
   expect not tab.is_visible(css(".chef p"))
   tab.click("Ask the chef")
   expect tab.has_text(css(".chef p"), "I'd aim 0° at 55%, and then -1° at 95%. The size")
@@ -27,7 +30,7 @@ test "the chef's advice is drawn and written, lasts through a reheat, and goes w
 test "the chef's line leaves the numbers on Full Breakfast's beads whole" {
   tab = open_game()
   tab.set_reduced_motion(true)
-  choose_dish(tab, 12)
+  choose_dish(tab, full_breakfast)
   (x, y) = each((380.0, 100.0), (890.0, 300.0), (660.0, 510.0))
   whole = number_at(tab, x, y)
   tab.click("Ask the chef")
@@ -51,10 +54,9 @@ fn lines_shown(tab: BrowserTab) -> List<Text> {
     .map(((letter, _, _)) => letter)
 }
 
-test "case 7: the chef gives a banquet's order, and draws the way to its first open cup alone" {
+test "the chef gives a banquet's order, and draws the way to its first open cup alone" {
   set_time_limit(120s)
-  tab = open_game()
-  choose_dish(tab, 13)
+  tab = open_dish(table_for_two)
   tab.click("Ask the chef")
   expect tab.texts(css(".chef p")) == [
     "“On a fresh griddle, I'd fill A by -23° at 70%, then B by -25° at 70%. The sizes are up to you.”",
@@ -65,6 +67,6 @@ test "case 7: the chef gives a banquet's order, and draws the way to its first o
   tab.click("Reheat")
   play(tab, Shot { size: 37, angle: -26, power: 70 })
   expect lines_shown(tab) == ["A"]
-  choose_dish(tab, 1)
+  choose_dish(tab, first_flick)
   expect not tab.is_visible(css(".chef p"))
 }

@@ -1,16 +1,20 @@
 // The heat map, read back from the canvas, against a round that's played beside the page's.
 import test_tabs { BrowserTab, css, wait }
 import ./helpers {
-  attempts, choose_dish, desktop, line_up, looks_like, open_game, picture_in, play, upright_2x,
-  wait_for_rest,
+  attempts, choose_dish, desktop, line_up, looks_like, open_dish, open_game, picture_in, play,
+  upright_2x, wait_for_rest,
 }
 import ./paint/heat_map { Color, color_of }
 import ./paint/shoreline { shoreline }
+import ./rules/banquets { table_for_two }
+import ./rules/dish { Dish }
 import ./rules/heat { Cell, Heat, cell_under }
+import ./rules/mains { thin_crust }
 import ./rules/menu
 import ./rules/round { Round }
 import ./rules/samples { flick_to_rest }
 import ./rules/shot { Shot }
+import ./rules/starters { cold_snap, first_flick }
 import ./rules/track { foresee }
 import ./rules/vector { Vector, point, toward }
 
@@ -21,8 +25,8 @@ const opening_shot = Shot { size: 20, angle: 0, power: 70 }
 // What the page should have. `earlier` is the heat before the latest change to it.
 data Model { round: Round, aim: Shot = opening_shot, earlier: Heat }
 
-fn Model.new(number: Int) -> Model {
-  round = Round(menu.dishes[number - 1])
+fn Model.new(dish: Dish) -> Model {
+  round = Round(dish)
   Model { earlier: round.griddle.heat, round }
 }
 
@@ -113,9 +117,9 @@ test "every dish shows its own fresh heat, and then what a miss has left of it" 
   set_time_limit(240s)
   tab = open_game(on: each(desktop, upright_2x))
   tab.set_reduced_motion(true)
-  for index, dish in menu.dishes {
-    var model = Model(index + 1)
-    choose_dish(tab, index + 1)
+  for dish in menu.dishes {
+    var model = Model(dish)
+    choose_dish(tab, dish)
     expect_on_show(tab, model)
 
     // The chef's aim, with far too little water or too much.
@@ -129,9 +133,8 @@ test "every dish shows its own fresh heat, and then what a miss has left of it" 
 
 test "each shot meets the heat that was on show, hurried or not, until Reheat puts it back" {
   set_time_limit(120s)
-  tab = open_game(on: each(desktop, upright_2x))
-  choose_dish(tab, 7)
-  var model = Model(7)
+  tab = open_dish(thin_crust, on: each(desktop, upright_2x))
+  var model = Model(thin_crust)
 
   // Thin Crust's bridge carries two of these, and is then too cool for a third.
   shot = Shot { size: 20, angle: -25, power: 70 }
@@ -158,22 +161,22 @@ test "a shot that's cut short by Reheat or by choosing a dish leaves no cooling 
   set_time_limit(120s)
   tab = open_game(on: each(desktop, upright_2x))
   shot = Shot { size: 40, angle: -16, power: 70 }
-  var cooled = Model(1)
+  var cooled = Model(first_flick)
   cooled.play(shot)
   line_up(tab, shot)
   tab.click("Flick")
   wait(1s)
-  var model = Model { ..Model(1), earlier: cooled.round.griddle.heat }
+  var model = Model { ..Model(first_flick), earlier: cooled.round.griddle.heat }
   match each("Reheat", "the same dish", "another dish") {
     "Reheat" => {
       tab.click("Reheat")
       model = cooled
       model.reheat()
     }
-    "the same dish" => choose_dish(tab, 1)
+    "the same dish" => choose_dish(tab, first_flick)
     else => {
-      choose_dish(tab, 2)
-      model.round = Round(menu.dishes[1])
+      choose_dish(tab, cold_snap)
+      model.round = Round(cold_snap)
     }
   }
 
@@ -185,7 +188,7 @@ test "nothing else that the player does changes the heat on show, nor does turni
   set_time_limit(120s)
   tab = open_game(on: upright_2x)
   tab.set_reduced_motion(true)
-  var model = Model(1)
+  var model = Model(first_flick)
   shot = Shot { size: 40, angle: 0, power: 60 }
   play(tab, shot)
   model.play(shot)
@@ -221,8 +224,8 @@ test "a banquet's cup is lifted off, and leaves a faint ring with the heat on sh
   set_time_limit(120s)
   tab = open_game(on: desktop)
   tab.set_reduced_motion(each(false, true))
-  choose_dish(tab, 13)
-  var model = Model(13)
+  choose_dish(tab, table_for_two)
+  var model = Model(table_for_two)
   (shot, middle) = (model.round.dish.recipe[0], model.round.dish.pan.cups[0].position)
   play(tab, shot)
   model.play(shot)

@@ -1,6 +1,7 @@
 // What the page tests share. Their shots and saved texts are in rules/samples.tests.
 import test_tabs { BoundingBox, BrowserTab, becomes_true, css, open_blank_tab, wait }
 import ./paint/heat_map { Color }
+import ./rules/dish { Dish }
 import ./rules/shot { Shot }
 import ./rules/vector { Vector, point }
 
@@ -146,11 +147,16 @@ pub fn pull_back(tab: BrowserTab) {
 
 pub fn dials(tab: BrowserTab) -> List<Text> { tab.texts(css(".dial b")) }
 
-// Dishes are numbered from 1, and the banquets go on from 13.
-pub fn choose_dish(tab: BrowserTab, number: Int) {
+pub fn choose_dish(tab: BrowserTab, dish: Dish) {
   tab.click("Menu")
-  tab.click(css(".dish:nth-of-type({number})"))
+  tab.click(css(".dish", showing: dish.name))
   wait(200ms)
+}
+
+pub fn open_dish(dish: Dish, on: Screen? = none) -> BrowserTab {
+  tab = open_game(on: on)
+  choose_dish(tab, dish)
+  tab
 }
 
 pub fn dish_in(tab: BrowserTab) -> Text { only_text(tab, ".ticket h2") }
@@ -166,12 +172,6 @@ fn only_text(tab: BrowserTab, selector: Str) -> Text {
 pub fn stars_on_card(tab: BrowserTab) -> Int {
   wait(1s)
   tab.count(css(".verdict .earned"))
-}
-
-pub fn open_table_for_two() -> BrowserTab {
-  tab = open_game()
-  choose_dish(tab, 13)
-  tab
 }
 
 pub fn rows(tab: BrowserTab) -> List<Text> {

@@ -1,21 +1,22 @@
 // Coming back to the page, by a reload or in another tab.
 import test_tabs { BrowserTab, becomes_true, css, role, wait }
 import ./helpers {
-  attempts, choose_dish, color_on_griddle, dials, dish_in, line_up, open_game, open_table_for_two,
-  play, pull_back, reading, reload, rows, stars_on_card, tally, wait_for_rest,
+  attempts, choose_dish, color_on_griddle, dials, dish_in, line_up, open_dish, open_game, play,
+  pull_back, reading, reload, rows, stars_on_card, tally, wait_for_rest,
 }
 import ./paint/heat_map { Color }
-import ./rules/menu
+import ./rules/banquets { table_for_two }
 import ./rules/samples { fill_a, fill_b, kept_text, miss, odd_dials, perfect_shot }
+import ./rules/starters { bank_shot }
 
 with test_tabs
 
 const first_flick_won = `{"best":{"First Flick":3}}`
 const a_is_made: List<Text> = ["A | 10–14 | 12 | 12 | 17, -23°, 70%", "B | 29–31 | 30 | open |"]
 
-test "case 1: a banquet comes back with its made cup, and can be finished for three stars" {
+test "a banquet comes back with its made cup, and can be finished for three stars" {
   set_time_limit(120s)
-  tab = open_table_for_two()
+  tab = open_dish(table_for_two)
   play(tab, fill_a)
   reload(tab)
   expect dish_in(tab) == "Table for Two" and rows(tab) == a_is_made
@@ -26,9 +27,9 @@ test "case 1: a banquet comes back with its made cup, and can be finished for th
   expect attempts(tab)[1] == "2. Size 37 arrived in B as 30. Dough!" and stars_on_card(tab) == 3
 }
 
-test "case 2: reloads add no flicks or wear, and the flicks before them count toward par" {
+test "reloads add no flicks or wear, and the flicks before them count toward par" {
   set_time_limit(120s)
-  tab = open_table_for_two()
+  tab = open_dish(table_for_two)
   play(tab, Shot { size: 37, angle: -26, power: 70 })
   reload(tab)
   play(tab, fill_a)
@@ -42,9 +43,9 @@ test "case 2: reloads add no flicks or wear, and the flicks before them count to
   expect tab.texts(css(".verdict li"))[1] == "Missed: Take no more than 2 flicks"
 }
 
-test "case 3: a shot from before Reheat comes back, and so do dials that weren't flicked" {
+test "a shot from before Reheat comes back, and so do dials that weren't flicked" {
   set_time_limit(120s)
-  tab = open_table_for_two()
+  tab = open_dish(table_for_two)
   play(tab, fill_a)
   tab.click("Reheat")
   line_up(tab, odd_dials)
@@ -54,7 +55,7 @@ test "case 3: a shot from before Reheat comes back, and so do dials that weren't
   expect reading(tab) == "325°C under the dropper: water glides"
 }
 
-test "case 4: a special comes back, without the chef's advice, the probe or a dialog" {
+test "a special comes back, without the chef's advice, the probe or a dialog" {
   set_time_limit(120s)
   tab = open_game()
   tab.click("Menu")
@@ -76,7 +77,7 @@ test "case 4: a special comes back, without the chef's advice, the probe or a di
   expect tab.texts(css(".chef p")) == advice
 }
 
-test "case 5: a round that was won comes back with its card, until the next dish replaces it" {
+test "a round that was won comes back with its card, until the next dish replaces it" {
   set_time_limit(120s)
   tab = open_game()
   play(tab, perfect_shot)
@@ -88,7 +89,7 @@ test "case 5: a round that was won comes back with its card, until the next dish
   expect dish_in(tab) == "Cold Snap" and attempts(tab) == ["No flicks yet."]
 }
 
-test "case 6: with no round kept, or one that makes no sense, the first starless dish opens" {
+test "with no round kept, or one that makes no sense, the first starless dish opens" {
   set_time_limit(120s)
   kept_round: Text? = each(
     none,
@@ -110,13 +111,13 @@ test "the same text does come back with a real dish and size" {
   expect attempts(tab) == ["1. Size 10 boiled away."]
 }
 
-test "case 7: each tab plays its own round, and the one that was last played in is kept" {
+test "each tab plays its own round, and the one that was last played in is kept" {
   set_time_limit(120s)
-  first = open_table_for_two()
+  first = open_dish(table_for_two)
   play(first, fill_a)
   second = open_game()
   expect dish_in(second) == "Table for Two" and rows(second) == a_is_made
-  choose_dish(second, 3)
+  choose_dish(second, bank_shot)
   expect dish_in(first) == "Table for Two" and rows(first) == a_is_made
   expect dials(first) == ["17", "-23°", "70%"]
   expect dish_in(open_game()) == "Bank Shot"
@@ -147,7 +148,7 @@ test "the page can be played while a very long round is on its way back, which t
 
 // The dish's whole picture, at a few dozen places and at each cup and resting drop.
 fn picture_of(tab: BrowserTab, shots: [Shot]) -> List<Color> {
-  griddle = menu.dishes[12].after(shots)
+  griddle = table_for_two.after(shots)
   expect not griddle.is_open(0) and griddle.drops.size == 1
   marked = griddle.pan.cups.map(cup => cup.position) + [griddle.drops[0].position]
   marked.map(place => color_on_griddle(tab, place.x, place.y)) + List.filled_by(30, step => {
@@ -158,7 +159,7 @@ fn picture_of(tab: BrowserTab, shots: [Shot]) -> List<Color> {
 
 test "the canvas comes back as it was, with its worn metal, its resting drop and its lifted cup" {
   set_time_limit(120s)
-  tab = open_table_for_two()
+  tab = open_dish(table_for_two)
   tab.set_reduced_motion(true)
   shots = [fill_a, Shot { size: 30, angle: 110, power: 10 }]
   wait(200ms)
@@ -180,14 +181,14 @@ test "a shot that was under way comes back played out, and if it won, its stars 
   expect attempts(tab) == ["1. Size {size} is under way…"]
   reload(tab)
   expect attempts(tab) == ["1. Size {size} arrived as {result}"] and stars_on_card(tab) == stars
-  choose_dish(tab, 3)
+  choose_dish(tab, bank_shot)
   reload(tab)
   expect tally(tab) == "{stars} / 48"
 }
 
 test "whatever the player does to the round or the dials makes that tab's round the kept one" {
   set_time_limit(180s)
-  tab = open_table_for_two()
+  tab = open_dish(table_for_two)
   play(tab, fill_a)
   tab.click("Reheat")
   other = kept_text("Bank Shot", flicks: [miss])
@@ -220,7 +221,7 @@ test "opening a tab, looking round it, or a shot's ending there doesn't replace 
   line_up(first, perfect_shot)
   first.click("Flick")
   first.hide()
-  choose_dish(second, 3)
+  choose_dish(second, bank_shot)
   latest = second.stored(:local, "round")
   first.show()
   wait_for_rest(first)
@@ -242,7 +243,7 @@ test "opening a tab, looking round it, or a shot's ending there doesn't replace 
 
 test "a browser that refuses to keep anything can be played in, and has its earlier round" {
   set_time_limit(120s)
-  tab = open_table_for_two()
+  tab = open_dish(table_for_two)
   tab.set_storage_full(true)
   play(tab, fill_a)
   expect rows(tab) == a_is_made and not tab.is_visible(role(:alert))

@@ -1,8 +1,9 @@
 import test_tabs { BrowserTab, css, role, wait }
 import ./helpers {
-  attempts, choose_dish, dials, line_up, open_game, point_on_griddle, tab_to, wait_for_rest,
+  attempts, dials, line_up, open_dish, open_game, point_on_griddle, tab_to, wait_for_rest,
 }
 import ./rules/samples { perfect_shot }
+import ./rules/starters { cold_snap }
 
 with test_tabs
 
@@ -80,8 +81,7 @@ test "Space flicks once the help has been closed" {
 }
 
 test "Space flicks once a dish has been chosen" {
-  tab = open_game()
-  choose_dish(tab, 2)
+  tab = open_dish(cold_snap)
   press_often(tab, "w", 13)
   press_often(tab, "right", 14)
   press_often(tab, "up", 15)

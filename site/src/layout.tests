@@ -1,7 +1,9 @@
 // What's in view, and what's clear of what, at each size of window.
 import test_tabs { BoundingBox, BrowserTab, css, wait }
-import ./helpers { Screen, choose_dish, desktop, open_game, play, sideways, upright }
+import ./helpers { Screen, choose_dish, desktop, open_dish, open_game, play, sideways, upright }
+import ./rules/banquets { harvest_feast }
 import ./rules/drop { radius_of }
+import ./rules/mains { thin_crust }
 import ./rules/menu
 import ./rules/pan { cup_radius }
 import ./rules/samples { perfect_shot }
@@ -25,8 +27,7 @@ fn out_of_view(tab: BrowserTab, screen: Screen, targets: [Text]) -> List<Text> {
 
 test "a phone shows Thin Crust's griddle, order and third flick together with Size and Reheat" {
   screen = each(upright, sideways)
-  tab = open_game(on: screen)
-  choose_dish(tab, 7)
+  tab = open_dish(thin_crust, on: screen)
   for _ in 0..3 { play(tab, Shot { size: 20, angle: -25, power: 70 }) }
   needed: List<Text> = [
     css("canvas"),
@@ -65,8 +66,8 @@ test "a phone shows all that a shot needs on every dish, before a flick and afte
   set_time_limit(480s)
   screen = Screen { ..each(upright, sideways), is_touch: each(false, true) }
   tab = open_game(on: screen)
-  for index, dish in menu.dishes {
-    choose_dish(tab, index + 1)
+  for dish in menu.dishes {
+    choose_dish(tab, dish)
     expect_shot_in_view(tab, screen)
     play(tab, Shot { size: 40, angle: 180, power: 10 })
     expect_shot_in_view(tab, screen)
@@ -81,13 +82,12 @@ test "a phone shows all that a shot needs on every dish, before a flick and afte
   expect tab.is_visible(css(".scale")) and tab.is_visible(css(".reading"))
 }
 
-test "case 8: a phone shows each open cup's range and all that a shot needs, through a banquet" {
+test "a phone shows each open cup's range and all that a shot needs, through a banquet" {
   set_time_limit(120s)
   screen = Screen { ..each(upright, sideways), is_touch: each(false, true) }
-  tab = open_game(on: screen)
-  choose_dish(tab, 16)
+  tab = open_dish(harvest_feast, on: screen)
   ranges: List<Text> = ["A 5–7", "B 11–15", "C 19–23", "D 51–55"]
-  for turn, shot in menu.dishes[15].recipe {
+  for turn, shot in harvest_feast.recipe {
     expect tab.texts(css(".order span")) == ranges[min(turn, 3)..]
     expect not tab.overflows_horizontally(css(".order"))
     expect_shot_in_view(tab, screen)
@@ -106,8 +106,8 @@ test "four cups' rows and their buttons fit the ticket, in any window" {
       Screen { width: 667, height: 375 },
     )
   )
-  choose_dish(tab, 16)
-  for shot in menu.dishes[15].recipe { play(tab, shot) }
+  choose_dish(tab, harvest_feast)
+  for shot in harvest_feast.recipe { play(tab, shot) }
   expect tab.texts(css(".cups button"))
     == ["12, -18°, 45%", "24, -20°, 80%", "36, -16°, 100%", "36, 37°, 100%"]
   paper = if tab.is_visible(css(".stub")) { ".stub" } else { ".ticket" }
@@ -131,8 +131,8 @@ fn box_round(canvas: BoundingBox, center: Vector, radius: F64) -> BoundingBox {
 test "the newcomer's note is clear of the cup, the dropper and the beads on every dish" {
   set_time_limit(120s)
   tab = open_game(on: each(desktop, upright, sideways))
-  for index, dish in menu.dishes {
-    choose_dish(tab, index + 1)
+  for dish in menu.dishes {
+    choose_dish(tab, dish)
     (canvas, note) = (tab.bounding_box(css("canvas")), tab.bounding_box(css(".coach")))
     for cup in dish.pan.cups {
       expect not note.overlaps(box_round(canvas, cup.position, cup_radius))
@@ -228,8 +228,8 @@ test "in any window from 320 by 260, all of the card can be scrolled to, and not
   is_refused = each(false, true)
   tab = open_game(on: Screen { width: 800, height: 600, is_touch: is_refused })
   tab.set_storage_full(is_refused)
-  choose_dish(tab, 16)
-  for shot in menu.dishes[15].recipe { play(tab, shot) }
+  choose_dish(tab, harvest_feast)
+  for shot in harvest_feast.recipe { play(tab, shot) }
   wait(1500ms)
   expect tab.is_visible("Dismiss") == is_refused
   for width in [320, 400, 482, 513, 640, 961] {

@@ -1,13 +1,14 @@
 // Presses that come late, or twice, and so land on something that the player didn't mean.
 import test_tabs { BrowserTab, css, wait }
 import ./helpers {
-  Screen, attempts, choose_dish, desktop, dish_in, flicks_in, line_up, open_game,
-  open_table_for_two, play, reload, stars_on_card, tab_to, upright, upright_touch, wait_for_rest,
+  Screen, attempts, desktop, dish_in, flicks_in, line_up, open_dish, open_game, play, reload,
+  stars_on_card, tab_to, upright, upright_touch, wait_for_rest,
 }
-import ./rules/menu
+import ./rules/banquets { harvest_feast, table_for_two }
 import ./rules/round { Round }
 import ./rules/samples { fill_a, fill_b, kept_text }
 import ./rules/shot { Shot }
+import ./rules/starters { first_flick }
 import ./rules/vector { Vector, point }
 
 with test_tabs
@@ -15,7 +16,7 @@ with test_tabs
 test "a press on Hurry that outlasts the shot flicks nothing, and the next press flicks" {
   set_time_limit(120s)
   is_finger = each(false, true)
-  tab = open_table_for_two()
+  tab = open_dish(table_for_two)
   line_up(tab, fill_a)
   tab.click("Flick")
   wait(1s)
@@ -96,9 +97,8 @@ test "a press of any kind flicks just if it begins after the shot, whatever happ
 }
 
 fn three_cups_on(screen: Screen) -> BrowserTab {
-  tab = open_game(on: screen)
-  choose_dish(tab, 16)
-  for shot in menu.dishes[15].recipe[..3] { play(tab, shot) }
+  tab = open_dish(harvest_feast, on: screen)
+  for shot in harvest_feast.recipe[..3] { play(tab, shot) }
   expect_three_cups(tab)
   tab
 }
@@ -171,13 +171,13 @@ test "a press in the menu starts nothing just if it's early, and repeats the pre
   set_time_limit(120s)
   turn = each(0..4)
   first = ways_to_click[turn]
-  (screen, number) = if turn % 2 == 0 {
-    (upright, 16)
+  (screen, dish) = if turn % 2 == 0 {
+    (upright, harvest_feast)
   } else {
-    (Screen { width: 568, height: 260 }, 1)
+    (Screen { width: 568, height: 260 }, first_flick)
   }
 
-  (dish, stray) = (menu.dishes[number - 1], Shot { size: 10, angle: 180, power: 60 })
+  stray = Shot { size: 10, angle: 180, power: 60 }
   one_flick = kept_text(dish.name, flicks: [stray], fillers: Round(dish).fillers, dials: stray)
   tab = open_game(on: screen)
   for second in ways_to_click {

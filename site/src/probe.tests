@@ -3,7 +3,8 @@ import test_tabs { wait }
 import ./helpers {
   choose_dish, color_on_griddle, desktop, open_game, point_on_griddle, reading, upright,
 }
-import ./rules/menu
+import ./rules/mains { cinnamon_swirl }
+import ./rules/starters { cold_snap, first_flick }
 import ./rules/vector { point }
 
 with test_tabs
@@ -11,7 +12,7 @@ with test_tabs
 test "the keyboard can read a temperature away from the dropper" {
   tab = open_game()
   for _ in 0..30 { tab.press("k") }
-  temperature = menu.dishes[0].after([]).heat.under(point(150, 550))
+  temperature = first_flick.after([]).heat.under(point(150, 550))
   expect reading(tab) == "{temperature}°C under the probe: water sizzles"
 }
 
@@ -23,8 +24,8 @@ test "I, J, K and L walk the reading a cell at a time, the way that they point o
   tab = open_game(on: screen)
 
   // This dropper is near a corner, so the walk runs into the griddle's edges.
-  choose_dish(tab, 10)
-  heat = menu.dishes[9].after([]).heat
+  choose_dish(tab, cinnamon_swirl)
+  heat = cinnamon_swirl.after([]).heat
   var rng = random.new(1), place = point(132.5, 532.5)
   for (key, step) in moves.reversed() + moves {
     for _ in 0..rng.between(28, 40) {
@@ -40,7 +41,7 @@ test "the probe is ringed on the griddle, until the pointer takes over or the di
   for _ in 0..30 { tab.press("k") }
   wait(200ms)
   expect color_on_griddle(tab, 160.5, 552.5).green == 255
-  if each(false, true) { point_on_griddle(tab, 500, 300) } else { choose_dish(tab, 2) }
+  if each(false, true) { point_on_griddle(tab, 500, 300) } else { choose_dish(tab, cold_snap) }
   wait(200ms)
   expect color_on_griddle(tab, 160.5, 552.5).green < 100 and not reading(tab).contains("probe")
 }

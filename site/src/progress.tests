@@ -4,6 +4,7 @@ import ./rules/menu
 import ./rules/samples { fill_a, fill_b, kept_text, miss, perfect_shot }
 import ./rules/shot { Shot }
 import ./rules/special
+import ./rules/starters { bank_shot, cold_snap, first_flick }
 
 with test_tabs
 
@@ -45,11 +46,12 @@ test "the menu shows each dish's stars, and choosing one in the middle of a shot
   tab.click("Flick")
   tab.click("Menu")
   expect tally(tab) == "4 / {stars_on_offer}"
-  for (number, stars) in [(1, 0), (2, 1), (3, 3)] {
-    expect tab.count(css(".dish:nth-child({number}) .earned")) == stars
+  for (dish, stars) in [(first_flick, 0), (cold_snap, 1), (bank_shot, 3)] {
+    place = menu.position_of(dish) else panic("{dish.name} is on the menu")
+    expect tab.count(css(".dish:nth-child({place + 1}) .earned")) == stars
   }
 
-  tab.click(css(".dish:nth-child(3)"))
+  tab.click(css(".dish", showing: "Bank Shot"))
   wait(1s)
   expect tab.texts(css("h2")) == ["Bank Shot"] and attempts(tab) == ["No flicks yet."]
 }
@@ -59,7 +61,7 @@ fn stars_text(dishes: [Dish], stars: Stars) -> Text {
   `{"best":{` + dishes.map(dish => "\"{dish.name}\":{stars}").join(",") + "}}"
 }
 
-test "case 8: a player who had all 36 stars keeps them, and goes on to Table for Two" {
+test "a player who had all 36 stars keeps them, and goes on to Table for Two" {
   tab = open_game(stars: stars_text(menu.singles, 3), pause: 0ms)
   expect tally(tab) == "36 / 48" and tab.texts(css("h2")) == ["Table for Two"]
 }

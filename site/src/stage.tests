@@ -3,8 +3,8 @@ import ./helpers {
   attempts, color_on_griddle, looks_like, open_game, play, point_on_griddle, reading, wait_for_rest,
 }
 import ./paint/heat_map { Color, color_of }
-import ./rules/menu
 import ./rules/shot { Shot }
+import ./rules/starters { first_flick }
 import ./rules/track { foresee }
 import ./rules/vector { point }
 
@@ -12,7 +12,7 @@ with test_tabs
 
 test "the heat map shows the griddle's temperatures, each in its own place" {
   tab = open_game()
-  heat = menu.dishes[0].after([]).heat
+  heat = first_flick.after([]).heat
   for at in [point(252.5, 447.5), point(472.5, 302.5), point(102.5, 102.5), point(602.5, 477.5)] {
     expect looks_like(color_on_griddle(tab, at.x, at.y), color_of(heat.under(at)))
   }
@@ -22,8 +22,7 @@ test "the heat map shows a trail's cooling until the griddle is reheated" {
   tab = open_game()
   shot = Shot { size: 40, angle: 0, power: 60 }
   at = point(342.5, 402.5)
-  (fresh, used) =
-    (menu.dishes[0].after([]).heat.under(at), menu.dishes[0].after([shot]).heat.under(at))
+  (fresh, used) = (first_flick.after([]).heat.under(at), first_flick.after([shot]).heat.under(at))
   expect fresh - used == 13
   play(tab, shot)
   wait(1500ms)  // The steam clears.
@@ -39,11 +38,11 @@ test "a running shot's path is wet but keeps its heat, and then it cools as the 
   tab = open_game()
   tab.set_reduced_motion(true)
   shot = Shot { size: 20, angle: 0, power: 70 }
-  (fresh, used) = (menu.dishes[0].after([]).heat, menu.dishes[0].after([shot]).heat)
+  (fresh, used) = (first_flick.after([]).heat, first_flick.after([shot]).heat)
   expect (fresh.under(point(150, 400)), used.under(point(150, 400))) == (311, 301)
 
   // The path is read midway between two of the track's dots, and the trail just beside it.
-  dots = foresee(menu.dishes[0].after([]), shot, 60).footprints
+  dots = foresee(first_flick.after([]), shot, 60).footprints
   on_path = (dots[7].position + dots[8].position) / 2.0
   beside = point(252.5, 407.5)
   expect fresh.under(beside) - used.under(beside) == 9
@@ -66,7 +65,7 @@ test "a running shot's path is wet but keeps its heat, and then it cools as the 
 
 test "the thermometer reads the metal under the pointer, or under a drop that's moving" {
   tab = open_game()
-  heat = menu.dishes[0].after([]).heat
+  heat = first_flick.after([]).heat
   expect reading(tab) == "{heat.under(point(150, 400))}°C under the dropper: water glides"
 
   (scale, needle) = (tab.bounding_box(css(".scale")), tab.bounding_box(css(".needle")))
@@ -91,7 +90,7 @@ test "on a phone the griddle stands on end, and a pull downward sends the drop u
 
   // The griddle's point (252.5, 447.5) is 467.5 units from the left, and 272.5 from the bottom.
   seen = tab.color_at(css("canvas"), 467.5 * scale, 727.5 * scale)
-  wanted = color_of(menu.dishes[0].after([]).heat.under(point(252.5, 447.5)))
+  wanted = color_of(first_flick.after([]).heat.under(point(252.5, 447.5)))
   expect looks_like(Color { red: u8(seen.r), green: u8(seen.g), blue: u8(seen.b) }, wanted)
 
   tab.point_at(css("canvas"), 300.0 * scale, 300.0 * scale)

@@ -4,11 +4,14 @@ import ../helpers {
   Screen, attempts, choose_dish, desktop, desktop_2x, open_game, picture_in, play, sideways,
   sideways_3x, upright, upright_3x,
 }
+import ../rules/banquets { harvest_feast, table_for_two }
+import ../rules/dish { Dish }
 import ../rules/drop { Drop }
 import ../rules/griddle { Griddle }
-import ../rules/menu
+import ../rules/mains { full_breakfast, just_a_pinch, second_helping, thin_crust }
 import ../rules/pan { Cup }
 import ../rules/shot { Shot }
+import ../rules/starters { first_flick, round_the_wok, two_peas }
 import ../rules/vector { Vector, point }
 import ./frame { Frame }
 import ./heat_map { Color }
@@ -164,8 +167,8 @@ fn number_on(tab: BrowserTab, drop: Drop) -> Text {
   text_at(tab, drop.position, max(11.0, 1.05 * drop.radius()), "{drop.volume}".size, on_drop)
 }
 
-fn label_on_cup(tab: BrowserTab, number: Int) -> Text {
-  cup = menu.dishes[number - 1].pan.cups[0]
+fn label_on_cup(tab: BrowserTab, dish: Dish) -> Text {
+  cup = dish.pan.cups[0]
   text_at(tab, cup.position, 14.0, cup.order.label().char_count(), on_flour)
 }
 
@@ -208,9 +211,9 @@ test "the drop that's about to be flicked shows the size that's chosen" {
 test "the digits on Full Breakfast's beads stand 8 pixels high on a phone, as in 11 pixel type" {
   set_time_limit(120s)
   tab = open_calmly(each(upright_3x, sideways_3x))
-  choose_dish(tab, 12)
+  choose_dish(tab, full_breakfast)
   picture = picture_in(tab)
-  for bead in menu.dishes[11].pan.beads {
+  for bead in full_breakfast.pan.beads {
     middle = picture.pixel_of(bead.position)
     inked_rows = List.filled_by(33, row => F64(row - 16)).count(down => any right in 0..24 {
       picture.color_at(middle + point(F64(right), down)) == on_drop.ink
@@ -225,18 +228,18 @@ test "all of Full Breakfast's numbers can be read, on a phone either way up or a
   set_time_limit(120s)
   screen = each(upright, sideways, Screen { width: 768, height: 1024 }, desktop)
   tab = open_calmly(Screen { ..screen, pixel_ratio: 3.0 })
-  choose_dish(tab, 12)
-  dish = menu.dishes[11]
+  choose_dish(tab, full_breakfast)
+  dish = full_breakfast
   drops = dish.after([]).drops + [Drop { id: 0, position: dish.pan.dropper, volume: 20 }]
   expect drops.map(drop => number_on(tab, drop)) == ["10", "12", "14", "20"]
-  expect label_on_cup(tab, 12) == "42–48"
+  expect label_on_cup(tab, full_breakfast) == "42–48"
 }
 
 test "a bead shows its water, and so does a drop that has shrunk, and then merged" {
   set_time_limit(120s)
   tab = open_calmly(each(desktop_2x, upright_3x))
-  choose_dish(tab, 5)
-  dish = menu.dishes[4]
+  choose_dish(tab, two_peas)
+  dish = two_peas
   expect dish.after([]).drops.map(drop => number_on(tab, drop)) == ["22"]
 
   shots = [Shot { size: 30, angle: 0, power: 15 }, Shot { size: 37, angle: 0, power: 20 }]
@@ -248,33 +251,33 @@ test "a bead shows its water, and so does a drop that has shrunk, and then merge
 
 test "the cup is marked with the least and the most that its dish takes" {
   set_time_limit(120s)
-  (screen, number, label) = each(
-    (desktop_2x, 1, "10–18"),
-    (desktop_2x, 8, "2–4"),
-    (desktop_2x, 9, "52–58"),
-    (upright_3x, 6, "6–10"),
-    (upright_3x, 7, "29–31"),
+  (screen, dish, label) = each(
+    (desktop_2x, first_flick, "10–18"),
+    (desktop_2x, just_a_pinch, "2–4"),
+    (desktop_2x, second_helping, "52–58"),
+    (upright_3x, round_the_wok, "6–10"),
+    (upright_3x, thin_crust, "29–31"),
   )
   tab = open_calmly(screen)
-  choose_dish(tab, number)
-  expect label_on_cup(tab, number) == label
+  choose_dish(tab, dish)
+  expect label_on_cup(tab, dish) == label
 }
 
 test "the cup keeps its mark after a wrong amount, and shows dough's water until it's reheated" {
   set_time_limit(120s)
   tab = open_calmly(each(desktop_2x, upright_3x))
   play(tab, Shot { size: 40, angle: -16, power: 70 })
-  expect label_on_cup(tab, 1) == "10–18"
+  expect label_on_cup(tab, first_flick) == "10–18"
   play(tab, Shot { size: 23, angle: -16, power: 70 })
-  expect text_at(tab, menu.dishes[0].pan.cups[0].position, 22.0, 2, on_dough) == "17"
+  expect text_at(tab, first_flick.pan.cups[0].position, 22.0, 2, on_dough) == "17"
   tab.click("Reheat")
   wait(100ms)
-  expect label_on_cup(tab, 1) == "10–18"
+  expect label_on_cup(tab, first_flick) == "10–18"
 }
 
 test "a drop that has come to rest under the dropper still shows its water" {
   tab = open_calmly(desktop_2x)
-  choose_dish(tab, 9)
+  choose_dish(tab, second_helping)
   play(tab, Shot { size: 20, angle: 180, power: 30 })
   expect attempts(tab) == ["1. Size 20 came to rest as 17."]
   expect text_at(tab, point(140, 350), 18.0, 2, on_tag) == "17"
@@ -283,7 +286,7 @@ test "a drop that has come to rest under the dropper still shows its water" {
 test "a resting drop's water can be read, however near the waiting drop it is" {
   set_time_limit(240s)
   tab = open_calmly(each(desktop_2x, upright_3x, sideways_3x))
-  choose_dish(tab, 9)
+  choose_dish(tab, second_helping)
 
   // These rebound to places from 41 units short of the dropper to 52 beyond it.
   for power in 26..=34 by 2 {
@@ -292,7 +295,7 @@ test "a resting drop's water can be read, however near the waiting drop it is" {
     play(tab, shot)
     tab.type("Size", "40")
     wait(100ms)
-    griddle = menu.dishes[8].after([shot])
+    griddle = second_helping.after([shot])
     drop = griddle.drops[0]
     expect number_on(tab, drop) == "{drop.volume}" or number_on_tag(tab, griddle) == "{drop.volume}"
   }
@@ -301,18 +304,17 @@ test "a resting drop's water can be read, however near the waiting drop it is" {
 test "a banquet's open cups show their letters and ranges, even where the chef's line ends" {
   set_time_limit(120s)
   tab = open_calmly(each(desktop_2x, upright_3x))
-  choose_dish(tab, 13)
+  choose_dish(tab, table_for_two)
   tab.click("Ask the chef")
   wait(100ms)
-  expect menu.dishes[12].pan.cups.map(cup => label_on_banquet_cup(tab, cup))
-    == ["A 10–14", "B 29–31"]
+  expect table_for_two.pan.cups.map(cup => label_on_banquet_cup(tab, cup)) == ["A 10–14", "B 29–31"]
 }
 
-test "case 5: a cup shows its dough and goes, and a drop that rests in its place can be read" {
+test "a cup shows its dough and goes, and a drop that rests in its place can be read" {
   set_time_limit(120s)
   tab = open_calmly(each(desktop_2x, upright_3x))
-  choose_dish(tab, 13)
-  dish = menu.dishes[12]
+  choose_dish(tab, table_for_two)
+  dish = table_for_two
   shots = [dish.recipe[0], Shot { size: 20, angle: -23, power: 50 }]
   play(tab, shots[0])
   expect text_at(tab, dish.pan.cups[0].position, 22.0, 2, on_dough) == "12"
@@ -323,10 +325,10 @@ test "case 5: a cup shows its dough and goes, and a drop that rests in its place
   expect label_on_banquet_cup(tab, dish.pan.cups[1]) == "B 29–31"
 }
 
-test "case 8: all four of Harvest Feast's labels can be read, on a phone either way up" {
+test "all four of Harvest Feast's labels can be read, on a phone either way up" {
   set_time_limit(120s)
   tab = open_calmly(each(upright_3x, sideways_3x))
-  choose_dish(tab, 16)
-  expect menu.dishes[15].pan.cups.map(cup => label_on_banquet_cup(tab, cup))
+  choose_dish(tab, harvest_feast)
+  expect harvest_feast.pan.cups.map(cup => label_on_banquet_cup(tab, cup))
     == ["A 5–7", "B 11–15", "C 19–23", "D 51–55"]
 }

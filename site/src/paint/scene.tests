@@ -1,9 +1,12 @@
 import test_tabs { BrowserTab, wait }
 import ../helpers {
-  choose_dish, color_on_griddle, looks_like, number_at, open_game, play, point_on_griddle,
+  choose_dish, color_on_griddle, looks_like, number_at, open_dish, open_game, play,
+  point_on_griddle,
 }
+import ../rules/mains { full_breakfast }
 import ../rules/menu
 import ../rules/shot { angle_of }
+import ../rules/starters { crinkle_cut, first_flick }
 import ../rules/track { foresee }
 import ./heat_map { Color }
 
@@ -33,12 +36,11 @@ test "a drop is drawn where it rests, at the size of its water" {
 }
 
 test "rims, beads and the cup are drawn where they are, and the flour turns to dough" {
-  tab = open_game()
-  choose_dish(tab, 12)
+  tab = open_dish(full_breakfast)
   expect looks_like(color_on_griddle(tab, 300, 300), Color { red: 230, green: 225, blue: 216 })
   expect is_water(tab, 660, 520) and not is_water(tab, 660, 540)
   expect color_on_griddle(tab, 190, 490).blue > 220
-  play(tab, menu.dishes[11].recipe[0])
+  play(tab, full_breakfast.recipe[0])
   wait(2s)
   expect color_on_griddle(tab, 190, 490).blue < 200 and not is_water(tab, 660, 520)
 }
@@ -62,7 +64,7 @@ test "a drop's number gains a digit between 9 and 10" {
 test "the arrowheads on ridges point the way that they push" {
   tab = open_game()
   tab.set_reduced_motion(true)
-  choose_dish(tab, 4)
+  choose_dish(tab, crinkle_cut)
 
   // These ridges push up the griddle, and with the motion stopped an arrowhead sits on (640, 445).
   expect color_on_griddle(tab, 639, 440).blue > 180 and color_on_griddle(tab, 641, 450).blue < 140
@@ -71,7 +73,7 @@ test "the arrowheads on ridges point the way that they push" {
 test "the last shot's track stays on a reheated griddle" {
   tab = open_game()
   shot = Shot { size: 20, angle: -5, power: 70 }
-  dot = foresee(menu.dishes[0].after([]), shot, 200).footprints[25].position
+  dot = foresee(first_flick.after([]), shot, 200).footprints[25].position
   expect color_on_griddle(tab, dot.x, dot.y).blue < 60
   play(tab, shot)
   tab.click("Reheat")
@@ -84,10 +86,10 @@ test "no aid to aiming changes the number on a bead or a parked drop, on any dis
   aid = each("the chef's line", "the guide", "the band")
   tab = open_game()
   tab.set_reduced_motion(true)
-  for index, dish in menu.dishes {
+  for dish in menu.dishes {
     parking_shots = dish.recipe[..dish.par() - 1]
     for drop in dish.after(parking_shots).drops {
-      choose_dish(tab, index + 1)
+      choose_dish(tab, dish)
       for shot in parking_shots { play(tab, shot) }
       tab.type("Aim", "180")
       wait(200ms)

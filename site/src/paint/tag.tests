@@ -1,3 +1,4 @@
+import ../rules/mains { second_helping }
 import ../rules/menu
 import ../rules/pan { Bead, Pan }
 import ../rules/vector { Vector, toward }
@@ -13,7 +14,7 @@ fn with_bead(pan: Pan, offset: Vector, volume: Int) -> Griddle {
 
 test "water is tagged if the waiting drop's number hides it, though the drops don't touch" {
   // These drops touch from 23 units apart. On a phone, their numbers are 35 wide and 19 high.
-  pan = menu.dishes[8].pan
+  pan = second_helping.pan
   waiting = Drop { id: 0, position: pan.dropper, volume: 10 }
   tagged = [point(20, 0), point(33, 0), point(0, 33), point(50, 0)].map(offset => {
     griddle = with_bead(pan, offset, 12)
