@@ -1,6 +1,6 @@
 import test_tabs { BrowserTab, css, open_blank_tab, wait }
 import ./helpers {
-  attempts, color_on_griddle, dials, on_canvas, open_game, point_on_griddle, pull_back,
+  attempts, color_on_griddle, desktop, dials, on_canvas, open_game, point_on_griddle, pull_back,
   wait_for_rest,
 }
 import ./keys
@@ -49,6 +49,20 @@ test "a second finger doesn't disturb a pull, and an interrupted pull takes no s
   expect dials(tab) == ["20", "0°", "70%"] and attempts(tab) == ["No flicks yet."]
 }
 
+// test/mouse.mjs tries a right click.
+test "a pull is given up when the window loses the focus" {
+  tab = open_game(on: desktop)
+  canvas = tab.bounding_box(css("canvas"))
+  tab.point_at(css("canvas"), canvas.width / 2.0, canvas.height / 2.0)
+  tab.pointer_down()
+  tab.point_at(css("canvas"), canvas.width / 2.0, canvas.height / 2.0 + 200.0)
+  expect dials(tab) == ["20", "-90°", "100%"]
+  tab.hide()
+  tab.show()
+  tab.pointer_up()
+  expect dials(tab) == ["20", "0°", "70%"] and attempts(tab) == ["No flicks yet."]
+}
+
 test "the wheel sizes the drop, within the dropper's limits" {
   tab = open_game()
   tab.scroll_by(css("canvas"), 0, -100)
@@ -56,6 +70,15 @@ test "the wheel sizes the drop, within the dropper's limits" {
   tab.type("Size", "8")
   tab.scroll_by(css("canvas"), 0, 100)
   expect tab.value("Size") == "8"
+}
+
+// test/mouse.mjs tries a turn with Ctrl held.
+test "a trackpad's small turns add up" {
+  tab = open_game()
+  for size in ["20", "20", "21"] {
+    tab.scroll_by(css("canvas"), 0, -20)
+    expect tab.value("Size") == size
+  }
 }
 
 fn has_dot_below_dropper(tab: BrowserTab) -> Bool {

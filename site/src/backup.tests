@@ -75,7 +75,51 @@ test "after any moves, a force quit leaves the page as a reload would" {
 
 const first_flick_won = `{"best":{"First Flick":3}}`
 
-fn backup_text(text: Str) -> Text { json.encode(Backup { stamp: 5, text }) }
+// A backup's file, which is written out here apart from `Backup`.
+fn backup_text(text: Str, stamp: Str = "5") -> Text {
+  "\{\"stamp\":{stamp},\"text\":\"{text.replace(`"`, `\"`)}\"}"
+}
+
+// What's saved once First Flick has been won, the size turned up and the sound muted, by its key.
+const saved_texts: List<(Text, Text)> = [
+  ("muted", "true"),
+  (
+    "round",
+    `{"dish":"First Flick","flicks":[{"size":20,"angle":-16,"power":70}],`
+      + `"fillers":[{"size":20,"angle":-16,"power":70}],`
+      + `"dials":{"size":21,"angle":-16,"power":70}}`,
+  ),
+  ("scorebook", first_flick_won),
+]
+
+test "the stars, the round and muting are each saved as a text, and as a file that holds it" {
+  tab = open_game()
+  play(tab, perfect_shot)
+  tab.type("Size", "21")
+  tab.click("Mute")
+  wait(2s)
+  expect tab.stored_keys(:local).sorted()
+    == ["muted", "muted.backup", "round", "round.backup", "scorebook", "scorebook.backup"]
+  for (key, text) in saved_texts {
+    expect tab.stored(:local, key) == text
+    stamp = tab.stored(:local, "{key}.backup") else "0"
+    expect tab.stored_file(key)?.text() == backup_text(text, stamp: stamp)
+  }
+}
+
+test "all three come back from those files alone" {
+  var tab = open_game()
+  wait(1s)
+  for (key, text) in saved_texts {
+    // The round can't be what brings back these stars.
+    backed_up = if key == "scorebook" { `{"best":{"Cold Snap":2}}` } else { text }
+    tab.store_file(key, backup_text(backed_up, stamp: "1799500000000").bytes)
+  }
+
+  tab = force_quit(tab, Texts())
+  expect attempts(tab) == ["1. Size 20 arrived as 14. Dough!"] and tally(tab) == "5 / 48"
+  expect tab.attribute("Mute", "aria-pressed") == "true"
+}
 
 test "the stars and round of the version that had no backups carry over, and are backed up" {
   set_time_limit(120s)

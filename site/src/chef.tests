@@ -1,7 +1,7 @@
 import test_tabs { BrowserTab, css, wait }
 import ./helpers { choose_dish, color_on_griddle, number_at, open_dish, open_game, play }
 import ./paint/heat_map { Color }
-import ./rules/banquets { table_for_two }
+import ./rules/banquets { harvest_feast, table_for_two }
 import ./rules/mains { full_breakfast, second_helping }
 import ./rules/samples { fill_a }
 import ./rules/shot { Shot }
@@ -69,4 +69,13 @@ test "the chef gives a banquet's order, and draws the way to its first open cup 
   expect lines_shown(tab) == ["A"]
   choose_dish(tab, first_flick)
   expect not tab.is_visible(css(".chef p"))
+}
+
+test "the chef gives both flicks for a cup that takes two" {
+  tab = open_dish(harvest_feast)
+  tab.click("Ask the chef")
+  expect tab.texts(css(".chef p")) == [
+    "“On a fresh griddle, I'd fill A by -18° at 45%, then B by -20° at 80%, then C by -16° at 100%, "
+      + "then D by 37° at 40% and 37° at 100%. The sizes are up to you.”",
+  ]
 }

@@ -6,6 +6,7 @@ import ./helpers {
 }
 import ./paint/heat_map { Color }
 import ./rules/banquets { table_for_two }
+import ./rules/mains { second_helping }
 import ./rules/samples { fill_a, fill_b, kept_text, miss, odd_dials, perfect_shot }
 import ./rules/starters { bank_shot }
 
@@ -75,6 +76,32 @@ test "a special comes back, without the chef's advice, the probe or a dialog" {
   expect not tab.is_visible(css(".chef p")) and not tab.is_visible(css("dialog"))
   tab.click("Ask the chef")
   expect tab.texts(css(".chef p")) == advice
+}
+
+test "a kept special is the same dish that its number has always given" {
+  tab = open_game(round: kept_text("Special No. 7"))
+  expect dish_in(tab) == "Special No. 7" and tab.texts(css(".heading")) == ["Off the menu · Par 1"]
+  expect tab.count(css(".ticket .stars")) == 0
+  expect tab.texts(css(".order")) == ["The flour needs 24 to 28 units, ideally 26."]
+  tab.click("Ask the chef")
+  expect tab.has_text(css(".chef p"), "I'd aim 22° at 85%. The size")
+  play(tab, Shot { size: 32, angle: 22, power: 85 })
+  expect attempts(tab) == ["1. Size 32 arrived as 26. Dough!"]
+}
+
+test "fourteen flicks that gather into one drop and wear out the metal come back as they were" {
+  set_time_limit(120s)
+  tab = open_dish(second_helping)
+  for _ in 0..14 { play(tab, Shot { size: 40, angle: 170, power: 30 }) }
+  for visit in 0..2 {
+    if visit == 1 { reload(tab) }
+    expect attempts(tab) == [
+      "12. Size 40 came to rest as 468.",
+      "13. Size 40 came to rest as 505.",
+      "14. Size 40 boiled away.",
+    ]
+    expect reading(tab) == "120°C under the dropper: water sizzles"
+  }
 }
 
 test "a round that was won comes back with its card, until the next dish replaces it" {

@@ -3,6 +3,7 @@ import ./helpers {
   attempts, dials, line_up, open_dish, open_game, point_on_griddle, tab_to, wait_for_rest,
 }
 import ./rules/samples { perfect_shot }
+import ./rules/shot { Shot }
 import ./rules/starters { cold_snap }
 
 with test_tabs
@@ -23,6 +24,14 @@ test "the aim comes round past 180 degrees" {
   tab.click("Reheat")
   tab.press("right")
   expect tab.value("Aim") == "-179"
+}
+
+test "the keys stop at the largest size and the least power, but the aim comes round past -180" {
+  tab = open_game()
+  line_up(tab, Shot { size: 40, angle: -180, power: 10 })
+  tab.click(css("h1"))
+  for key in ["w", "left", "down"] { tab.press(key) }
+  expect dials(tab) == ["40", "179°", "10%"]
 }
 
 test "holding Space flicks one drop" {

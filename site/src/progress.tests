@@ -1,5 +1,5 @@
 import test_tabs { css, wait }
-import ./helpers { attempts, dials, open_game, play, stars_on_card, tally }
+import ./helpers { attempts, dials, dish_in, open_game, play, reload, stars_on_card, tally }
 import ./rules/menu
 import ./rules/samples { fill_a, fill_b, kept_text, miss, perfect_shot }
 import ./rules/shot { Shot }
@@ -40,6 +40,17 @@ test "a dish keeps its best stars, and with no round kept, a reload goes on to t
   expect tally(tab) == "3 / {stars_on_offer}" and tab.texts(css("h2")) == ["Cold Snap"]
 }
 
+test "a worse win shows its own stars on the card, and leaves the total alone" {
+  tab = open_game()
+  too_big = Shot { ..perfect_shot, size: 22 }
+  play(tab, too_big)
+  expect attempts(tab) == ["1. Size 22 arrived as 16. Dough!"]
+  expect stars_on_card(tab) == 2 and tab.is_visible("Lovely dough!")
+  tab.click("Cook it again")
+  for shot in [miss, too_big] { play(tab, shot) }
+  expect stars_on_card(tab) == 1 and tab.is_visible("That's dough!") and tally(tab) == "2 / 48"
+}
+
 test "the menu shows each dish's stars, and choosing one in the middle of a shot drops that shot" {
   tab = open_game()
   tab.store(:local, "scorebook", `{"best":{"Cold Snap":1,"Bank Shot":3,"Off the Menu":2}}`)
@@ -66,6 +77,12 @@ test "a player who had all 36 stars keeps them, and goes on to Table for Two" {
   expect tally(tab) == "36 / 48" and tab.texts(css("h2")) == ["Table for Two"]
 }
 
+test "with a star for every dish, the page opens on First Flick, without the newcomer's note" {
+  tab = open_game(stars: stars_text(menu.dishes, 1))
+  expect dish_in(tab) == "First Flick" and tally(tab) == "16 / 48"
+  expect not tab.is_visible(css(".coach"))
+}
+
 test "a scorebook that can't be read counts as empty" {
   unreadable = each(`{"best":{"First Flick":99}}`, `{"best":{"First Flick":3`)
   tab = open_game(stars: unreadable, pause: 0ms)
@@ -89,6 +106,30 @@ test "opening on a round that was won saves its stars beside those round a damag
   expect stars_on_card(tab) == 2 and tally(tab) == "5 / 48"
   tab.reload()
   expect tally(tab) == "5 / 48"
+}
+
+test "a win that's no better than the saved one writes nothing, whether it's played or comes back" {
+  set_time_limit(120s)
+  tab = open_game(stars: one_damaged_entry, round: kept_text("First Flick"))
+  play(tab, perfect_shot)
+  for visit in 0..3 {
+    if visit == 2 { tab.set_storage_full(true) }
+    if visit > 0 { reload(tab) }
+    expect stars_on_card(tab) == 3 and not tab.is_visible("Dismiss")
+    expect tab.stored(:local, "scorebook") == one_damaged_entry
+  }
+}
+
+test "stars that the browser refused are saved with the next win, even a worse one" {
+  tab = open_game()
+  tab.set_storage_full(true)
+  play(tab, perfect_shot)
+  expect stars_on_card(tab) == 3 and tab.is_visible("Dismiss")
+  tab.set_storage_full(false)
+  tab.click("Cook it again")
+  expect tab.stored(:local, "scorebook") is none
+  play(tab, Shot { ..perfect_shot, size: 22 })
+  expect tab.stored(:local, "scorebook") == `{"best":{"First Flick":3}}`
 }
 
 test "a special can be cooked, keeps no stars, and leads to another" {

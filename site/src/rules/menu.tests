@@ -28,7 +28,7 @@ test "each dish forgives a hand that's a degree out" {
 // Stars are saved under the names.
 expect Set.of(dishes.map(dish => dish.name)).size == dishes.size
 
-test "on every dish, drops stay on the griddle and a shot is soon over" (
+test "on every dish, drops stay on the griddle and the second shot of a round takes under 20 seconds" (
   first: Shot,
   second: Shot,
 ) {
@@ -45,6 +45,18 @@ test "on every dish, drops stay on the griddle and a shot is soon over" (
       )
     }
   }
+}
+
+test "a shot takes longer once there's a very large drop to boil away" {
+  shot = Shot { size: 40, angle: 170, power: 30 }
+  var griddle = mains.second_helping.after(List.filled(13, shot)), ticks = 0
+  griddle.flick(shot)
+  while griddle.is_busy() {
+    _ = griddle.tick()
+    ticks += 1
+  }
+
+  expect (F64(ticks) / F64(ticks_per_second)).round() == 27.0
 }
 
 test "Back Burner's ridges push back a drop that they've brought to a standstill" {
