@@ -1,4 +1,4 @@
-// What happens in one tick, and the terms in which `Griddle.tick` makes its claims about that.
+// What happens in one tick, and the terms in which the claims about that are written.
 import ./drop { Drop, Volume }
 import ./heat { Cell, Heat }
 import ./pan { Pan }

@@ -1,5 +1,5 @@
 // One drop's part in a tick: it boils, moves, and adds to the cooling that the metal is owed.
-import ./cooling { Cooling, is_covering, is_left }
+import ./cooling { Cooling, is_covering }
 import ./drop { Drop, doses_left, doses_per_tick }
 import ./heat { Cell, Celsius, Heat, cell_under, contact_at }
 import ./pan { Pan }
@@ -39,22 +39,11 @@ pub spec fn chill_from_steps(steps: [Step], cell: Cell) -> Int {
 
 // Moves one drop on by a tick, and returns how hard it hit any rim.
 pub fn advance(edit drop: Drop, heat: Heat, edit owed: Cooling, pan: Pan) -> F64 {
-  // It boils by the temperature directly beneath it, and by no other.
+  // It boils and moves by the temperature directly beneath it, and by no other.
   spec beneath = heat.under(old drop.position)
-  spec doses = doses_per_tick(beneath, old drop.speed())
-  claim max(0, doses_left(drop)) == max(0, doses_left(old drop) - doses)
-
-  // Each cell that it leaves is owed a little cooling.
-  claim every cell: Cell {
-    if is_left(cell, cell_under(old drop.position), cell_under(drop.position)) {
-      owed.of(cell) >= old owed.of(cell) + 6
-    }
-  }
-
-  claim every cell: Cell { owed.of(cell) <= old owed.of(cell) + 20 }
-
-  // It moves by that same temperature, and no other cell's cooling changes.
   claim is_by_its_temperature(Step { before: old drop, after: drop, temperature: beneath }, pan)
+
+  // Each cell that it leaves is owed its chill, which is 6 to 20 degrees, and no other cell is.
   claim every cell: Cell {
     owed.of(cell) == old owed.of(cell) + chill_between(old drop, drop, cell)
   }
