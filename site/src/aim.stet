@@ -1,9 +1,9 @@
 // The shot that's being lined up.
 import ./current
-import ./keeping
 import ./rules/pull { Pull }
 import ./rules/shot { Shot, full_power, largest_size, least_power, smallest_size }
 import ./rules/vector { Vector }
+import ./saves
 
 const opening_shot = Shot { size: 20, angle: 0, power: 70 }
 
@@ -15,7 +15,7 @@ pub live shot = @pull?.applied_to(@chosen) else @chosen
 
 fn choose(next: Shot) {
   @chosen = next
-  keeping.keep(current.round, next)
+  saves.keep_round(current.round, next)
 }
 
 pub fn set_size(size: Int) {

@@ -12,11 +12,10 @@ import ./menu_board { MenuBoard, Opening }
 import ./presses
 import ./progress
 import ./rules/round { Round }
-import ./sound
+import ./saves
 import ./stage { Stage }
 import ./ticket { Stub, Ticket }
 import ./verdict { Verdict }
-import ./backup
 
 // Only the clock ticks the round, only Reheat or the choice of a dish starts it afresh, and only
 // the page's opening brings back a kept one. These cover every handler and task, including any
@@ -46,15 +45,21 @@ claim never uses aim.start_pull except [stage.press]
 // Only playing replaces the round that's kept, and only a record of stars or their backup changes
 // the scorebook. Anything else that comes to be saved needs a backup too.
 claim never uses Storage.set except [
-  keeping.keep,
-  progress.record,
-  progress.back_up,
-  sound.toggle,
-  sound.recover,
-  backup.write,
+  saves.keep_round,
+  saves.toggle_mute,
+  saves.recover_mute,
+  saves.back_up,
+  saves.record_stars,
+  saves.merge_stars,
 ]
 
-claim never uses keeping.keep except [aim.choose, game.start, game.flick, game.hurry, game.reheat]
+claim never uses saves.keep_round except [
+  aim.choose,
+  game.start,
+  game.flick,
+  game.hurry,
+  game.reheat,
+]
 
 var is_help_open = false
 var menu: Opening? = none
@@ -96,10 +101,10 @@ view Page() {
         class="ghost icon"
         aria-label="Mute"
         title="Mute"
-        aria-pressed={sound.is_muted}
-        on.click={sound.toggle()}
+        aria-pressed={saves.is_muted}
+        on.click={saves.toggle_mute()}
       >
-        <Icon name={if sound.is_muted { icons.volume_x } else { icons.volume_2 }}/>
+        <Icon name={if saves.is_muted { icons.volume_x } else { icons.volume_2 }}/>
       </button>
       <button
         class="ghost icon"

@@ -12,6 +12,7 @@ import ./rules/kept { Replay }
 import ./rules/score
 import ./rules/special
 import ./rules/track { Track, Way }
+import ./saves
 import ./sound
 
 // The guide shows this much of a shot, and leaves the rest to the player's eye.
@@ -42,7 +43,7 @@ pub fn start(dish: Dish) {
   clear_away()
   current.start(dish)
   aim.reset()
-  keeping.keep(current.round, aim.chosen)
+  saves.keep_round(current.round, aim.chosen)
 }
 
 fn clear_away() {
@@ -54,14 +55,14 @@ fn clear_away() {
 // Brings back the kept round as the page opens. One that's very long, or that a force quit has
 // taken, takes a while, and is given up if the player plays meanwhile.
 task resume {
-  run while not keeping.has_played
+  run while not saves.has_played
 
   if await keeping.find() is some(found) { bring_back(found) }
   if await keeping.find_lost() is some(found) { bring_back(found) }
 }
 
 fn bring_back(found: Replay) {
-  claim never uses keeping.keep
+  claim never uses saves.keep_round
   claim never uses sound.fading
 
   clear_away()
@@ -87,14 +88,14 @@ pub fn may_flick(press: Press) -> Bool { @can_flick and press.began >= @shot_end
 
 pub fn flick() {
   if not current.flick(aim.let_go()) { return }
-  keeping.keep(current.round, aim.chosen)
+  saves.keep_round(current.round, aim.chosen)
   @is_hurried = false
   effects.show_flick()
 }
 
 pub fn hurry() {
   @is_hurried = true
-  if @is_busy { keeping.keep(current.round, aim.chosen) }
+  if @is_busy { saves.keep_round(current.round, aim.chosen) }
 }
 
 pub fn flick_or_hurry(press: Press) {
@@ -105,7 +106,7 @@ pub fn flick_or_hurry(press: Press) {
 
 pub fn reheat() {
   current.reheat()
-  keeping.keep(current.round, aim.chosen)
+  saves.keep_round(current.round, aim.chosen)
   effects.clear()
 }
 
@@ -134,7 +135,7 @@ task play {
 }
 
 fn tick() {
-  claim never uses keeping.keep
+  claim never uses saves.keep_round
 
   news = current.tick()
   effects.show(news, current.round.griddle)

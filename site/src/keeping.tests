@@ -8,6 +8,7 @@ import ./paint/heat_map { Color }
 import ./rules/banquets { table_for_two }
 import ./rules/mains { second_helping }
 import ./rules/samples { fill_a, fill_b, kept_text, miss, odd_dials, perfect_shot }
+import ./rules/shot { Shot }
 import ./rules/starters { bank_shot }
 
 with test_tabs

@@ -1,35 +1,16 @@
 // The kitchen's noises, which are all made on the spot.
 import browser
 import random
-import storage
-import ./backup
+import ./saves
 
 const noise_seconds = 0.25
 
 // Sounds that come faster than this would only add up to a roar.
 const least_gap_seconds = 0.04
 
-const storage_key = "muted"
-
-live muting = storage.slot(storage_key, false)
-pub live is_muted = @muting.value
-var has_toggled = false
-
 var audio: AudioContext? = none
 var noise: AudioBuffer? = none
 var last_hiss = 0.0
-
-pub fn toggle() {
-  @has_toggled = true
-  @muting.set(not @is_muted)
-  backup.renew(storage_key)
-}
-
-task recover {
-  run while not @has_toggled
-
-  if await backup.find_lost(storage_key) is some(text) { @muting.set(text == "true") }
-}
 
 // A browser allows sound only after a click or a key press, so this is called for each flick.
 pub fn wake() {
@@ -49,7 +30,7 @@ fn white_noise(context: AudioContext) -> AudioBuffer {
 
 pub fn hiss(loudness: F64) {
   context = @audio else return
-  if @is_muted or context.current_time - @last_hiss < least_gap_seconds { return }
+  if saves.is_muted or context.current_time - @last_hiss < least_gap_seconds { return }
   @last_hiss = context.current_time
   source = AudioBufferSourceNode(context, buffer: @noise else return)
   filter = BiquadFilterNode(context, type: :highpass, frequency: 3500.0)
@@ -61,7 +42,7 @@ pub fn hiss(loudness: F64) {
 // A note that slides from one pitch to another, in hertz.
 pub fn note(from: F64, to: F64, loudness: F64 = 0.15, seconds: F64 = 0.14, delay: F64 = 0.0) {
   context = @audio else return
-  if @is_muted { return }
+  if saves.is_muted { return }
   start = context.current_time + delay
   tone = OscillatorNode(context, type: :sine)
   tone.frequency.set_value_at_time(from, start)
@@ -79,7 +60,7 @@ pub fn fanfare() {
 
 // Every sound reaches the speakers through one of these.
 fn fading(context: AudioContext, loudness: F64, start: F64, seconds: F64) -> GainNode {
-  if @is_muted { panic("a muted page makes no sound") }
+  if saves.is_muted { panic("a muted page makes no sound") }
   volume = GainNode(context)
   volume.gain.set_value_at_time(loudness, start)
   volume.gain.exponential_ramp_to_value_at_time(0.001, start + seconds)

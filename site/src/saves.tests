@@ -1,12 +1,11 @@
-// Coming back after a force quit, which puts the browser's texts back to how they once were.
-// test/force_quit.mjs kills a real browser.
+// What's saved, and coming back after a force quit, which puts the browser's texts back to how they
+// once were. test/force_quit.mjs kills a real browser.
 import random
 import test_tabs { BrowserTab, open_blank_tab, wait }
 import ./helpers { attempts, choose_dish, dials, dish_in, line_up, open_game, play, reload, tally }
 import ./rules/dish { Dish }
 import ./rules/menu
 import ./rules/samples { kept_text, miss, perfect_shot }
-import ./rules/shot { Shot }
 import ./rules/starters { cold_snap }
 
 with test_tabs
@@ -99,7 +98,7 @@ test "the stars, the round and muting are each saved as a text, and as a file th
   tab.click("Mute")
   wait(2s)
   expect tab.stored_keys(:local).sorted()
-    == ["muted", "muted.backup", "round", "round.backup", "scorebook", "scorebook.backup"]
+    == ["muted", "muted.backup", "round", "round.backup", "scorebook"]
   for (key, text) in saved_texts {
     expect tab.stored(:local, key) == text
     stamp = tab.stored(:local, "{key}.backup") else "0"
@@ -107,6 +106,7 @@ test "the stars, the round and muting are each saved as a text, and as a file th
   }
 }
 
+// The stars' file has a stamp here, as earlier versions gave it.
 test "all three come back from those files alone" {
   var tab = open_game()
   wait(1s)
