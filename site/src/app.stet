@@ -2,11 +2,11 @@ import icons { Icon }
 import page
 import ./aim
 import ./chef { Chef }
+import ./comeback
 import ./controls { Controls, Reheat }
 import ./current
 import ./game
 import ./help { Help }
-import ./keeping
 import ./keys
 import ./menu_board { MenuBoard, Opening }
 import ./presses
@@ -25,13 +25,13 @@ claim never uses current.reheat except [game.reheat]
 claim never uses game.reheat except [Reheat, Verdict, keys.make]
 claim never uses current.start except [game.start]
 claim never uses game.start except [MenuBoard, Verdict]
-claim never uses current.resume except [game.resume]
+claim never uses current.resume except [comeback.resume]
 
 // Nor is there another way to tick a round or make one.
-claim never uses Round.tick except [current.tick, keeping.play_again]
+claim never uses Round.tick except [current.tick, comeback.play_again]
 
 claim never uses Round.new except [
-  keeping.play_again,
+  comeback.play_again,
   current.first_round,
   current.start,
   current.reheat,
@@ -53,13 +53,8 @@ claim never uses Storage.set except [
   saves.merge_stars,
 ]
 
-claim never uses saves.keep_round except [
-  aim.choose,
-  game.start,
-  game.flick,
-  game.hurry,
-  game.reheat,
-]
+claim never uses saves.keep_round except [aim.choose, game.note_move]
+claim never uses game.note_move except [game.start, game.flick, game.hurry, game.reheat]
 
 var is_help_open = false
 var menu: Opening? = none

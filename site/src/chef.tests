@@ -9,17 +9,17 @@ import ./rules/starters { first_flick }
 
 with test_tabs
 
-const hint_color = Color { red: 166, green: 245, blue: 200 }
+const advice_color = Color { red: 166, green: 245, blue: 200 }
 
 test "the chef's advice is drawn and written, lasts through a reheat, and goes with the dish" {
   tab = open_game()
 
   // This point is 500 units from the dropper, at 16 degrees above the right.
-  expect color_on_griddle(tab, 630.6, 262.2) != hint_color
+  expect color_on_griddle(tab, 630.6, 262.2) != advice_color
   tab.click("Ask the chef")
   tab.click("Reheat")
   wait(200ms)
-  expect color_on_griddle(tab, 630.6, 262.2) == hint_color
+  expect color_on_griddle(tab, 630.6, 262.2) == advice_color
   expect tab.has_text(css(".chef p"), "I'd aim -16° at 70%. The size")
   choose_dish(tab, second_helping)
   expect not tab.is_visible(css(".chef p"))

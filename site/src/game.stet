@@ -1,19 +1,17 @@
 // What the player can do in a round, and the clock that drives it.
 import ./aim
+import ./chef
 import ./current
 import ./effects
-import ./keeping
 import ./presses { Press }
 import ./probe
 import ./progress
 import ./rules/dish { Dish }
 import ./rules/drop { tick_seconds }
-import ./rules/kept { Replay }
 import ./rules/score
 import ./rules/special
-import ./rules/track { Track, Way }
+import ./rules/track
 import ./saves
-import ./sound
 
 // The guide shows this much of a shot, and leaves the rest to the player's eye.
 const guide_ticks = 60
@@ -26,16 +24,8 @@ var is_hurried = false
 // When the latest shot ended, whether by itself, by Reheat or by the choice of a dish.
 pub var shot_ended = 0.0
 
-// The chef's own way to each cup, while the player has asked for advice.
-pub var ways: List<Way> = []
-
 pub live is_busy = current.round.griddle.is_busy()
 pub live can_flick = current.round.griddle.can_flick()
-pub live is_hinting = not @ways.is_empty()
-
-pub live hints: List<Track> =
-  @ways.first_where(way => current.round.griddle.is_open(way.cup))?.tracks else []
-
 pub live review = score.review(current.round)
 pub live guide = track.foresee(current.round.griddle, aim.shot, guide_ticks)
 
@@ -43,36 +33,14 @@ pub fn start(dish: Dish) {
   clear_away()
   current.start(dish)
   aim.reset()
-  saves.keep_round(current.round, aim.chosen)
+  note_move()
 }
 
-fn clear_away() {
-  @ways = []
+// Leaves nothing of the last round on show.
+pub fn clear_away() {
+  chef.drop_advice()
   probe.put_away()
   effects.clear()
-}
-
-// Brings back the kept round as the page opens. One that's very long, or that a force quit has
-// taken, takes a while, and is given up if the player plays meanwhile.
-task resume {
-  run while not saves.has_played
-
-  if await keeping.find() is some(found) { bring_back(found) }
-  if await keeping.find_lost() is some(found) { bring_back(found) }
-}
-
-fn bring_back(found: Replay) {
-  claim never uses saves.keep_round
-  claim never uses sound.fading
-
-  clear_away()
-  current.resume(found.round)
-  aim.reset(to: found.dials)
-
-  // A winning shot may have been under way when the page was left, with its stars still to save.
-  if @review is some(review) and review.stars() > progress.stars_for(found.round.dish) {
-    progress.record(found.round.dish, review.stars())
-  }
 }
 
 // Starts a dish that's made up on the spot. A rare number gives none, so then it draws another.
@@ -88,14 +56,14 @@ pub fn may_flick(press: Press) -> Bool { @can_flick and press.began >= @shot_end
 
 pub fn flick() {
   if not current.flick(aim.let_go()) { return }
-  saves.keep_round(current.round, aim.chosen)
+  note_move()
   @is_hurried = false
   effects.show_flick()
 }
 
 pub fn hurry() {
   @is_hurried = true
-  if @is_busy { saves.keep_round(current.round, aim.chosen) }
+  if @is_busy { note_move() }
 }
 
 pub fn flick_or_hurry(press: Press) {
@@ -106,13 +74,12 @@ pub fn flick_or_hurry(press: Press) {
 
 pub fn reheat() {
   current.reheat()
-  saves.keep_round(current.round, aim.chosen)
+  note_move()
   effects.clear()
 }
 
-pub fn toggle_hint() {
-  @ways = if @is_hinting { [] } else { track.recipe_ways(current.round.dish) }
-}
+// Each of the player's moves makes this tab's round the one that's kept.
+fn note_move() { saves.keep_round(current.round, aim.chosen) }
 
 task play {
   run while @is_busy
@@ -139,7 +106,5 @@ fn tick() {
 
   news = current.tick()
   effects.show(news, current.round.griddle)
-  if not news.served.is_empty() and @review is some(review) {
-    progress.record(current.round.dish, review.stars())
-  }
+  if not news.served.is_empty() { progress.record(current.round) }
 }

@@ -1,6 +1,7 @@
 // The canvas that the griddle is drawn on, and the gestures that it takes.
 import browser
 import ./aim
+import ./chef
 import ./current
 import ./effects
 import ./game
@@ -116,7 +117,7 @@ fn draw(pen: Pen, seconds: F64, on_screen: Frame) {
     shot: aim.shot,
     guide: game.guide,
     pull: aim.pull,
-    hints: game.hints,
+    advice: chef.advice_to_draw,
     probe: probe.by_keys,
   }
 

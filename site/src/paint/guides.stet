@@ -46,7 +46,7 @@ pub fn draw_probe(pen: Pen, position: Vector) {
   stroke(pen, "#ffffff", 3.0)
 }
 
-pub fn draw_hint(pen: Pen, track: Track) {
+pub fn draw_advice(pen: Pen, track: Track) {
   trace_track(pen, track)
   stroke(pen, "rgb(4 40 24 / 0.55)", 6.0)
   stroke(pen, "#a6f5c8", 3.0)

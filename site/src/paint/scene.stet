@@ -18,8 +18,8 @@ import ./shoreline { shoreline }
 import ./tag
 import ./water
 
-// The shot that's being lined up, the start of its track, the chef's tracks, and the keys' probe.
-pub data Aiming { shot: Shot, guide: Track, pull: Pull?, hints: [Track], probe: Vector? }
+// The shot that's being lined up, the start of its track, the chef's advice, and the keys' probe.
+pub data Aiming { shot: Shot, guide: Track, pull: Pull?, advice: [Track], probe: Vector? }
 
 // The aids to aiming go beneath the drops and a banquet's labels, whose numbers the player needs.
 // The frame is in CSS pixels.
@@ -128,7 +128,7 @@ fn draw_labels(pen: Pen, griddle: Griddle, frame: Frame) {
 }
 
 fn draw_aids(pen: Pen, aiming: Aiming) {
-  for hint in aiming.hints { guides.draw_hint(pen, hint) }
+  for track in aiming.advice { guides.draw_advice(pen, track) }
   guides.draw_guide(pen, aiming.guide)
   if aiming.probe is some(position) { guides.draw_probe(pen, position) }
   if aiming.pull is some(pull) { guides.draw_pull(pen, pull) }
