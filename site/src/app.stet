@@ -7,9 +7,8 @@ import ./controls { Controls, Reheat }
 import ./current
 import ./game
 import ./help { Help }
-import ./keys
-import ./menu_board { MenuBoard, Opening }
-import ./presses
+import ./menu_board { MenuBoard }
+import ./presses { Opening }
 import ./progress
 import ./rules/round { Round }
 import ./saves
@@ -22,7 +21,7 @@ import ./verdict { Verdict }
 // that's added later.
 claim never uses current.tick except [game.play]
 claim never uses current.reheat except [game.reheat]
-claim never uses game.reheat except [Reheat, Verdict, keys.make]
+claim never uses game.reheat except [Reheat, Verdict, presses.make_move]
 claim never uses current.start except [game.start]
 claim never uses game.start except [MenuBoard, Verdict]
 claim never uses current.resume except [comeback.resume]
@@ -39,8 +38,8 @@ claim never uses Round.new except [
 
 // A flick comes from a press or a pull, and each of those asks when it began.
 claim never uses current.flick except [game.flick]
-claim never uses game.flick except [game.flick_or_hurry, stage.release]
-claim never uses aim.start_pull except [stage.press]
+claim never uses game.flick except [presses.flick_or_hurry, presses.on_griddle_up]
+claim never uses aim.start_pull except [presses.on_griddle_down]
 
 // Only playing replaces the round that's kept, and only a record of stars or their backup changes
 // the scorebook. Anything else that comes to be saved needs a backup too.
@@ -61,31 +60,17 @@ var menu: Opening? = none
 
 fn open_menu(click: PointerEvent) {
   button = page.rect("#menu") else panic("Menu is always on the page")
-  @menu = Opening { press: presses.behind(click), button }
+  @menu = Opening(click, button)
 }
 
 fn close_dialog() {
   @is_help_open = false
   @menu = none
-  keys.end_tabbing()
+  presses.end_tabbing()
 }
 
 view Page() {
-  <div
-    class="kitchen dark"
-    on.mount={keys.guard_space()}
-    on.keydown={
-      presses.key_down(event)
-      keys.press(event)
-    }
-    on.keyup={presses.key_up(event)}
-    on.pointerdown={
-      presses.pointer_down(event)
-      keys.end_tabbing()
-    }
-    on.pointerup={presses.pointer_up(event)}
-    on.pointercancel={presses.pointer_up(event)}
-  >
+  <presses.Area class="kitchen dark">
     <header>
       <h1>"Skitter " <em>"on the"</em> " Griddle"</h1>
       <span class="tally" title="Stars earned">
@@ -116,5 +101,5 @@ view Page() {
     </main>
     if @menu is some(opening) { <MenuBoard opening={opening} on.close={close_dialog()}/> }
     if @is_help_open { <Help on.close={close_dialog()}/> }
-  </div>
+  </presses.Area>
 }

@@ -37,7 +37,7 @@ pub view Controls() {
       <button
         class="primary"
         disabled={not game.can_flick and not game.is_busy}
-        on.click={game.flick_or_hurry(presses.behind(event))}
+        on.click={presses.on_flick_button(event)}
       >
         if game.is_busy {
           <Icon name={icons.fast_forward}/>"Hurry"

@@ -3,7 +3,6 @@ import ./aim
 import ./chef
 import ./current
 import ./effects
-import ./presses { Press }
 import ./probe
 import ./progress
 import ./rules/dish { Dish }
@@ -20,9 +19,6 @@ const guide_ticks = 60
 const hurry_factor = 6.0
 
 var is_hurried = false
-
-// When the latest shot ended, whether by itself, by Reheat or by the choice of a dish.
-pub var shot_ended = 0.0
 
 pub live is_busy = current.round.griddle.is_busy()
 pub live can_flick = current.round.griddle.can_flick()
@@ -51,9 +47,6 @@ pub fn start_special() {
   }
 }
 
-// A press that began before the latest shot was over was only meant to hurry it.
-pub fn may_flick(press: Press) -> Bool { @can_flick and press.began >= @shot_ended }
-
 pub fn flick() {
   if not current.flick(aim.let_go()) { return }
   note_move()
@@ -64,12 +57,6 @@ pub fn flick() {
 pub fn hurry() {
   @is_hurried = true
   if @is_busy { note_move() }
-}
-
-pub fn flick_or_hurry(press: Press) {
-  claim if old @is_busy or press.began < old @shot_ended { flick never called }
-
-  if may_flick(press) { flick() } else { hurry() }
 }
 
 pub fn reheat() {
@@ -84,7 +71,6 @@ fn note_move() { saves.keep_round(current.round, aim.chosen) }
 task play {
   run while @is_busy
 
-  on_exit(() => @shot_ended = presses.now())
   var last_frame = await Window.next_frame()
   var seconds_owed = 0.0
   loop {

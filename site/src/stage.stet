@@ -28,10 +28,10 @@ pub view Stage(is_behind_dialog: Bool) {
         role="img"
         aria-label="The griddle"
         on.mount={await animate(element)}
-        on.pointerdown={press(event)}
+        on.pointerdown={presses.on_griddle_down(event, on_griddle(event))}
         on.pointermove={follow(event)}
         on.pointerleave={probe.lose_pointer()}
-        on.pointerup={release(event)}
+        on.pointerup={presses.on_griddle_up(event)}
         on.pointercancel={aim.abandon_pull()}
         on.contextmenu={aim.abandon_pull()}
         on.wheel={turn_wheel(event)}
@@ -56,29 +56,10 @@ fn on_griddle(event: PointerEvent) -> Vector {
   Frame { width: event.width, height: event.height }.to_griddle(point(event.x, event.y))
 }
 
-fn press(event: PointerEvent) {
-  claim if old game.is_busy or event.time_stamp < old game.shot_ended {
-    aim.start_pull never called
-  }
-
-  if event.button != 0 { return }
-  if game.may_flick(presses.by_pointer(event)) {
-    aim.start_pull(event.id, on_griddle(event))
-  } else {
-    game.hurry()
-  }
-}
-
 fn follow(event: PointerEvent) {
   position = on_griddle(event)
   probe.follow_pointer(position)
   aim.move_pull(event.id, position)
-}
-
-fn release(event: PointerEvent) {
-  pull = aim.pull else return
-  if pull.pointer_id != event.id { return }
-  if pull.is_taut() { game.flick() } else { aim.abandon_pull() }
 }
 
 fn turn_wheel(event: PointerEvent) {
