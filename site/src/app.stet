@@ -13,17 +13,17 @@ import ./progress
 import ./rules/round { Round }
 import ./saves
 import ./stage { Stage }
+import ./star_card { StarCard }
 import ./ticket { Stub, Ticket }
-import ./verdict { Verdict }
 
 // Only the clock ticks the round, only Reheat or the choice of a dish starts it afresh, and only
 // the page's opening brings back a kept one. These cover every handler and task, including any
 // that's added later.
 claim never uses current.tick except [game.play]
 claim never uses current.reheat except [game.reheat]
-claim never uses game.reheat except [Reheat, Verdict, presses.make_move]
+claim never uses game.reheat except [Reheat, StarCard, presses.make_move]
 claim never uses current.start except [game.start]
-claim never uses game.start except [MenuBoard, Verdict]
+claim never uses game.start except [MenuBoard, StarCard]
 claim never uses current.resume except [comeback.resume]
 
 // Nor is there another way to tick a round or make one.

@@ -16,7 +16,7 @@ test "only the last cup's dough brings the card, and saves stars" {
   play(tab, fill_a)
   wait(2s)
   expect attempts(tab) == ["1. Size 17 arrived in A as 12. Dough!"]
-  expect not tab.is_visible(css(".verdict")) and tab.stored(:local, "scorebook") is none
+  expect not tab.is_visible(css(".star-card")) and tab.stored(:local, "scorebook") is none
   expect dials(tab) == ["17", "-23°", "70%"]
   expect reading(tab) == "316°C under the dropper: water glides"
 
@@ -24,12 +24,12 @@ test "only the last cup's dough brings the card, and saves stars" {
   play(tab, Shot { ..fill_b, size })
   wait(1s)
   expect attempts(tab)[1] == "2. Size {size} arrived in B as {amount}. Dough!"
-  expect tab.texts(css(".verdict li")) == [
+  expect tab.texts(css(".star-card li")) == [
     "Met: Fill every cup",
     "Met: Take no more than 2 flicks",
     "{ideal}: Give every cup its ideal",
   ]
-  expect tab.count(css(".verdict .earned")) == stars
+  expect tab.count(css(".star-card .earned")) == stars
   expect tab.stored(:local, "scorebook") == "\{\"best\":\{\"Table for Two\":{stars}}}"
 }
 

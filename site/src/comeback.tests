@@ -42,7 +42,7 @@ test "reloads add no flicks or wear, and the flicks before them count toward par
   expect reading(tab) == "303°C under the dropper: water glides"
   play(tab, Shot { size: 27, angle: -23, power: 100 })
   expect attempts(tab)[2] == "3. Size 27 arrived in A as 12. Dough!" and stars_on_card(tab) == 2
-  expect tab.texts(css(".verdict li"))[1] == "Missed: Take no more than 2 flicks"
+  expect tab.texts(css(".star-card li"))[1] == "Missed: Take no more than 2 flicks"
 }
 
 test "a shot from before Reheat comes back, and so do dials that weren't flicked" {

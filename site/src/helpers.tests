@@ -171,7 +171,7 @@ fn only_text(tab: BrowserTab, selector: Str) -> Text {
 // The card comes a moment after the dough.
 pub fn stars_on_card(tab: BrowserTab) -> Int {
   wait(1s)
-  tab.count(css(".verdict .earned"))
+  tab.count(css(".star-card .earned"))
 }
 
 pub fn rows(tab: BrowserTab) -> List<Text> {

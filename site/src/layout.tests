@@ -235,12 +235,12 @@ test "in any window from 320 by 260, all of the card can be scrolled to, and not
   for width in [320, 400, 482, 513, 640, 961] {
     for height in [260, 319, 336, 337, 480, 481, 700] {
       tab.resize(width, height)
-      (page, card) = (tab.bounding_box(css(".kitchen")), tab.bounding_box(css(".verdict")))
+      (page, card) = (tab.bounding_box(css(".kitchen")), tab.bounding_box(css(".star-card")))
       is_on_page = card.y >= page.y and 0.0 <= card.x - page.x <= F64(width) - card.width
       expect (width, height, is_on_page) == (width, height, true)
-      expect not tab.overflows_horizontally(css(".verdict"))
+      expect not tab.overflows_horizontally(css(".star-card"))
       expect not card.overlaps(tab.bounding_box(css(".thermometer")))
-      for target in [css(".award"), css(".verdict ul"), "Cook it again", "Try a special"] {
+      for target in [css(".award"), css(".star-card ul"), "Cook it again", "Try a special"] {
         box = tab.bounding_box(target)
         tab.point_at(target, 8, 4)
         tab.point_at(target, box.width - 8.0, box.height - 4.0)

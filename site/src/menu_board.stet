@@ -34,16 +34,18 @@ pub view MenuBoard(opening: Opening, on.close) {
       </button>
     </header>
     <div class="dishes">
-      for dish in menu.singles key dish.name { <Card dish={dish} on.choose={choose(dish, value)}/> }
+      for dish in menu.singles key dish.name {
+        <DishButton dish={dish} on.choose={choose(dish, value)}/>
+      }
       <h3>"Banquets"</h3>
       for dish in banquets.dishes key dish.name {
-        <Card dish={dish} on.choose={choose(dish, value)}/>
+        <DishButton dish={dish} on.choose={choose(dish, value)}/>
       }
     </div>
   </presses.Dialog>
 }
 
-view Card(dish: Dish, on.choose: PointerEvent) {
+view DishButton(dish: Dish, on.choose: PointerEvent) {
   is_current = dish.name == current.round.dish.name
 
   <button
@@ -66,5 +68,5 @@ view Card(dish: Dish, on.choose: PointerEvent) {
 fn draw_thumbnail(canvas: HTMLCanvasElement, dish: Dish) {
   pen = canvas.get_context("2d") else return
   frame.prepare(pen)
-  scene.draw_griddle(pen, Griddle(dish.pan), 0.0)
+  scene.draw_thumbnail(pen, Griddle(dish.pan))
 }

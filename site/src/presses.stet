@@ -211,7 +211,7 @@ fn obey_key(event: KeyEvent) {
 // it's on the card of stars.
 fn belongs_to_control(event: KeyEvent) -> Bool {
   if event.key == " " {
-    is_focus_on(if @is_tabbing { "button" } else { ".verdict button" })
+    is_focus_on(if @is_tabbing { "button" } else { ".star-card button" })
   } else {
     event.key.starts_with("Arrow") and is_focus_on("input")
   }

@@ -13,9 +13,9 @@ test "dough earns stars, and the next dish starts afresh" {
   play(tab, Shot { ..perfect_shot, size: 22 })
   wait(1s)
   expect tab.is_disabled("Flick") and tally(tab) == "2 / {stars_on_offer}"
-  expect tab.texts(css(".verdict li"))
+  expect tab.texts(css(".star-card li"))
     == ["Met: Make dough", "Met: Take no more than 1 flick", "Missed: Arrive with exactly 14"]
-  expect tab.count(css(".verdict .earned")) == 2
+  expect tab.count(css(".star-card .earned")) == 2
   tab.press("enter")
   expect tab.texts(css("h2")) == ["Cold Snap"] and tab.count(css(".ticket .earned")) == 0
   expect attempts(tab) == ["No flicks yet."] and dials(tab) == ["20", "0°", "70%"]
@@ -31,10 +31,10 @@ test "a dish keeps its best stars, and with no round kept, a reload goes on to t
   play(tab, miss)
   play(tab, perfect_shot)
   wait(1s)
-  expect tab.count(css(".verdict .earned")) == 2 and tab.count(css(".ticket .earned")) == 3
+  expect tab.count(css(".star-card .earned")) == 2 and tab.count(css(".ticket .earned")) == 3
   tab.reload()
   wait(1s)
-  expect tab.count(css(".verdict .earned")) == 2 and tab.count(css(".ticket .earned")) == 3
+  expect tab.count(css(".star-card .earned")) == 2 and tab.count(css(".ticket .earned")) == 3
   tab.store(:local, "round", none)
   tab.reload()
   expect tally(tab) == "3 / {stars_on_offer}" and tab.texts(css("h2")) == ["Cold Snap"]

@@ -4,7 +4,7 @@
 /* The card shares the canvas's place. One that's taller pushes the heat's key down, and one that's
    wider lies over the ticket. */
 .griddle { display: grid; grid-template: "pan" / minmax(0, 1fr) }
-.stove:has(:global(.verdict)) { z-index: 1 }
+.stove:has(:global(.star-card)) { z-index: 1 }
 
 /* A notice can make the card taller than the window, and then it has to scroll. */
 .stove:has(:global(.notices)) { position: relative; top: 0 }

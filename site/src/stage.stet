@@ -13,8 +13,8 @@ import ./presses
 import ./probe
 import ./progress
 import ./rules/vector { Vector, point }
+import ./star_card { StarCard }
 import ./thermometer { Thermometer }
-import ./verdict { Verdict }
 
 // How far a wheel has to turn to change the drop by one unit. A trackpad sends many small turns.
 const wheel_per_unit = 50.0
@@ -37,7 +37,7 @@ pub view Stage(is_behind_dialog: Bool) {
         on.wheel={turn_wheel(event)}
       ></canvas>
       // The card takes the focus as it appears, which it can't do behind a dialog.
-      if not is_behind_dialog and game.review is some(review) { <Verdict review={review}/> }
+      if not is_behind_dialog and game.review is some(review) { <StarCard review={review}/> }
     </div>
     <div class="ledge">
       if is_newcomer() {

@@ -3,8 +3,6 @@ import ../rules/heat { Celsius, Heat, coolest, glide_point, hottest }
 
 pub data Color { red: u8, green: u8, blue: u8 }
 
-pub fn Color.css(self) -> Text { "rgb({@red} {@green} {@blue})" }
-
 // The color jumps from blue to red at the glide point, so that the edge of danger is plain to see.
 pub fn color_of(temperature: Celsius) -> Color {
   claim (result.red > result.blue) == (temperature >= glide_point)

@@ -84,11 +84,11 @@ pub fn draw(pen: Pen, round: Round, aiming: Aiming, lifts: [Lift], seconds: F64,
   }
 }
 
-// A thumbnail is the whole picture made small, numbers and all.
-pub fn draw_griddle(pen: Pen, griddle: Griddle, seconds: F64) {
-  draw_pan(pen, griddle, Track {}, [], seconds, life_size)
+// A thumbnail is the whole picture made small and still, numbers and all.
+pub fn draw_thumbnail(pen: Pen, griddle: Griddle) {
+  draw_pan(pen, griddle, Track {}, [], 0.0, life_size)
   draw_labels(pen, griddle, life_size)
-  draw_drops(pen, griddle, seconds, life_size)
+  draw_drops(pen, griddle, 0.0, life_size)
 }
 
 fn draw_pan(pen: Pen, griddle: Griddle, track: Track, lifts: [Lift], seconds: F64, frame: Frame) {

@@ -224,7 +224,7 @@ test "however drops bounce, merge or rest, no temperature changes until the shot
   }
 }
 
-// The cooling rule, played slowly from the ticket's words. It lists each passage as a cell's column
+// The cooling rule, played slowly from README.md's words. It lists each passage as a cell's column
 // and row, and the degrees that it costs.
 data Ledger {
   fresh: Heat,

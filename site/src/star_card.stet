@@ -7,7 +7,7 @@ import ./rules/menu
 import ./rules/score { Review }
 import ./stars { StarRow }
 
-pub view Verdict(review: Review) {
+pub view StarCard(review: Review) {
   var is_shown = false
 
   // The dough gets a moment to itself, and a late press of Space doesn't land on a button.
@@ -17,7 +17,7 @@ pub view Verdict(review: Review) {
 
     // A phone may have been scrolled down to the sliders, with the card's top out of view.
     await next_draw()
-    Window.scroll_into_view("verdict")
+    Window.scroll_into_view("star-card")
   }
 
   if @is_shown {
@@ -28,7 +28,7 @@ pub view Verdict(review: Review) {
       ("Make dough", "Arrive with exactly {dish.pan.cups[0].order.ideal}")
     }
 
-    <section id="verdict" class="verdict" aria-label="Your stars">
+    <section id="star-card" class="star-card" aria-label="Your stars">
       <div class="award"><StarRow stars={review.stars()}/></div>
       <h2>{headline(review)}</h2>
       <ul>

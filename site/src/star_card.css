@@ -1,4 +1,4 @@
-.verdict {
+.star-card {
   grid-area: pan;
   place-self: safe center;
   display: grid;
@@ -16,7 +16,7 @@
 }
 
 @keyframes rise { from { opacity: 0; scale: 0.85 } }
-@media (prefers-reduced-motion) { .verdict { animation: none } }
+@media (prefers-reduced-motion) { .star-card { animation: none } }
 
 .award { display: flex; font-size: 2.6rem }
 h2 { margin: 0; font: 700 1.8rem var(--font-heading) }
@@ -26,7 +26,7 @@ li { display: flex; gap: 0.5rem; align-items: center; margin: 0; color: var(--mu
 .notices { contain: inline-size; width: 100% }
 
 @media (max-height: 21rem) {
-  .verdict { gap: 0.3rem; padding: 0.6rem 1rem }
+  .star-card { gap: 0.3rem; padding: 0.6rem 1rem }
   .award { font-size: 1.6rem }
   h2 { font-size: 1.3rem }
   ul { gap: 0 }
