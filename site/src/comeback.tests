@@ -7,13 +7,12 @@ import ./helpers {
 import ./paint/heat_map { Color }
 import ./rules/banquets { table_for_two }
 import ./rules/mains { second_helping }
-import ./rules/samples { fill_a, fill_b, kept_text, miss, odd_dials, perfect_shot }
+import ./rules/samples { fill_a, fill_b, first_flick_won, kept_text, miss, odd_dials, perfect_shot }
 import ./rules/shot { Shot }
 import ./rules/starters { bank_shot }
 
 with test_tabs
 
-const first_flick_won = `{"best":{"First Flick":3}}`
 const a_is_made: List<Text> = ["A | 10–14 | 12 | 12 | 17, -23°, 70%", "B | 29–31 | 30 | open |"]
 
 test "a banquet comes back with its made cup, and can be finished for three stars" {

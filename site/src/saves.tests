@@ -5,7 +5,7 @@ import test_tabs { BrowserTab, open_blank_tab, wait }
 import ./helpers { attempts, choose_dish, dials, dish_in, line_up, open_game, play, reload, tally }
 import ./rules/dish { Dish }
 import ./rules/menu
-import ./rules/samples { kept_text, miss, perfect_shot }
+import ./rules/samples { first_flick_won, kept_text, miss, perfect_shot }
 import ./rules/starters { cold_snap }
 
 with test_tabs
@@ -71,8 +71,6 @@ test "after any moves, a force quit leaves the page as a reload would" {
   after_reload = tab.screen()
   expect force_quit(tab, on_disk).screen() == after_reload
 }
-
-const first_flick_won = `{"best":{"First Flick":3}}`
 
 // A backup's file, which is written out here apart from `Backup`.
 fn backup_text(text: Str, stamp: Str = "5") -> Text {

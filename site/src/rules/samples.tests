@@ -17,6 +17,9 @@ pub const fill_b = Shot { size: 37, angle: -25, power: 70 }
 // No dish opens with these, and no recipe has them.
 pub const odd_dials = Shot { size: 30, angle: 45, power: 20 }
 
+// The saved stars of a player who has made only `perfect_shot`.
+pub const first_flick_won = `{"best":{"First Flick":3}}`
+
 pub fn let_rest(edit round: Round) {
   while round.griddle.is_busy() { _ = round.tick() }
 }
