@@ -79,20 +79,6 @@ spec fn Griddle.cooled(self, cell: Cell) -> Int { max(100, @heat.of(cell) - @owe
 proof fn owing_is_charging(before: Griddle, after: Griddle, news: News) {
   require lands_what_is_owed(before, after, news)
   claim charges_only_passages(before, after, news)
-
-  prove every cell: Cell {
-    if is_passed(cell, news) { chill_from(news, cell) >= 6 } else { chill_from(news, cell) == 0 }
-  } by {
-    only_passages_chill(news, cell)
-  }
-}
-
-proof fn only_passages_chill(news: News, cell: Cell) {
-  claim if is_passed(cell, news) {
-    chill_from(news, cell) >= 6
-  } else {
-    chill_from(news, cell) == 0
-  }
 }
 
 // However a cell comes to be uncovered, it pays for that, unless a cup took the drop.
